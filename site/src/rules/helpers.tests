@@ -1,0 +1,6 @@
+import ./cell { Cell, blank }
+
+// The cell with these dots, named as braille teachers do: dots(145) is d.
+pub fn dots(numbers: Int) -> Cell {
+  if numbers == 0 { blank } else { dots(numbers / 10).plus(Cell.of_dot(numbers % 10)) }
+}
