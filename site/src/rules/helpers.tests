@@ -1,6 +1,10 @@
+import ./braille { Glyph, translate }
 import ./cell { Cell, blank }
+import ./symbol { parse }
 
 // The cell with these dots, named as braille teachers do: dots(145) is d.
 pub fn dots(numbers: Int) -> Cell {
   if numbers == 0 { blank } else { dots(numbers / 10).plus(Cell.of_dot(numbers % 10)) }
 }
+
+pub fn glyphs(text: Str) -> List<Glyph> { translate(parse(text) else panic("can't be brailled")) }
