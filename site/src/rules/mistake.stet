@@ -96,3 +96,18 @@ pub fn in_reading(glyph: Glyph, answer: Symbol) -> Slip {
 fn overlooked(sign: Sign, given: Cell) -> Slip {
   Slip { wanted: sign.cell(), given, kind: forgetting(sign) }
 }
+
+// A finger that lands after the others have lifted splits a chord in two, which is one mistake.
+// This adds the late piece to an incomplete cell, or is none if it isn't a part that was missing.
+pub fn Slip.joined_by(self, piece: Cell) -> Slip? {
+  claim if result?.kind == Kind.late_finger { piece == @wanted.minus(@given) }
+
+  if @kind != :incomplete or piece == blank { return none }
+  if not piece.is_within(@wanted.minus(@given)) { return none }
+  together = @given.plus(piece)
+  if together == @wanted {
+    Slip { ..self, kind: :late_finger }
+  } else {
+    Slip { ..self, given: together }
+  }
+}
