@@ -1,0 +1,59 @@
+// The course, from five letters up to short messages.
+import json { Json }
+import ./braille { Glyph, translate }
+import ./cell { Cell }
+import ./symbol { parse }
+import ./texts
+
+pub table Direction | title: Str {
+  writing           | "Write"
+  reading           | "Read"
+}
+
+pub Direction is Json
+
+// A round has the opening line, which shows the lesson's new cells, and then `length` more.
+pub table Lesson | title: Str       | opening: Str   | length: Int {
+  a_to_e         | "Letters a to e" | "abcde"        | 6
+  f_to_j         | "Letters f to j" | "fghij"        | 7
+  k_to_o         | "Letters k to o" | "klmno"        | 7
+  p_to_t         | "Letters p to t" | "pqrst"        | 7
+  u_to_z         | "Letters u to z" | "uvxyzw"       | 7
+  capitals       | "Capitals"       | "Dad"          | 6
+  numbers        | "Numbers"        | "1234567890"   | 6
+  punctuation    | "Punctuation"    | "a, b. c! d?"  | 6
+  messages       | "Short messages" | "Hi, it's me!" | 3
+}
+
+pub Lesson is Json
+
+pub table tip(lesson: Lesson) -> Str {
+  :a_to_e      => "A cell has six dots: 1, 2, 3 down the left, and 4, 5, 6 down the right. These five letters all begin with dot 1."
+  :f_to_j      => "Three pairs of letters are mirror images: d and f, e and i, h and j. Like a hill, i climbs and e descends."
+  :k_to_o      => "You know these shapes already. Add dot 3 to a, b, c, d and e, and they become k, l, m, n and o."
+  :p_to_t      => "It's dot 3 again. Add it to f, g, h, i and j, and they become p, q, r, s and t."
+  :u_to_z      => "Add dots 3 and 6 to the first five letters for u, v, x, y and z. The odd one out is w, which mirrors r."
+  :capitals    => "There are no capital shapes. Each capital letter has the capital sign, dot 6, in a cell just before it."
+  :numbers     => "After the number sign, dots 3-4-5-6, the letters a to j are the digits 1 to 0. One sign covers a whole number."
+  :punctuation => "Punctuation is a letter moved down: a makes a comma, d a period, f an exclamation mark and h a question mark."
+  :messages    => "Now it all comes together, in notes for a lunch box or a pillow. A space, a colon or a hyphen ends a number."
+}
+
+// A word, a phrase or a message to practice.
+pub data Line { text: Text, glyphs: List<Glyph> }
+
+pub fn Line.new(text: Str) -> Line {
+  Line { text, glyphs: translate(parse(text) else panic("a lesson's text can't be brailled")) }
+}
+
+pub fn Line.has(self, cell: Cell) -> Bool {
+  @glyphs.any(glyph => glyph.symbol.cell() == cell or glyph.sign?.cell() == cell)
+}
+
+pub fn Lesson.lines(self) -> List<Line> { texts.of(self).map(text => Line(text)) }
+
+pub fn Lesson.number(self) -> Int { Int(self) + 1 }
+
+pub fn Lesson.next(self) -> Lesson? { Lesson.all.get(Int(self) + 1) }
+
+pub fn Lesson.includes(self, other: Lesson) -> Bool { Int(other) <= Int(self) }

@@ -1,0 +1,31 @@
+import ./symbol { Symbol, digits, marks, small_letters }
+
+fn taught_in(symbol: Symbol) -> Lesson {
+  match symbol {
+    :small(letter) => Lesson.all[min(Int(letter) / 5, 4)]
+    :capital(_) | :space => :capitals
+    :digit(_) => :numbers
+    :mark(_) => :punctuation
+  }
+}
+
+fn symbols_in(lines: [Line]) -> List<Symbol> {
+  lines.flat_map(line => line.glyphs.map(glyph => glyph.symbol))
+}
+
+test "no lesson asks for what hasn't been taught" {
+  for lesson in Lesson.all {
+    used = symbols_in(lesson.lines() + [Line(lesson.opening)])
+    expect used.filter(symbol => not lesson.includes(taught_in(symbol))) == []
+  }
+}
+
+test "everything is practiced in the lesson that teaches it" {
+  for symbol in small_letters + digits + marks {
+    expect symbols_in(taught_in(symbol).lines()).has(symbol)
+  }
+}
+
+test "a lesson has enough different lines for two rounds" {
+  for lesson in Lesson.all { expect Set.of(texts.of(lesson)).size >= 2 * lesson.length }
+}
