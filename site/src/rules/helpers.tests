@@ -1,5 +1,6 @@
 import ./braille { Glyph, translate }
 import ./cell { Cell, blank }
+import ./mistake { Slip }
 import ./symbol { parse }
 
 // The cell with these dots, named as braille teachers do: dots(145) is d.
@@ -8,3 +9,9 @@ pub fn dots(numbers: Int) -> Cell {
 }
 
 pub fn glyphs(text: Str) -> List<Glyph> { translate(parse(text) else panic("can't be brailled")) }
+
+// The slip of chording `given` in place of the first cell of `wanted`.
+pub fn slip(wanted: Str, given: Str) -> Slip {
+  glyph = glyphs(wanted)[0]
+  mistake.in_writing(glyph, glyph.cells()[0], glyphs(given)[0].symbol.cell())
+}

@@ -15,6 +15,7 @@ pub table Kind    | title: Str {
   no_capital_sign | "Forgotten capital sign"
   no_letter_sign  | "Forgotten letter sign"
   needless_sign   | "A sign too many"
+  spacing         | "Spacing"
   other           | "Different cell"
 }
 
@@ -24,8 +25,10 @@ pub type Slip { pub readonly wanted: Cell, pub readonly given: Cell, pub readonl
   // A mistake is called a mirror image only when the dots reflect exactly.
   claim if @kind == :mirror { @wanted != @given and reflects(@wanted, @given) }
 
-// Dots 1, 2 and 3 face dots 4, 5 and 6 across the middle of the cell.
-spec fn reflects(a: Cell, b: Cell) -> Bool {
+pub Slip is Json
+
+// Dots 1, 2 and 3 face dots 4, 5 and 6 across the middle of the cell. Only claims use this.
+fn reflects(a: Cell, b: Cell) -> Bool {
   every left in 1..=3 {
     a.has(left) == b.has(left + 3) and a.has(left + 3) == b.has(left)
   }
@@ -49,7 +52,8 @@ pub fn compare(wanted: Cell, given: Cell) -> Kind {
   claim (result == :incomplete) == (differ and given.is_within(wanted))
   claim (result == :extra_dots) == (differ and wanted.is_within(given))
 
-  if wanted == given or wanted == blank or given == blank { return :other }
+  if wanted == given { return :other }
+  if wanted == blank or given == blank { return :spacing }
   if given == wanted.mirrored() { return :mirror }
   if wanted.rows_to(given) is not none { return :row_shift }
   if wanted.flipped().rows_to(given) is not none { return :upside_down }

@@ -13,6 +13,7 @@ const k_to_o = """
   mango lemon candle field animal blank cookie chicken flame jingle
   """
 
+// There's no u yet, so "qi" is the one word that has a q.
 const p_to_t = """
   top sit pet jar star rain park song spot frog trip ship jest sleep piano tiger qi first
   friend sister parrot giraffe project rocket breakfast

@@ -1,0 +1,71 @@
+// What the page remembers about the learner: how each cell has gone, and which ones get confused.
+import json { Json }
+import ./attempt { Outcome }
+import ./cell { Cell }
+import ./lesson { Direction, Lesson }
+import ./mistake { Slip }
+
+pub const pass_percent = 85
+pub const clean_tries_to_clear = 3
+
+pub data Tally is Json { clean: Size = 0, tries: Size = 0 }
+
+// A slip that's been made `times` times. It's open until its cell has been right `owed` more
+// times in a row.
+pub data MixUp is Json { slip: Slip, times: Size, owed: Size }
+
+pub data Progress is Json {
+  tallies: Map<Cell, Tally> = Map(),
+  mix_ups: List<MixUp> = [],
+  best_scores: Map<(Lesson, Direction), Int> = Map(),
+  furthest: Lesson = :a_to_e,
+}
+
+pub fn Progress.record(edit self, lesson: Lesson, outcome: Outcome) {
+  if lesson.includes(@furthest) { @furthest = lesson }
+  for slip in outcome.slips { @add_slip(slip) }
+
+  for cell in outcome.glyph.cells() {
+    is_missed = outcome.slips.any(slip => slip.wanted == cell)
+    @add_try(cell, not is_missed and not outcome.was_shown)
+  }
+}
+
+fn Progress.add_slip(edit self, slip: Slip) {
+  // A missed or a stray space says nothing about which cells look alike.
+  if slip.kind == :spacing { return }
+
+  if @mix_ups.find_where(known => known.slip == slip) is some(at) {
+    @mix_ups[at].times += 1
+    @mix_ups[at].owed = clean_tries_to_clear
+  } else {
+    @mix_ups.push(MixUp { slip, times: 1, owed: clean_tries_to_clear })
+  }
+}
+
+fn Progress.add_try(edit self, cell: Cell, is_clean: Bool) {
+  edit tally = @tallies.get_or_insert(cell, Tally {})
+  tally.tries += 1
+  if is_clean { tally.clean += 1 }
+
+  for edit mix_up in @mix_ups {
+    if mix_up.slip.wanted != cell or mix_up.owed == 0 { continue }
+    mix_up.owed = if is_clean { mix_up.owed - 1 } else { clean_tries_to_clear }
+  }
+}
+
+// The slips of the open mix-ups, with the most frequent first.
+pub fn Progress.troubles(self) -> List<Slip> {
+  claim every mix_up in @mix_ups { mix_up.owed == 0 or result.has(mix_up.slip) }
+
+  open = @mix_ups.filter(mix_up => mix_up.owed > 0)
+  open.sorted_by(mix_up => -mix_up.times).map(mix_up => mix_up.slip)
+}
+
+pub fn Progress.add_score(edit self, lesson: Lesson, direction: Direction, percent: Int) {
+  @best_scores[(lesson, direction)] = max(percent, @best_scores.get((lesson, direction)) else 0)
+}
+
+pub fn Progress.has_passed(self, lesson: Lesson, direction: Direction) -> Bool {
+  @best_scores.get((lesson, direction)) is some(best) and best >= pass_percent
+}

@@ -1,0 +1,53 @@
+import ./helpers { dots, glyphs, slip }
+
+fn Progress.get_right(edit self, text: Str) {
+  for glyph in glyphs(text) { @record(:a_to_e, Outcome { glyph }) }
+}
+
+fn Progress.get_wrong(edit self, wanted: Str, given: Str) {
+  @record(:a_to_e, Outcome { glyph: glyphs(wanted)[0], slips: [slip(wanted, given)] })
+}
+
+test "a mix-up clears after three clean tries in a row, and opens if it's made again" {
+  var progress = Progress {}
+  progress.get_wrong("e", "i")
+  progress.get_right("eiie")
+  expect progress.troubles() == [slip("e", "i")]
+  progress.get_right("e")
+  expect progress.troubles() == []
+  progress.get_wrong("e", "i")
+  expect progress.mix_ups == [MixUp { slip: slip("e", "i"), times: 2, owed: 3 }]
+  expect progress.tallies.get(dots(15)) == Tally { clean: 3, tries: 5 }
+}
+
+test "a hint breaks the run" {
+  var progress = Progress {}
+  progress.get_wrong("e", "i")
+  progress.get_right("ee")
+  progress.record(:a_to_e, Outcome { glyph: glyphs("e")[0], was_shown: true })
+  progress.get_right("ee")
+  expect progress.troubles() == [slip("e", "i")]
+}
+
+test "the commonest trouble comes first, and spacing isn't one" {
+  var progress = Progress {}
+  for (wanted, given) in [("e", "i"), ("d", "f"), (" ", "a"), ("d", "f")] {
+    progress.get_wrong(wanted, given)
+  }
+
+  expect progress.troubles() == [slip("d", "f"), slip("e", "i")]
+}
+
+test "a forgotten sign counts against the sign and not the digit" {
+  var progress = Progress {}
+  progress.get_wrong("3", "c")
+  expect progress.tallies.get(dots(3456)) == Tally { clean: 0, tries: 1 }
+  expect progress.tallies.get(dots(14)) == Tally { clean: 1, tries: 1 }
+}
+
+test "a pass takes 85%, is for one direction, and outlasts a bad round" {
+  var progress = Progress {}
+  progress.add_score(:numbers, :reading, 84)
+  for percent in [85, 10] { progress.add_score(:numbers, :writing, percent) }
+  expect progress.has_passed(:numbers, :writing) and not progress.has_passed(:numbers, :reading)
+}
