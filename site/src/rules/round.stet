@@ -1,0 +1,79 @@
+// A round is a few lines from one lesson. Each is chosen when its turn comes, so that it can answer
+// a mistake in the line before.
+import ./attempt { Attempt, Outcome }
+import ./choice { choose }
+import ./lesson { Direction, Lesson, Line }
+import ./mistake { Slip }
+import ./progress { Progress }
+
+pub type Round {
+  pub readonly lesson: Lesson,
+  pub readonly direction: Direction,
+  pub readonly is_review: Bool = false,
+  pub readonly length: Int,
+
+  // The warm-up shows its answers, and isn't one of the lines that count.
+  pub readonly is_warming_up: Bool = false,
+  pub attempt: Attempt = Attempt([]),
+  pub readonly reason: Slip? = none,
+  pub readonly previous: List<Outcome> = [],
+  pub readonly finished: List<List<Outcome>> = [],
+  unused: List<Line>,
+}
+
+const review_length = 6
+
+pub fn Round.new(lesson: Lesson, direction: Direction, progress: Progress, roll: Size) -> Round {
+  var round = Round { lesson, direction, length: lesson.length, unused: lesson.lines() }
+  if progress.has_passed(lesson, direction) {
+    round.deal(progress, roll)
+  } else {
+    round.is_warming_up = true
+    round.attempt = Attempt(Line(lesson.opening).glyphs)
+  }
+
+  round
+}
+
+// A review draws on every lesson up to the furthest that's been practiced.
+pub fn Round.review(direction: Direction, progress: Progress, roll: Size) -> Round {
+  lesson = progress.furthest
+  unused = Lesson.all.filter(other => lesson.includes(other)).flat_map(other => other.lines())
+  var round = Round { lesson, direction, is_review: true, length: review_length, unused }
+  round.deal(progress, roll)
+  round
+}
+
+pub fn Round.is_over(self) -> Bool { @finished.size >= @length }
+
+// Goes on to the next line, if this one is finished.
+pub fn Round.advance(edit self, progress: Progress, roll: Size) {
+  if @is_over() or not @attempt.is_finished() { return }
+  @previous = @attempt.done
+  if not @is_warming_up { @finished.push(@previous) }
+  @is_warming_up = false
+  if not @is_over() { @deal(progress, roll) }
+}
+
+fn Round.deal(edit self, progress: Progress, roll: Size) {
+  next = choose(@unused, progress.troubles(), roll) else panic("the lesson has too few lines")
+  @unused.retain(line => line.text != next.line.text)
+  @attempt = Attempt(next.line.glyphs)
+  @reason = next.reason
+}
+
+pub fn Round.slips(self) -> List<Slip> {
+  @finished.flat_map(line => line.flat_map(outcome => outcome.slips))
+}
+
+// How many characters were right at the first try, without a hint.
+pub data Score { clean: Size, total: Size }
+
+pub fn Score.percent(self) -> Int {
+  if @total == 0 { 0 } else { @clean * 100 / @total }
+}
+
+pub fn Round.score(self) -> Score {
+  outcomes = @finished.flat_map(line => line)
+  Score { clean: outcomes.count(outcome => outcome.is_clean()), total: outcomes.size }
+}
