@@ -1,16 +1,35 @@
 import site
+import widgets/tabs
 import ./rules/cell { Cell }
+import ./state/input { Screen }
 import ./views/chart { Chart }
 import ./views/drawn_cell { DrawnCell }
+import ./views/practice { Practice }
 
 const config = site.Config { base: "./" }
 
 view Page() {
-  <div class="app">
+  <div class="app" on.keydown={input.key_down(event)} on.keyup={input.key_up(event)}>
     <header>
       <DrawnCell cell={Cell.from_unicode('⠿')} class="logo" aria-hidden="true"/>
       <h1>"Six Keys " <span>"for Braille"</span></h1>
+      <tabs.Tabs
+        id="screens"
+        aria-label="Screens"
+        items={Screen.all}
+        selected={input.screen}
+        on.select={input.open(value)}
+      >
+        view label(screen) { {screen.title} }
+      </tabs.Tabs>
     </header>
-    <main><Chart/></main>
+    <main>
+      <tabs.Panel id="screens">
+        match input.screen {
+          :practice => <Practice/>
+          :progress => <Chart/>
+        }
+      </tabs.Panel>
+    </main>
   </div>
 }

@@ -1,0 +1,32 @@
+// The round that's being practiced, and the progress that it adds to.
+import storage
+import ../rules/attempt { Outcome, Stroke }
+import ../rules/cell { blank }
+import ../rules/progress { Progress }
+import ../rules/round { Round }
+
+live saved = storage.slot("six-keys.progress", Progress {})
+pub live progress = @saved.value
+
+pub var round = Round(:a_to_e, :writing, @progress, roll())
+
+fn roll() -> Size { Random.below(1_000_000) }
+
+// People end a word with a space out of habit, and by then the next line has begun.
+live ignores_space = @round.attempt.done.is_empty()
+
+pub fn write(stroke: Stroke) {
+  if stroke.cell == blank and @ignores_space { return }
+  if @round.attempt.write(stroke) is some(outcome) { settle(outcome) }
+}
+
+fn settle(outcome: Outcome) {
+  (lesson, direction) = (@round.lesson, @round.direction)
+  if not @round.is_warming_up { @saved.change(it => it.record(lesson, outcome)) }
+  @round.advance(@progress, roll())
+
+  if @round.is_over() and not @round.is_review {
+    percent = @round.score().percent()
+    @saved.change(it => it.add_score(lesson, direction, percent))
+  }
+}

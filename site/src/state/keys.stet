@@ -1,0 +1,47 @@
+// The six keys and the space bar, and the chord that's being made on them.
+import ../rules/attempt { Stroke }
+import ../rules/cell { Dot, all_dots }
+import ../rules/chord { Chord, Holder, Key }
+
+// Nobody sees a mistake and starts a second try in less time than this.
+const heels_ms = 300.0
+
+pub var chord = Chord()
+var last_stroke_ms = 0.0
+var is_on_heels = false
+
+pub table cap(dot: Dot) -> Str {
+  1    => "F"
+  2    => "D"
+  3    => "S"
+  4    => "J"
+  5    => "K"
+  else => "L"
+}
+
+// Keys go by their place on the home row, whatever the keyboard's layout.
+pub fn key_at(code: Str) -> Key? {
+  if code == "Space" { return Key.space }
+  Key.dot(try all_dots.first_where(dot => code == "Key{cap(dot)}"))
+}
+
+pub fn press(holder: Holder, key: Key, now_ms: F64) {
+  if @chord.holders.is_empty() { @is_on_heels = now_ms - @last_stroke_ms < heels_ms }
+  @chord.press(holder, key)
+}
+
+pub fn release(holder: Holder, now_ms: F64) -> Stroke? {
+  cell = try @chord.release(holder)
+  @last_stroke_ms = now_ms
+  Stroke { cell, is_on_heels: @is_on_heels }
+}
+
+pub fn cancel() { @chord = Chord() }
+
+// A key that's let go in another window is never reported, and would hold the chord open for good.
+task cancel_when_away {
+  loop {
+    await Window.wait_for(["blur", "visibilitychange"])
+    cancel()
+  }
+}

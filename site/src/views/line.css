@@ -1,0 +1,40 @@
+.line {
+  --cell-width: clamp(2.1rem, 9.5cqw, 4.6rem);
+  display: flex;
+  flex-wrap: wrap;
+  place-content: center;
+  row-gap: 0.25rem;
+  min-height: clamp(8rem, 24cqw, 11.5rem);
+}
+
+.medium { --cell-width: clamp(1.5rem, 6.2cqw, 3.2rem) }
+.long { --cell-width: clamp(1.4rem, 4.4cqw, 2.2rem) }
+
+.word { display: flex; flex-wrap: wrap }
+.cells { display: flex }
+
+.character {
+  padding: 0 calc(var(--cell-width) * 0.06);
+  border-radius: 8px;
+  text-align: center;
+}
+
+.current { background: var(--highlight); box-shadow: 0 3px 0 var(--amber) }
+
+.print {
+  display: grid;
+  place-content: center;
+  height: calc(var(--cell-width) * 0.8);
+  font: calc(var(--cell-width) * 0.58) / 1 var(--font-heading);
+}
+
+.print small { font: calc(var(--cell-width) * 0.3) var(--font-sans); color: var(--pencil) }
+.done .print { color: var(--right) }
+.slipped .print { color: var(--wrong); text-decoration: underline dotted 2px }
+.guide { color: var(--guide) }
+.character:not(.current) .guide { opacity: 0.45 }
+.embossed { animation: emboss 160ms ease-out }
+
+@keyframes emboss {
+  from { scale: 0.8; opacity: 0.3 }
+}

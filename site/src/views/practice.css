@@ -1,0 +1,11 @@
+.practice { display: grid; gap: 0.8rem; align-content: start; container-type: inline-size }
+h2 { font-size: 1.5rem }
+.tip { color: var(--pencil); font-size: 0.95rem }
+
+.margin { display: flex; justify-content: space-between; align-items: center; gap: 1rem; height: 1.6rem }
+.margin p { white-space: nowrap }
+.previous { color: var(--right); font-family: var(--font-heading); animation: feed 400ms ease-out }
+
+@keyframes feed {
+  from { translate: 0 1.5rem; opacity: 0 }
+}

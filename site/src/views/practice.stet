@@ -1,0 +1,41 @@
+import ../rules/lesson { tip }
+import ../rules/round { Round }
+import ../state/drill
+import ./line { LineView }
+
+pub view Practice() {
+  round = drill.round
+
+  <div class="practice">
+    <hgroup>
+      <h2>{round.lesson.title}</h2>
+      <p class="tip">{tip(round.lesson)}</p>
+    </hgroup>
+    <section class="sheet">
+      <Margin round={round}/>
+      <LineView
+        attempt={round.attempt}
+        direction={round.direction}
+        is_guided={round.is_warming_up}
+      />
+    </section>
+  </div>
+}
+
+// The top of the paper says how far the round has got, and keeps the line that was just finished.
+view Margin(round: Round) {
+  <div class="margin">
+    <p class="eyebrow">
+      if round.is_warming_up {
+        "Warm-up"
+      } else {
+        "Line {round.finished.size + 1} of {round.length}"
+      }
+    </p>
+    if not round.previous.is_empty() {
+      <p class="previous" key={round.finished.size}>
+        "✓ {round.previous.map(outcome => outcome.glyph.symbol.print()).join("")}"
+      </p>
+    }
+  </div>
+}

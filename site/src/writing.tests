@@ -1,0 +1,57 @@
+import test_tabs { css, open_tab }
+import ./helpers { chord, done_count, drawn, printed, write }
+
+with test_tabs
+
+test "a chord is written only when its last key comes up" {
+  tab = open_tab("/")
+  write(tab, "abc")
+  for key in ["f", "j", "k"] { tab.key_down(key) }
+  tab.key_repeat("k")
+  for key in ["j", "f"] { tab.key_up(key) }
+  expect done_count(tab) == 3
+  tab.key_up("k")
+  expect done_count(tab) == 4
+  expect drawn(tab, ".character:nth-child(4) .embossed") == "145"
+}
+
+test "the warm-up shows its dots, and the words after it don't" {
+  tab = open_tab("/")
+  expect printed(tab) == "abcde" and drawn(tab, ".character:nth-child(5)") == "15"
+  write(tab, "abcde")
+  expect tab.texts(css(".margin p")) == ["Line 1 of 6", "✓ abcde"]
+  expect drawn(tab, ".line") == ""
+}
+
+test "a chord that's interrupted writes nothing, and doesn't spoil the next" {
+  tab = open_tab("/")
+  tab.key_down("f")
+  tab.key_down("l")
+  match each("escape", "another window", "another screen") {
+    "escape" => tab.press("escape")
+    "another window" => {
+      tab.hide()
+      tab.show()
+    }
+    else => {
+      tab.click("Cells and progress")
+      tab.click("Practice")
+    }
+  }
+
+  // The page never hears that L came up.
+  tab.key_repeat("f")
+  tab.key_up("f")
+  expect done_count(tab) == 0
+  chord(tab, "f")
+  expect done_count(tab) == 1
+}
+
+test "shortcuts, and keys on another screen, write nothing" {
+  tab = open_tab("/")
+  tab.press("ctrl+f")
+  tab.click("Cells and progress")
+  chord(tab, "f")
+  tab.click("Practice")
+  expect done_count(tab) == 0
+}
