@@ -43,3 +43,26 @@ h1, h2, h3, p, figure { margin: 0 }
 @media (prefers-reduced-motion: reduce) {
   * { animation: none !important; transition: none !important }
 }
+
+/* The machine under the paper, and its keys. */
+.machine {
+  position: relative;
+  padding: 1.1rem clamp(0.5rem, 2vw, 1.5rem) 0.7rem;
+  border-radius: 14px 14px 28px 28px;
+  background: linear-gradient(#ffffff14, #0000001f), var(--machine);
+  box-shadow: 0 -4px 10px -4px #0005, inset 0 2px 0 #fff2, 0 14px 24px -14px #0008;
+  user-select: none;
+  -webkit-user-select: none;
+}
+
+.key {
+  min-width: 0;
+  background: linear-gradient(#fffaf0, #e8dfcb);
+  color: #1c2f31;
+  box-shadow: 0 4px 0 #a89e87, 0 7px 8px #0005;
+  text-align: center;
+  cursor: pointer;
+  transition: translate 50ms, box-shadow 50ms;
+}
+
+.key.down { background: var(--amber); translate: 0 4px; box-shadow: 0 0 16px #f4b94277 }

@@ -55,3 +55,42 @@ test "shortcuts, and keys on another screen, write nothing" {
   tab.click("Practice")
   expect done_count(tab) == 0
 }
+
+test "the keys and the small cell show the chord so far" {
+  tab = open_tab("/")
+  expect tab.texts(css(".key")) == ["3 S", "2 D", "1 F", "Space", "4 J", "5 K", "6 L"]
+  for key in ["s", "l"] { tab.key_down(key) }
+  expect tab.texts(css(".key.down b")) == ["3", "6"] and drawn(tab, ".preview") == "36"
+}
+
+test "a mouse latches keys down until they're released together" {
+  tab = open_tab("/")
+  for target in ["Dot 1", "Dot 4", "Dot 4"] { tab.click(target) }
+  expect done_count(tab) == 0
+  tab.click("Release")
+  expect done_count(tab) == 1 and tab.is_visible("Space")
+}
+
+test "one key at a time works on the keyboard, and is remembered" {
+  tab = open_tab("/")
+  tab.press_in("One key at a time", "space")
+  tab.reload()
+  for key in ["f", "space", "f", "d"] { tab.press(key) }
+  expect done_count(tab) == 1
+  tab.press("space")
+  expect done_count(tab) == 2
+}
+
+test "fingers make a chord on a touch screen, unless the touch is interrupted" {
+  tab = open_tab("/")
+  tab.finger_down("Dot 1", 30.0, 50.0)
+  tab.cancel_touch()
+  expect done_count(tab) == 0
+  tab.tap("Dot 1")
+  tab.finger_down("Dot 1", 30.0, 50.0, finger: 1)
+  tab.finger_down("Dot 2", 30.0, 50.0, finger: 2)
+  tab.finger_up(finger: 1)
+  expect done_count(tab) == 1
+  tab.finger_up(finger: 2)
+  expect done_count(tab) == 2
+}

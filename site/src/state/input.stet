@@ -1,5 +1,5 @@
 // Decides what each key means, and sends finished chords where they belong.
-import ../rules/chord { Holder }
+import ../rules/chord { Holder, Key }
 import ../rules/lesson { Direction }
 import ./drill
 import ./keys
@@ -22,18 +22,59 @@ pub fn open(next: Screen) {
   @screen = next
 }
 
+// The desk and the whole page both send their keys here, so that chords work wherever the focus is.
 pub fn key_down(event: KeyEvent) {
+  event.stop_propagation()
+
   // A shortcut is the browser's, and some systems never report a key that comes up during one.
   if event.ctrl or event.meta or event.alt or event.key == "Escape" { return keys.cancel() }
 
   if @activity != Direction.writing { return }
-  key = keys.key_at(event.code) else return
-  event.prevent_default()
-  if not event.repeat { keys.press(:keyboard(key), key, event.time_stamp) }
+
+  // A control that has the focus keeps the keys that work it.
+  if event.key is " " | "Enter" and not event.target_is_self { return }
+  chord_key_down(event)
 }
+
+fn chord_key_down(event: KeyEvent) {
+  key = keys.key_at(event.code) else return
+  if not take_key(event) { return }
+
+  if keys.is_latching or keys.is_latched {
+    tap(key, event.time_stamp)
+  } else {
+    keys.press(:keyboard(key), key, event.time_stamp)
+  }
+}
+
+// Keeps a key from the browser. Returns false if it's only repeating because it's held down.
+fn take_key(event: KeyEvent) -> Bool {
+  event.prevent_default()
+  focus_desk()
+  not event.repeat
+}
+
+pub fn focus_desk() { Window.focus("desk") }
 
 pub fn key_up(event: KeyEvent) {
   if keys.key_at(event.code) is some(key) { release(:keyboard(key), event.time_stamp) }
+}
+
+pub fn pointer_down(key: Key, event: PointerEvent) {
+  if event.button != 0 { return }
+  focus_desk()
+
+  if event.touch and not keys.is_latching {
+    keys.press(:finger(event.id), key, event.time_stamp)
+  } else {
+    tap(key, event.time_stamp)
+  }
+}
+
+pub fn pointer_up(event: PointerEvent) { release(:finger(event.id), event.time_stamp) }
+
+fn tap(key: Key, now_ms: F64) {
+  if keys.tap(key, now_ms) is some(stroke) { drill.write(stroke) }
 }
 
 fn release(holder: Holder, now_ms: F64) {

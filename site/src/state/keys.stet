@@ -1,4 +1,5 @@
 // The six keys and the space bar, and the chord that's being made on them.
+import storage
 import ../rules/attempt { Stroke }
 import ../rules/cell { Dot, all_dots }
 import ../rules/chord { Chord, Holder, Key }
@@ -9,6 +10,13 @@ const heels_ms = 300.0
 pub var chord = Chord()
 var last_stroke_ms = 0.0
 var is_on_heels = false
+
+// Some keyboards can't report six keys at once, and a phone has no room for six fingers.
+var is_on_phone = Window.matches_media("(pointer: coarse) and (max-width: 600px)")
+live saved_latching = storage.slot("six-keys.latching", @is_on_phone)
+
+pub live is_latching = @saved_latching.value
+pub live is_latched = @chord.holders.has(:latch)
 
 pub table cap(dot: Dot) -> Str {
   1    => "F"
@@ -36,7 +44,24 @@ pub fn release(holder: Holder, now_ms: F64) -> Stroke? {
   Stroke { cell, is_on_heels: @is_on_heels }
 }
 
+// With one key at a time, a dot's key latches down, and the space bar releases them all.
+pub fn tap(key: Key, now_ms: F64) -> Stroke? {
+  if key is :dot(dot) {
+    @is_on_heels = false
+    @chord.toggle(dot)
+    return none
+  }
+
+  press(:latch, key, now_ms)
+  release(:latch, now_ms)
+}
+
 pub fn cancel() { @chord = Chord() }
+
+pub fn set_latching(is_on: Bool) {
+  cancel()
+  @saved_latching.set(is_on)
+}
 
 // A key that's let go in another window is never reported, and would hold the chord open for good.
 task cancel_when_away {

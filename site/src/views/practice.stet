@@ -1,7 +1,7 @@
 import ../rules/lesson { tip }
 import ../rules/round { Round }
 import ../state/drill
-import ./line { LineView }
+import ./desk { Desk }
 
 pub view Practice() {
   round = drill.round
@@ -11,14 +11,9 @@ pub view Practice() {
       <h2>{round.lesson.title}</h2>
       <p class="tip">{tip(round.lesson)}</p>
     </hgroup>
-    <section class="sheet">
+    <Desk attempt={round.attempt} direction={round.direction} is_guided={round.is_warming_up}>
       <Margin round={round}/>
-      <LineView
-        attempt={round.attempt}
-        direction={round.direction}
-        is_guided={round.is_warming_up}
-      />
-    </section>
+    </Desk>
   </div>
 }
 

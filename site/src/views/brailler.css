@@ -1,0 +1,35 @@
+.keys { display: flex; justify-content: center; align-items: end; gap: 1.2cqw; touch-action: none }
+
+.dot {
+  display: grid;
+  align-content: space-between;
+  justify-items: center;
+  flex: 0 1 4.3rem;
+  height: 6.6rem;
+  padding: 1rem 0 0.8rem;
+  border-radius: 2.2rem 2.2rem 1.3rem 1.3rem;
+}
+
+/* The middle fingers are the longest. */
+.dot:nth-child(2), .dot:nth-child(6) { margin-bottom: 0.6rem }
+
+.dot b { font: 1.7rem/1 var(--font-heading) }
+.dot span { font-size: 0.85rem; font-weight: 600; opacity: 0.75 }
+
+.middle { display: grid; justify-items: center; gap: 0.6rem; flex: 0 1 9rem }
+.preview { --cell-width: 2.6rem; --faint: #fff3; color: var(--amber); background: #0004; border-radius: 8px }
+.bar { width: 100%; height: 2.6rem; border-radius: 1.3rem; font-size: 0.9rem; font-weight: 600 }
+.bar.ready { background: var(--amber) }
+label { margin: 0.9rem auto 0; width: fit-content; color: #dcebe9; font-size: 0.85rem; --primary: #c98a10 }
+
+@media (pointer: coarse) {
+  .dot span { display: none }
+}
+
+@container (max-width: 520px) {
+  .keys { flex-wrap: wrap; row-gap: 0.9rem }
+  .dot { flex: 1 1 0; height: 5rem }
+  .dot:nth-child(3) { margin-right: 0.7rem }
+  .middle { order: 1; flex: 0 0 75%; display: flex; align-items: center }
+  .preview { --cell-width: 1.9rem }
+}

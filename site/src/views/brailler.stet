@@ -1,0 +1,67 @@
+// The six keys, laid out as they are on a brailler. They light up, and can be touched or clicked.
+import ../rules/cell { Dot }
+import ../rules/chord { Key }
+import ../state/input
+import ../state/keys
+import ./drawn_cell { DrawnCell }
+
+pub view Brailler() {
+  <div class="machine">
+    <div class="keys">
+      for dot in reverse 1..=3 { <DotKey dot={dot}/> }
+      <div class="middle">
+        <DrawnCell cell={keys.chord.dots} class="preview"/>
+        <KeyButton
+          which={:space}
+          class="bar"
+          class.ready={keys.is_latched}
+          class.down={keys.chord.holders.has(:keyboard(:space))}
+        >
+          if keys.is_latched { "Release" } else { "Space" }
+        </KeyButton>
+      </div>
+      for dot in 4..=6 { <DotKey dot={dot}/> }
+    </div>
+    <label>
+      <input
+        type="checkbox"
+        role="switch"
+        checked={keys.is_latching}
+        on.change={keys.set_latching(checked)}
+      />
+      "One key at a time"
+    </label>
+  </div>
+}
+
+view DotKey(dot: Dot) {
+  is_down = keys.chord.dots.has(dot)
+
+  <KeyButton
+    which={:dot(dot)}
+    class="dot"
+    class.down={is_down}
+    aria-label="Dot {dot}"
+    aria-pressed={is_down}
+  >
+    <b>"{dot}"</b>
+    <span>{keys.cap(dot)}</span>
+  </KeyButton>
+}
+
+// These buttons stand for keys that the keyboard already has, so they never take the focus.
+view KeyButton(which: Key, children: view(), ...button) {
+  <button
+    type="button"
+    class="plain key"
+    tabindex="-1"
+    on.mousedown.prevent={}
+    on.contextmenu.prevent={}
+    on.pointerdown={input.pointer_down(which, event)}
+    on.pointerup={input.pointer_up(event)}
+    on.pointercancel={keys.cancel()}
+    ...
+  >
+    children()
+  </button>
+}

@@ -1,0 +1,17 @@
+// The paper in the machine, which is where every line is written or read.
+import ../rules/attempt { Attempt }
+import ../rules/lesson { Direction }
+import ../state/input
+import ./brailler { Brailler }
+import ./line { LineView }
+
+// The children go at the top of the paper.
+pub view Desk(attempt: Attempt, direction: Direction, is_guided: Bool = false, children: view()) {
+  <section id="desk" aria-label="Desk" tabindex="-1" on.keydown={input.key_down(event)}>
+    <div class="sheet">
+      children()
+      <LineView attempt={attempt} direction={direction} is_guided={is_guided}/>
+    </div>
+    <Brailler/>
+  </section>
+}
