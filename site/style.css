@@ -22,7 +22,8 @@
   --highlight: light-dark(#fdf0cc, #463e27);
 }
 
-body { background: var(--table) }
+html, body { background: var(--table) }
+h2 { font-family: var(--font-heading) }
 h1, h2, h3, p, figure { margin: 0 }
 
 .sheet {

@@ -31,3 +31,5 @@ pub fn write(tab: BrowserTab, word: Str) {
 pub fn printed(tab: BrowserTab) -> Text { tab.texts(css(".line .print")).join("") }
 
 pub fn done_count(tab: BrowserTab) -> Int { tab.count(css(".line .done")) }
+
+pub fn coach_says(tab: BrowserTab) -> List<Text> { tab.texts(css(".coach h3, .coach p")) }

@@ -21,6 +21,7 @@ pub type Attempt {
   pub readonly has_sign: Bool = false,
   pub readonly is_shown: Bool = false,
   pub readonly latest_slip: Slip? = none,
+  pub readonly latest_answer: Symbol? = none,
   slips: List<Slip> = [],
 }
 
@@ -76,6 +77,7 @@ pub fn Attempt.answer(edit self, symbol: Symbol) -> Outcome? {
   glyph = try @current()
   if symbol == glyph.symbol { return @finish(glyph) }
   @note(mistake.in_reading(glyph, symbol))
+  @latest_answer = symbol
   none
 }
 

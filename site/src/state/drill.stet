@@ -20,6 +20,8 @@ pub fn write(stroke: Stroke) {
   if @round.attempt.write(stroke) is some(outcome) { settle(outcome) }
 }
 
+pub fn show_hint() { @round.attempt.show() }
+
 fn settle(outcome: Outcome) {
   (lesson, direction) = (@round.lesson, @round.direction)
   if not @round.is_warming_up { @saved.change(it => it.record(lesson, outcome)) }

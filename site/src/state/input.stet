@@ -33,7 +33,17 @@ pub fn key_down(event: KeyEvent) {
 
   // A control that has the focus keeps the keys that work it.
   if event.key is " " | "Enter" and not event.target_is_self { return }
-  chord_key_down(event)
+
+  if event.key == "Enter" {
+    if take_key(event) { show_hint() }
+  } else {
+    chord_key_down(event)
+  }
+}
+
+pub fn show_hint() {
+  drill.show_hint()
+  focus_desk()
 }
 
 fn chord_key_down(event: KeyEvent) {

@@ -13,6 +13,7 @@
 /* The middle fingers are the longest. */
 .dot:nth-child(2), .dot:nth-child(6) { margin-bottom: 0.6rem }
 
+.ringed { outline: 3px solid var(--amber); outline-offset: 2px }
 .dot b { font: 1.7rem/1 var(--font-heading) }
 .dot span { font-size: 0.85rem; font-weight: 600; opacity: 0.75 }
 

@@ -1,14 +1,15 @@
 // The six keys, laid out as they are on a brailler. They light up, and can be touched or clicked.
-import ../rules/cell { Dot }
+import ../rules/cell { Cell, Dot }
 import ../rules/chord { Key }
 import ../state/input
 import ../state/keys
 import ./drawn_cell { DrawnCell }
 
-pub view Brailler() {
+// The keys for the `guide` cell are ringed.
+pub view Brailler(guide: Cell?) {
   <div class="machine">
     <div class="keys">
-      for dot in reverse 1..=3 { <DotKey dot={dot}/> }
+      for dot in reverse 1..=3 { <DotKey dot={dot} guide={guide}/> }
       <div class="middle">
         <DrawnCell cell={keys.chord.dots} class="preview"/>
         <KeyButton
@@ -20,7 +21,7 @@ pub view Brailler() {
           if keys.is_latched { "Release" } else { "Space" }
         </KeyButton>
       </div>
-      for dot in 4..=6 { <DotKey dot={dot}/> }
+      for dot in 4..=6 { <DotKey dot={dot} guide={guide}/> }
     </div>
     <label>
       <input
@@ -34,13 +35,14 @@ pub view Brailler() {
   </div>
 }
 
-view DotKey(dot: Dot) {
+view DotKey(dot: Dot, guide: Cell?) {
   is_down = keys.chord.dots.has(dot)
 
   <KeyButton
     which={:dot(dot)}
     class="dot"
     class.down={is_down}
+    class.ringed={guide?.has(dot) == true}
     aria-label="Dot {dot}"
     aria-pressed={is_down}
   >

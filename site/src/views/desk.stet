@@ -3,15 +3,19 @@ import ../rules/attempt { Attempt }
 import ../rules/lesson { Direction }
 import ../state/input
 import ./brailler { Brailler }
+import ./coach { Coach }
 import ./line { LineView }
 
 // The children go at the top of the paper.
 pub view Desk(attempt: Attempt, direction: Direction, is_guided: Bool = false, children: view()) {
+  is_shown = is_guided or attempt.is_shown
+
   <section id="desk" aria-label="Desk" tabindex="-1" on.keydown={input.key_down(event)}>
     <div class="sheet">
       children()
       <LineView attempt={attempt} direction={direction} is_guided={is_guided}/>
+      <Coach attempt={attempt} direction={direction} is_shown={is_shown}/>
     </div>
-    <Brailler/>
+    <Brailler guide={if is_shown { attempt.wanted() } else { none }}/>
   </section>
 }

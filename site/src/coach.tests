@@ -1,0 +1,84 @@
+import test_tabs { BrowserTab, css, open_tab }
+import ./helpers { chord, coach_says, done_count, drawn, printed, write }
+
+with test_tabs
+
+fn open_at_d() -> BrowserTab {
+  tab = open_tab("/")
+  write(tab, "abc")
+  tab
+}
+
+test "each kind of wrong chord is named, explained and drawn" {
+  tab = open_at_d()
+  for (keys, dots, title, advice) in [
+    (
+      "fdj",
+      "124",
+      "Mirror image",
+      "You wrote “f” in place of “d”. The left and right columns have changed places.",
+    ),
+    (
+      "djk",
+      "245",
+      "Upside down",
+      "You wrote “j” in place of “d”. It's the same shape, turned top to bottom.",
+    ),
+    (
+      "dkl",
+      "256",
+      "Row shift",
+      "You wrote the period in place of “d”. It's the same shape, but yours is one row too low.",
+    ),
+    ("fj", "14", "Incomplete cell", "You left out dot 5. For “d”, press dots 1-4-5."),
+    ("fsjk", "1345", "Extra dots", "You added dot 3. For “d”, press just dots 1-4-5."),
+    (
+      "fdjl",
+      "1246",
+      "Different cell",
+      "You wrote dots 1-2-4-6 in place of “d”. Look for dots 1-4-5.",
+    ),
+  ] {
+    chord(tab, keys)
+    expect coach_says(tab) == [title, advice] and done_count(tab) == 3
+    expect drawn(tab, ".wanted") == "145" and drawn(tab, ".given") == dots
+  }
+
+  chord(tab, "fjk")
+  expect coach_says(tab)[0] == "For “e”, press dots 1-5 F K"
+  expect tab.texts(css(".ringed b")) == ["1", "5"]
+}
+
+test "a finger that lands just after the others lift is late" {
+  tab = open_at_d()
+  chord(tab, "fj", pause: 80ms)
+  chord(tab, "k")
+  expect coach_says(tab)[0] == "Late finger" and done_count(tab) == 3
+  expect tab.texts(css(".given .marked")) == ["5"]
+}
+
+test "the same finger after a pause is another try" {
+  tab = open_at_d()
+  chord(tab, "fj", pause: 400ms)
+  chord(tab, "k")
+  expect coach_says(tab)[1] == "You left out dots 1-4. For “d”, press dots 1-4-5."
+}
+
+test "a hint shows one character" {
+  tab = open_tab("/")
+  write(tab, "abcde")
+  if each(true, false) { tab.click("Show me") } else { tab.press("enter") }
+  expect tab.count(css(".line .cell.guide")) == 1
+  write(tab, printed(tab)[..1])
+  expect tab.count(css(".line .cell.guide")) == 0
+}
+
+test "a space after a finished word isn't a mistake, but one inside a word is" {
+  tab = open_tab("/")
+  write(tab, "abcd")
+  tab.press("space")
+  expect coach_says(tab) == ["Spacing", "There's no space here."]
+  write(tab, "e")
+  tab.press("space")
+  expect not tab.is_visible("Spacing")
+}

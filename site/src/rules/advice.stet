@@ -1,0 +1,64 @@
+// What the coach says about a mistake.
+import ./braille { Glyph }
+import ./cell { Cell, blank }
+import ./mistake { Slip }
+import ./symbol { Symbol }
+import ./wording { cell_name, dot_list, symbol_name }
+
+pub fn for_writing(slip: Slip, glyph: Glyph) -> Text {
+  in_number = glyph.symbol is :digit(_)
+  (wanted, given) = (cell_name(slip.wanted, in_number), cell_name(slip.given, in_number))
+  missing = dot_list(slip.wanted.minus(slip.given))
+
+  match slip.kind {
+    :incomplete => "You left out {missing}. For {wanted}, press {dot_list(slip.wanted)}."
+    :late_finger => "You had the right dots, but {missing} landed after the rest had lifted. Keep each key down until all your fingers have arrived."
+    :extra_dots => "You added {dot_list(slip.given.minus(slip.wanted))}. For {wanted}, press just {dot_list(slip.wanted)}."
+    :no_number_sign | :no_capital_sign | :no_letter_sign => {
+      misread = cell_name(slip.given, in_number: slip.kind == :no_letter_sign)
+      "Without {wanted}, that reads as {misread} and not {symbol_name(glyph.symbol)}. Write {dot_list(slip.wanted)} first."
+    }
+    :needless_sign =>
+      "There's no call for {given} here. For {wanted}, press {dot_list(slip.wanted)}."
+    :spacing => about_spacing(slip)
+    else => "You wrote {given} in place of {wanted}. {about_shapes(slip)}"
+  }
+}
+
+pub fn for_reading(slip: Slip, glyph: Glyph, answer: Symbol) -> Text {
+  reason: Text = match slip.kind {
+    :incomplete => "You overlooked {dot_list(slip.wanted.minus(slip.given))}."
+    :extra_dots => "It doesn't have {dot_list(slip.given.minus(slip.wanted))}."
+    :no_number_sign => "After a number sign, a to j are digits until the number ends."
+    :no_capital_sign => "The dot 6 before it is the capital sign."
+    :no_letter_sign => "The dots 5-6 before it are the letter sign, which ends a number."
+    :needless_sign => "That would take {cell_name(slip.given)} before it."
+    :spacing => about_spacing(slip)
+    else => about_shapes(slip)
+  }
+
+  "This is {symbol_name(glyph.symbol)}, not {symbol_name(answer)}. {reason}"
+}
+
+fn about_spacing(slip: Slip) -> Text {
+  if slip.wanted == blank {
+    "An empty cell goes between words, so press the space bar."
+  } else {
+    "There's no space here."
+  }
+}
+
+fn about_shapes(slip: Slip) -> Text {
+  match slip.kind {
+    :mirror => "The left and right columns have changed places."
+    :upside_down => "It's the same shape, turned top to bottom."
+    :row_shift => "It's the same shape, but yours is {distance(slip.wanted, slip.given)}."
+    else => "Look for {dot_list(slip.wanted)}."
+  }
+}
+
+fn distance(wanted: Cell, given: Cell) -> Text {
+  rows = wanted.rows_to(given) else panic("not a row shift")
+  count = if rows.abs() == 1 { "one row" } else { "two rows" }
+  if rows > 0 { "{count} too low" } else { "{count} too high" }
+}

@@ -1,0 +1,73 @@
+// Under the line, the coach explains the last mistake, or else says what to do.
+import ../rules/advice
+import ../rules/attempt { Attempt }
+import ../rules/braille { Glyph }
+import ../rules/cell { Cell, blank }
+import ../rules/lesson { Direction }
+import ../rules/mistake { Slip }
+import ../rules/symbol { Symbol }
+import ../rules/wording { cell_name, dot_list, symbol_name }
+import ../state/input
+import ../state/keys
+import ./comparison { Comparison }
+
+pub view Coach(attempt: Attempt, direction: Direction, is_shown: Bool) {
+  glyph = attempt.current() else return
+  wanted = attempt.wanted() else return
+
+  <div class="coach" class.correcting={attempt.latest_slip is not none}>
+    <div class="speech" role="status">
+      if attempt.latest_slip is some(slip) {
+        <Correction slip={slip} glyph={glyph} answer={attempt.latest_answer}/>
+      } else if direction == :writing {
+        <WritingHelp glyph={glyph} wanted={wanted} is_shown={is_shown}/>
+      } else if is_shown {
+        <hgroup>
+          <h3>"This is {symbol_name(glyph.symbol)}"</h3>
+          <p>"Look at its shape, and type it to go on."</p>
+        </hgroup>
+      } else {
+        <p>"Type what the highlighted braille says."</p>
+      }
+    </div>
+    if not is_shown and attempt.latest_slip is none {
+      <button class="small" aria-label="Show me" on.click={input.show_hint()}>
+        "Show me" <kbd class="wide-only">"Enter"</kbd>
+      </button>
+    }
+  </div>
+}
+
+view Correction(slip: Slip, glyph: Glyph, answer: Symbol?) {
+  <Comparison slip={slip}/>
+  <hgroup>
+    <h3>{slip.kind.title}</h3>
+    <p>
+      match answer {
+        some(symbol) => "{advice.for_reading(slip, glyph, symbol)}"
+        none => "{advice.for_writing(slip, glyph)}"
+      }
+    </p>
+  </hgroup>
+}
+
+view WritingHelp(glyph: Glyph, wanted: Cell, is_shown: Bool) {
+  <hgroup>
+    if is_shown and wanted != blank {
+      <h3>
+        "For {cell_name(wanted, glyph.symbol is :digit(_))}, press {dot_list(wanted)}"
+        for dot in reverse wanted.dots() if dot <= 3 { " " <kbd>{keys.cap(dot)}</kbd> }
+        for dot in wanted.dots() if dot > 3 { " " <kbd>{keys.cap(dot)}</kbd> }
+      </h3>
+    }
+    <p>
+      if wanted == blank {
+        "Press the space bar."
+      } else if keys.is_latching or keys.is_latched {
+        "Latch each dot's key down, and then press Release, which is the space bar."
+      } else {
+        "Rest your fingers on S D F and J K L. Press a cell's keys together, and let them all go to write it."
+      }
+    </p>
+  </hgroup>
+}
