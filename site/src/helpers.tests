@@ -19,12 +19,66 @@ pub fn chord(tab: BrowserTab, keys: Str, pause: Duration = 1s) {
   wait(pause)
 }
 
-// These are worked out by hand, and share nothing with the page's own tables.
-const letter_keys = "f fd fj fjk fk fdj fdjk fdk dj djk"
+// These are written out by hand, and share nothing with the page's own tables.
+const characters = "abcdefghijklmnopqrstuvwxyz.,!?':-"
+const digits = "1234567890"
 
-// Writes small letters from a to j.
-pub fn write(tab: BrowserTab, word: Str) {
-  for letter in word.bytes { chord(tab, letter_keys.split(' ').list()[letter - 'a']) }
+const patterns: List<Text> = [
+  "1", "12", "14", "145", "15", "124", "1245", "125", "24", "245", "13", "123", "134", "1345",
+  "135", "1234", "12345", "1235", "234", "2345", "136", "1236", "2456", "1346", "13456", "1356",
+  "256", "2", "235", "236", "3", "25", "36",
+]
+
+fn chord_dots(tab: BrowserTab, dots: Str) {
+  chord(tab, dots.bytes.map(dot => "{Char("fdsjkl"[dot - '1'])}").join(""))
+}
+
+// Chords the text as someone who knows braille would, signs and all.
+pub fn write(tab: BrowserTab, text: Str) {
+  var in_number = false
+  for i, byte in text.lower_ascii().bytes {
+    place = digits.bytes.find(byte) else characters.bytes.find(byte) else -1
+    if byte != text[i] { chord_dots(tab, "6") }
+    if byte.is_digit() and not in_number { chord_dots(tab, "3456") }
+    if in_number and text[i] is 'a'..='j' { chord_dots(tab, "56") }
+    if byte == ' ' { tab.press("space") } else { chord_dots(tab, patterns[place]) }
+    in_number = byte.is_digit()
+  }
+}
+
+// Reads the line from its drawn cells, as someone who knows braille would.
+pub fn read_line(tab: BrowserTab) -> Text {
+  var text = "", is_capital = false, in_number = false
+  for dots in drawn_line(tab) {
+    place = patterns.find(dots) else {
+      if dots == "" { text.add(" ") }
+      (is_capital, in_number) = (dots == "6", dots == "3456")
+      continue
+    }
+
+    in_number = in_number and place < 10
+    print = (if in_number { digits } else { characters })[place..place + 1]
+    if is_capital { text.add(print.upper_ascii()) } else { text.add(print) }
+    is_capital = false
+  }
+
+  text
+}
+
+fn drawn_line(tab: BrowserTab) -> List<Text> {
+  glyphs = children(tab, ".line").flat_map(word => children(tab, word))
+  glyphs.flat_map(glyph => children(tab, "{glyph} .cells")).map(cell => drawn(tab, cell))
+}
+
+// A selector for each child of an element.
+pub fn children(tab: BrowserTab, parent: Str) -> List<Text> {
+  List.filled_by(tab.count(css("{parent} > *")), i => "{parent} > :nth-child({i + 1})")
+}
+
+pub fn type_keys(tab: BrowserTab, text: Str) {
+  for char in text.chars {
+    tab.press(if char == ' ' { "space" } else { "{char}" })
+  }
 }
 
 // The print that's on the line, without its spaces.

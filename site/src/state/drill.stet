@@ -2,8 +2,10 @@
 import storage
 import ../rules/attempt { Outcome, Stroke }
 import ../rules/cell { blank }
+import ../rules/lesson { Direction, Lesson }
 import ../rules/progress { Progress }
 import ../rules/round { Round }
+import ../rules/symbol { Symbol }
 
 live saved = storage.slot("six-keys.progress", Progress {})
 pub live progress = @saved.value
@@ -12,12 +14,21 @@ pub var round = Round(:a_to_e, :writing, @progress, roll())
 
 fn roll() -> Size { Random.below(1_000_000) }
 
+pub fn start(lesson: Lesson, direction: Direction) {
+  @round = Round(lesson, direction, @progress, roll())
+}
+
 // People end a word with a space out of habit, and by then the next line has begun.
 live ignores_space = @round.attempt.done.is_empty()
 
 pub fn write(stroke: Stroke) {
   if stroke.cell == blank and @ignores_space { return }
   if @round.attempt.write(stroke) is some(outcome) { settle(outcome) }
+}
+
+pub fn answer(symbol: Symbol) {
+  if symbol == :space and @ignores_space { return }
+  if @round.attempt.answer(symbol) is some(outcome) { settle(outcome) }
 }
 
 pub fn show_hint() { @round.attempt.show() }

@@ -1,6 +1,7 @@
 // Decides what each key means, and sends finished chords where they belong.
 import ../rules/chord { Holder, Key }
-import ../rules/lesson { Direction }
+import ../rules/lesson { Direction, Lesson }
+import ../rules/symbol { Symbol }
 import ./drill
 import ./keys
 
@@ -22,6 +23,16 @@ pub fn open(next: Screen) {
   @screen = next
 }
 
+pub fn start(lesson: Lesson, direction: Direction) {
+  open(:practice)
+  drill.start(lesson, direction)
+  focus_desk()
+}
+
+pub fn turn(direction: Direction) {
+  if direction != drill.round.direction { start(drill.round.lesson, direction) }
+}
+
 // The desk and the whole page both send their keys here, so that chords work wherever the focus is.
 pub fn key_down(event: KeyEvent) {
   event.stop_propagation()
@@ -29,15 +40,17 @@ pub fn key_down(event: KeyEvent) {
   // A shortcut is the browser's, and some systems never report a key that comes up during one.
   if event.ctrl or event.meta or event.alt or event.key == "Escape" { return keys.cancel() }
 
-  if @activity != Direction.writing { return }
+  direction = @activity else return
 
   // A control that has the focus keeps the keys that work it.
   if event.key is " " | "Enter" and not event.target_is_self { return }
 
   if event.key == "Enter" {
     if take_key(event) { show_hint() }
-  } else {
+  } else if direction == :writing {
     chord_key_down(event)
+  } else if Symbol.from_print(event.key) is some(symbol) {
+    if take_key(event) { drill.answer(symbol) }
   }
 }
 

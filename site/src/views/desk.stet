@@ -1,13 +1,20 @@
 // The paper in the machine, which is where every line is written or read.
 import ../rules/attempt { Attempt }
-import ../rules/lesson { Direction }
+import ../rules/lesson { Direction, Lesson }
 import ../state/input
 import ./brailler { Brailler }
 import ./coach { Coach }
 import ./line { LineView }
+import ./print_keys { PrintKeys }
 
 // The children go at the top of the paper.
-pub view Desk(attempt: Attempt, direction: Direction, is_guided: Bool = false, children: view()) {
+pub view Desk(
+  attempt: Attempt,
+  lesson: Lesson,
+  direction: Direction,
+  is_guided: Bool = false,
+  children: view(),
+) {
   is_shown = is_guided or attempt.is_shown
 
   <section id="desk" aria-label="Desk" tabindex="-1" on.keydown={input.key_down(event)}>
@@ -16,6 +23,9 @@ pub view Desk(attempt: Attempt, direction: Direction, is_guided: Bool = false, c
       <LineView attempt={attempt} direction={direction} is_guided={is_guided}/>
       <Coach attempt={attempt} direction={direction} is_shown={is_shown}/>
     </div>
-    <Brailler guide={if is_shown { attempt.wanted() } else { none }}/>
+    match direction {
+      :writing => <Brailler guide={if is_shown { attempt.wanted() } else { none }}/>
+      :reading => <PrintKeys lesson={lesson}/>
+    }
   </section>
 }

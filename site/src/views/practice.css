@@ -1,6 +1,7 @@
 .practice { display: grid; gap: 0.8rem; align-content: start; container-type: inline-size }
 h2 { font-size: 1.5rem }
-.tip { color: var(--pencil); font-size: 0.95rem }
+header { display: grid; grid-template-columns: 1fr auto; align-items: center; gap: 0.2rem 1rem }
+.tip { grid-column: 1 / -1; color: var(--pencil); font-size: 0.95rem }
 
 .margin { display: flex; justify-content: space-between; align-items: center; gap: 1rem; height: 1.6rem }
 .margin p { white-space: nowrap }

@@ -1,17 +1,30 @@
-import ../rules/lesson { tip }
+import ../rules/lesson { Direction, tip }
 import ../rules/round { Round }
 import ../state/drill
+import ../state/input
 import ./desk { Desk }
 
 pub view Practice() {
   round = drill.round
 
   <div class="practice">
-    <hgroup>
+    <header>
       <h2>{round.lesson.title}</h2>
+      <div class="segmented" role="group" aria-label="Direction">
+        for direction in Direction.all {
+          <button aria-pressed={direction == round.direction} on.click={input.turn(direction)}>
+            {direction.title}
+          </button>
+        }
+      </div>
       <p class="tip">{tip(round.lesson)}</p>
-    </hgroup>
-    <Desk attempt={round.attempt} direction={round.direction} is_guided={round.is_warming_up}>
+    </header>
+    <Desk
+      lesson={round.lesson}
+      attempt={round.attempt}
+      direction={round.direction}
+      is_guided={round.is_warming_up}
+    >
       <Margin round={round}/>
     </Desk>
   </div>
