@@ -3,3 +3,9 @@ header { display: flex; flex-wrap: wrap; align-items: center; gap: 0.4rem 0.7rem
 h1 { font-size: 1.35rem; margin-right: auto }
 h1 span { font-weight: 400; color: var(--pencil) }
 .logo { --cell-width: 1.6rem; color: var(--amber); background: var(--machine); border-radius: 6px }
+
+.course { display: grid; grid-template-columns: 14.5rem minmax(0, 1fr); gap: 0.6rem 2.2rem }
+
+@media (max-width: 900px) {
+  .course { grid-template-columns: minmax(0, 1fr) }
+}

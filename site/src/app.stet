@@ -1,9 +1,11 @@
 import site
 import widgets/tabs
+import widgets/tooltips
 import ./rules/cell { Cell }
 import ./state/input { Screen }
 import ./views/chart { Chart }
 import ./views/drawn_cell { DrawnCell }
+import ./views/lesson_list { LessonList }
 import ./views/practice { Practice }
 
 const config = site.Config { base: "./" }
@@ -26,10 +28,11 @@ view Page() {
     <main>
       <tabs.Panel id="screens">
         match input.screen {
-          :practice => <Practice/>
+          :practice => <div class="course"><LessonList/><Practice/></div>
           :progress => <Chart/>
         }
       </tabs.Panel>
     </main>
+    <tooltips.Tooltips/>
   </div>
 }

@@ -87,3 +87,5 @@ pub fn printed(tab: BrowserTab) -> Text { tab.texts(css(".line .print")).join(""
 pub fn done_count(tab: BrowserTab) -> Int { tab.count(css(".line .done")) }
 
 pub fn coach_says(tab: BrowserTab) -> List<Text> { tab.texts(css(".coach h3, .coach p")) }
+
+pub fn choose_lesson(tab: BrowserTab, title: Str) { tab.click(css("nav button", showing: title)) }

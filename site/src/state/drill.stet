@@ -1,4 +1,5 @@
 // The round that's being practiced, and the progress that it adds to.
+import json { Json }
 import storage
 import ../rules/attempt { Outcome, Stroke }
 import ../rules/cell { blank }
@@ -7,14 +8,18 @@ import ../rules/progress { Progress }
 import ../rules/round { Round }
 import ../rules/symbol { Symbol }
 
+data Bookmark is Json { lesson: Lesson = :a_to_e, direction: Direction = :writing }
+
+live bookmark = storage.slot("six-keys.bookmark", Bookmark {})
 live saved = storage.slot("six-keys.progress", Progress {})
 pub live progress = @saved.value
 
-pub var round = Round(:a_to_e, :writing, @progress, roll())
+pub var round = Round(@bookmark.value.lesson, @bookmark.value.direction, @progress, roll())
 
 fn roll() -> Size { Random.below(1_000_000) }
 
 pub fn start(lesson: Lesson, direction: Direction) {
+  @bookmark.set(Bookmark { lesson, direction })
   @round = Round(lesson, direction, @progress, roll())
 }
 

@@ -1,0 +1,57 @@
+import test_tabs { css, open_tab }
+import ./helpers { choose_lesson, chord, coach_says, done_count, printed, type_keys, write }
+
+with test_tabs
+
+test "a digit isn't taken without its number sign, and one sign is enough" {
+  tab = open_tab("/")
+  choose_lesson(tab, "Numbers")
+  chord(tab, "f")
+  expect coach_says(tab) == [
+    "Forgotten number sign",
+    "Without the number sign, that reads as “a” and not “1”. Write dots 3-4-5-6 first.",
+  ]
+  expect done_count(tab) == 0
+  for keys in ["sjkl", "f", "sjkl"] { chord(tab, keys) }
+  expect coach_says(tab)
+    == ["A sign too many", "There's no call for the number sign here. For “2”, press dots 1-2."]
+  expect done_count(tab) == 1
+}
+
+test "a capital isn't taken without its sign, and the paper doesn't give that away" {
+  tab = open_tab("/")
+  choose_lesson(tab, "Capitals")
+  chord(tab, "fjk")
+  expect coach_says(tab)[0] == "Forgotten capital sign" and done_count(tab) == 0
+  write(tab, "Dad")
+  expect tab.count(css(".line .cell")) == tab.count(css(".line .character"))
+}
+
+test "signs count in reading too, and the Shift key lasts for one letter" {
+  tab = open_tab("/")
+  tab.click("Read")
+  choose_lesson(tab, "Numbers")
+  type_keys(tab, "1b")
+  expect coach_says(tab)[0] == "Forgotten number sign"
+  choose_lesson(tab, "Capitals")
+  type_keys(tab, "d")
+  expect coach_says(tab)[0] == "Forgotten capital sign"
+  for key in ["Shift", "D", "a"] { tab.click(css(".key", text: key)) }
+  expect done_count(tab) == 2
+}
+
+test "a chord doesn't carry over into another lesson" {
+  tab = open_tab("/")
+  tab.key_down("l")
+  choose_lesson(tab, "Capitals")
+  tab.key_up("l")
+  expect coach_says(tab)[0] == "For the capital sign, press dot 6 L"
+}
+
+test "the page opens where it was left" {
+  tab = open_tab("/")
+  choose_lesson(tab, "Letters k to o")
+  tab.click("Read")
+  tab.reload()
+  expect printed(tab) == "klmno" and tab.attribute("Read", "aria-pressed") == "true"
+}
