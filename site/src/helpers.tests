@@ -81,8 +81,11 @@ pub fn type_keys(tab: BrowserTab, text: Str) {
   }
 }
 
-// The print that's on the line, without its spaces.
-pub fn printed(tab: BrowserTab) -> Text { tab.texts(css(".line .print")).join("") }
+// The print that's on the line.
+pub fn printed(tab: BrowserTab) -> Text {
+  words = children(tab, ".line").map(word => tab.texts(css("{word} .print")).join(""))
+  words.join(" ")
+}
 
 pub fn done_count(tab: BrowserTab) -> Int { tab.count(css(".line .done")) }
 

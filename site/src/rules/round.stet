@@ -4,7 +4,7 @@ import ./attempt { Attempt, Outcome }
 import ./choice { choose }
 import ./lesson { Direction, Lesson, Line }
 import ./mistake { Slip }
-import ./progress { Progress }
+import ./progress { Progress, pass_percent }
 
 pub type Round {
   pub readonly lesson: Lesson,
@@ -76,4 +76,16 @@ pub fn Score.percent(self) -> Int {
 pub fn Round.score(self) -> Score {
   outcomes = @finished.flat_map(line => line)
   Score { clean: outcomes.count(outcome => outcome.is_clean()), total: outcomes.size }
+}
+
+// What to practice after this round, or none at the end of the course.
+pub fn Round.next_step(self, progress: Progress) -> (Lesson, Direction)? {
+  if @score().percent() < pass_percent { return (@lesson, @direction) }
+  for direction in Direction.all {
+    if direction != @direction and not progress.has_passed(@lesson, direction) {
+      return (@lesson, direction)
+    }
+  }
+
+  (try @lesson.next(), Direction.writing)
 }

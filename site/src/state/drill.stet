@@ -16,6 +16,12 @@ pub live progress = @saved.value
 
 pub var round = Round(@bookmark.value.lesson, @bookmark.value.direction, @progress, roll())
 
+pub live next_step: (Lesson, Direction)? = if @round.is_review {
+  (@bookmark.value.lesson, @bookmark.value.direction)
+} else {
+  @round.next_step(@progress)
+}
+
 fn roll() -> Size { Random.below(1_000_000) }
 
 pub fn start(lesson: Lesson, direction: Direction) {

@@ -29,6 +29,14 @@ pub fn start(lesson: Lesson, direction: Direction) {
   focus_desk()
 }
 
+pub fn go_on() {
+  if drill.next_step is some((lesson, direction)) {
+    start(lesson, direction)
+  } else {
+    open(:progress)
+  }
+}
+
 pub fn turn(direction: Direction) {
   if direction != drill.round.direction { start(drill.round.lesson, direction) }
 }

@@ -3,6 +3,7 @@ import ../rules/round { Round }
 import ../state/drill
 import ../state/input
 import ./desk { Desk }
+import ./summary { Summary }
 
 pub view Practice() {
   round = drill.round
@@ -19,14 +20,18 @@ pub view Practice() {
       </div>
       <p class="tip">{tip(round.lesson)}</p>
     </header>
-    <Desk
-      lesson={round.lesson}
-      attempt={round.attempt}
-      direction={round.direction}
-      is_guided={round.is_warming_up}
-    >
-      <Margin round={round}/>
-    </Desk>
+    if round.is_over() {
+      <Summary round={round}/>
+    } else {
+      <Desk
+        lesson={round.lesson}
+        attempt={round.attempt}
+        direction={round.direction}
+        is_guided={round.is_warming_up}
+      >
+        <Margin round={round}/>
+      </Desk>
+    }
   </div>
 }
 

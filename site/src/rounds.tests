@@ -1,0 +1,57 @@
+import test_tabs { css, open_tab }
+import ./helpers { choose_lesson, chord, printed, read_line, type_keys, write }
+
+with test_tabs
+
+test "passing a lesson both ways leads to the next, and the passes are kept" {
+  tab = open_tab("/")
+  for _ in 0..7 { write(tab, printed(tab)) }
+  tab.press("space")
+  expect tab.texts(css(".summary .score, .summary header h3")) == ["100%", "Passed in writing"]
+  expect tab.count(css("nav .passed")) == 1
+  tab.press("enter")
+  for _ in 0..7 { type_keys(tab, read_line(tab)) }
+  tab.click("Next: Letters f to j")
+  tab.reload()
+  expect printed(tab) == "fghij" and tab.attribute("Write", "aria-pressed") == "true"
+  expect tab.count(css("nav .passed")) == 2 and tab.count(css("#lesson-a_to_e .passed")) == 2
+}
+
+test "the results count each character that went wrong once, and a poor round doesn't pass" {
+  tab = open_tab("/")
+  write(tab, "abcde")
+  var total = 0
+  for line in 0..6 {
+    word = printed(tab)
+    total += word.size
+    match line {
+      0 => tab.click("Show me")
+      1 => chord(tab, "l")
+      else => for keys in ["fdsjkl", "sl"] { chord(tab, keys) }
+    }
+
+    write(tab, word)
+  }
+
+  expect tab.texts(css(".summary header :is(p, h3)")) == [
+    "{(total - 6) * 100 / total}%",
+    "A pass takes 85%",
+    "{total - 6} of {total} characters were right at the first try, with no hint.",
+  ]
+  expect tab.texts(css(".kinds li")) == ["Extra dots 4", "A sign too many 1"]
+  expect tab.count(css(".summary .slipped")) == 6 and tab.count(css("nav .passed")) == 0
+  tab.click("Another round")
+  expect tab.is_visible("Warm-up")
+}
+
+test "someone who knows braille gets full marks in the later lessons" {
+  set_time_limit(120s)
+  tab = open_tab("/")
+  (lesson, lines) = each(("Numbers", 7), ("Punctuation", 7), ("Short messages", 4))
+  choose_lesson(tab, lesson)
+  for _ in 0..lines { write(tab, printed(tab)) }
+  expect tab.texts(css(".score")) == ["100%"]
+  tab.click("Now try reading")
+  for _ in 0..lines { type_keys(tab, read_line(tab)) }
+  expect tab.texts(css(".score")) == ["100%"]
+}

@@ -1,0 +1,77 @@
+// The end of a round: how it went, and what to do next.
+import ../rules/attempt { Outcome }
+import ../rules/progress { pass_percent }
+import ../rules/round { Round }
+import ../state/drill
+import ../state/input
+import ./drawn_cell { DrawnCell }
+import ./kind_bars { KindBars }
+
+pub view Summary(round: Round) {
+  score = round.score()
+  slips = round.slips()
+
+  // The sheet takes the focus and not its button, which a space after the last word would press.
+  <section
+    class="sheet summary"
+    aria-label="Results"
+    tabindex="-1"
+    autofocus
+    on.keydown.enter={if event.target_is_self { input.go_on() }}
+  >
+    <header>
+      <p class="score" class.passed={score.percent() >= pass_percent}>"{score.percent()}%"</p>
+      <hgroup>
+        <h3>{verdict(round)}</h3>
+        <p>
+          "{score.clean} of {score.total} characters were right at the first try, with no hint."
+        </p>
+      </hgroup>
+    </header>
+    <div class="details">
+      <ul class="lines">
+        for i, line in round.finished key i { <FinishedLine line={line}/> }
+      </ul>
+      <div class="mistakes">
+        <h3 class="eyebrow">"Mistakes"</h3>
+        if slips.is_empty() { <p>"Not one."</p> }
+        <KindBars counts={slips.map(slip => (slip.kind, 1))}/>
+      </div>
+    </div>
+    <footer class="row">
+      <button class="primary" on.click={input.go_on()}>{next_label(round)}</button>
+      if not round.is_review and drill.next_step != (round.lesson, round.direction) {
+        <button on.click={input.start(round.lesson, round.direction)}>"Another round"</button>
+      }
+    </footer>
+  </section>
+}
+
+fn verdict(round: Round) -> Text {
+  if round.is_review { return "Review finished" }
+  if round.score().percent() >= pass_percent {
+    "Passed in {round.direction.name}"
+  } else {
+    "A pass takes {pass_percent}%"
+  }
+}
+
+fn next_label(round: Round) -> Text {
+  if round.is_review { return "Back to the lessons" }
+  (lesson, direction) = drill.next_step else return "See your progress"
+  if lesson != round.lesson { return "Next: {lesson.title}" }
+  if direction == round.direction { "Another round" } else { "Now try {direction.name}" }
+}
+
+view FinishedLine(line: [Outcome]) {
+  <li>
+    for i, outcome in line key i {
+      <div class="glyph" class.slipped={not outcome.is_clean()}>
+        <span>{outcome.glyph.symbol.print()}</span>
+        <div>
+          for j, cell in outcome.glyph.cells() key j { <DrawnCell cell={cell} aria-hidden="true"/> }
+        </div>
+      </div>
+    }
+  </li>
+}
