@@ -1,4 +1,4 @@
-.keys { display: flex; justify-content: center; align-items: end; gap: 1.2cqw; touch-action: none }
+.keys { display: flex; justify-content: center; align-items: end; gap: 1.8cqw; touch-action: none }
 
 .dot {
   display: grid;
@@ -28,9 +28,8 @@ label { margin: 0.9rem auto 0; width: fit-content; color: #dcebe9; font-size: 0.
 }
 
 @container (max-width: 520px) {
-  .keys { flex-wrap: wrap; row-gap: 0.9rem }
-  .dot { flex: 1 1 0; height: 5rem }
-  .dot:nth-child(3) { margin-right: 0.7rem }
-  .middle { order: 1; flex: 0 0 75%; display: flex; align-items: center }
+  .keys { display: grid; grid-template-columns: repeat(6, 1fr); gap: 0.9rem 0.5rem }
+  .dot { height: 5rem; outline-offset: 0 }
+  .middle { order: 1; grid-column: 2 / 6; grid-template-columns: auto 1fr; align-items: center }
   .preview { --cell-width: 1.9rem }
 }

@@ -27,7 +27,13 @@ button[aria-current] { background: var(--paper); box-shadow: 0 1px 3px #0002; fo
 
 .passed { background: var(--right); color: var(--paper) }
 
+/* On a narrow screen, each lesson shrinks to its number over two dots. */
 @media (max-width: 900px) {
-  nav { display: flex; overflow-x: auto; padding: 2px 2px 6px }
-  button { flex: none; width: auto; padding-block: 0.4rem }
+  nav { grid-template-columns: repeat(9, minmax(0, 1fr)) }
+  button { position: relative; flex-wrap: wrap; justify-content: center; gap: 0 3px; padding: 0.3rem 0 0.5rem }
+  .ordinal { width: 100%; text-align: center }
+  .title { position: absolute; width: 1px; overflow: hidden; opacity: 0 }
+  .mark { width: 6px; height: 6px; font-size: 0 }
+  .mark:not(.passed) { background: var(--faint) }
+  .mark :global(svg) { display: none }
 }

@@ -1,5 +1,5 @@
 .line {
-  --cell-width: clamp(2.1rem, 9.5cqw, 4.6rem);
+  --cell-width: clamp(1.5rem, 78cqw / var(--cells), 4.6rem);
   display: flex;
   flex-wrap: wrap;
   place-content: center;
@@ -7,14 +7,18 @@
   min-height: clamp(8rem, 24cqw, 11.5rem);
 }
 
-.medium { --cell-width: clamp(1.5rem, 6.2cqw, 3.2rem) }
-.long { --cell-width: clamp(1.4rem, 4.4cqw, 2.2rem) }
+/* A long line takes two rows. */
+.long { --cell-width: clamp(1.4rem, 4.4cqw, 2.3rem) }
 
 .word { display: flex; flex-wrap: wrap }
-.cells { display: flex }
+.cells { display: flex; gap: calc(var(--cell-width) * 0.12) }
+
+/* A beginner needs to see where one cell ends and the next begins. */
+.cells :global(.cell) { border-radius: 14% / 9%; background: color-mix(in srgb, var(--faint) 24%, transparent) }
 
 .character {
-  padding: 0 calc(var(--cell-width) * 0.06);
+  padding: calc(var(--cell-width) * 0.06);
+  padding-top: 0;
   border-radius: 8px;
   text-align: center;
 }

@@ -6,9 +6,9 @@ import ../rules/lesson { Direction }
 import ./drawn_cell { DrawnCell }
 
 pub view LineView(attempt: Attempt, direction: Direction, is_guided: Bool = false) {
-  size = attempt.glyphs.size
+  size = attempt.glyphs.sum(glyph => glyph.cells().size)
 
-  <div class="line" class.medium={8 < size <= 14} class.long={size > 14}>
+  <div class="line" style.--cells={size} class.long={size > 17}>
     for (start, end) in word_spans(attempt.glyphs) key start {
       <div class="word">
         for at in start..end {
