@@ -92,3 +92,13 @@ pub fn done_count(tab: BrowserTab) -> Int { tab.count(css(".line .done")) }
 pub fn coach_says(tab: BrowserTab) -> List<Text> { tab.texts(css(".coach h3, .coach p")) }
 
 pub fn choose_lesson(tab: BrowserTab, title: Str) { tab.click(css("nav button", showing: title)) }
+
+// Writes lines until one has the letter, and chords the wrong keys there before finishing it.
+pub fn slip_at(tab: BrowserTab, letter: u8, wrong_keys: Str) {
+  while not printed(tab).bytes.has(letter) { write(tab, printed(tab)) }
+  word = printed(tab)
+  at = word.bytes.find(letter) else panic("the letter has gone")
+  write(tab, word[..at])
+  chord(tab, wrong_keys)
+  write(tab, word[at..])
+}

@@ -1,5 +1,5 @@
 import test_tabs { css, open_tab }
-import ./helpers { choose_lesson, chord, printed, read_line, type_keys, write }
+import ./helpers { choose_lesson, chord, printed, read_line, slip_at, type_keys, write }
 
 with test_tabs
 
@@ -54,4 +54,14 @@ test "someone who knows braille gets full marks in the later lessons" {
   tab.click("Now try reading")
   for _ in 0..lines { type_keys(tab, read_line(tab)) }
   expect tab.texts(css(".score")) == ["100%"]
+}
+
+test "a mirrored letter brings a word with both letters, and the page says why" {
+  tab = open_tab("/")
+  choose_lesson(tab, "Letters f to j")
+  write(tab, "fghij")
+  expect tab.texts(css(".reason")) == []
+  slip_at(tab, 'e', "dj")
+  expect tab.texts(css(".reason")) == ["Chosen for telling “e” from “i”"]
+  expect printed(tab).has('e') and printed(tab).has('i')
 }

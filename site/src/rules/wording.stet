@@ -1,6 +1,7 @@
 // How the page speaks of dots and cells.
 import ./braille { Sign }
 import ./cell { Cell, blank }
+import ./mistake { Slip }
 import ./symbol { Digit, Letter, Mark, Symbol }
 
 // As in "dot 6" or "dots 1-4-5".
@@ -29,4 +30,13 @@ pub fn cell_name(cell: Cell, in_number: Bool = false) -> Text {
   if Mark.from_cell(cell) is some(mark) { return symbol_name(:mark(mark)) }
   if Sign.all.first_where(it => it.cell() == cell) is some(sign) { return "the {sign.title}" }
   dot_list(cell)
+}
+
+// What there is to practice after this slip. It names both cells only if they look alike.
+pub fn trouble_name(slip: Slip) -> Text {
+  match slip.kind {
+    :mirror | :upside_down | :row_shift => "telling {cell_name(slip.wanted)} from {cell_name(slip.given)}"
+    :late_finger => "the timing of {cell_name(slip.wanted)}"
+    else => "another go at {cell_name(slip.wanted)}"
+  }
 }

@@ -4,8 +4,14 @@ header { display: grid; grid-template-columns: 1fr auto; align-items: center; ga
 .tip { grid-column: 1 / -1; color: var(--pencil); font-size: 0.95rem }
 
 .margin { display: flex; justify-content: space-between; align-items: center; gap: 1rem; height: 1.6rem }
-.margin p { white-space: nowrap }
+.margin p { overflow: hidden; text-overflow: ellipsis; white-space: nowrap }
+.eyebrow { flex: none }
+.reason { margin-right: auto; padding: 0.1rem 0.7rem; border-radius: 1rem; background: var(--highlight); font-size: 0.82rem }
 .previous { color: var(--right); font-family: var(--font-heading); animation: feed 400ms ease-out }
+
+@container (max-width: 520px) {
+  .reason + .previous { display: none }
+}
 
 @keyframes feed {
   from { translate: 0 1.5rem; opacity: 0 }

@@ -1,5 +1,6 @@
 import ../rules/lesson { Direction, tip }
 import ../rules/round { Round }
+import ../rules/wording { trouble_name }
 import ../state/drill
 import ../state/input
 import ./desk { Desk }
@@ -45,6 +46,7 @@ view Margin(round: Round) {
         "Line {round.finished.size + 1} of {round.length}"
       }
     </p>
+    if round.reason is some(slip) { <p class="reason">"Chosen for {trouble_name(slip)}"</p> }
     if not round.previous.is_empty() {
       <p class="previous" key={round.finished.size}>
         "✓ {round.previous.map(outcome => outcome.glyph.symbol.print()).join("")}"
