@@ -3,10 +3,10 @@ import widgets/tabs
 import widgets/tooltips
 import ./rules/cell { Cell }
 import ./state/input { Screen }
-import ./views/chart { Chart }
 import ./views/drawn_cell { DrawnCell }
 import ./views/lesson_list { LessonList }
 import ./views/practice { Practice }
+import ./views/report { Report }
 
 const config = site.Config { base: "./" }
 
@@ -29,7 +29,7 @@ view Page() {
       <tabs.Panel id="screens">
         match input.screen {
           :practice => <div class="course"><LessonList/><Practice/></div>
-          :progress => <Chart/>
+          :progress => <Report/>
         }
       </tabs.Panel>
     </main>

@@ -10,6 +10,8 @@ pub const clean_tries_to_clear = 3
 
 pub data Tally is Json { clean: Size = 0, tries: Size = 0 }
 
+pub fn Tally.is_shaky(self) -> Bool { @clean * 100 < @tries * pass_percent }
+
 // A slip that's been made `times` times. It's open until its cell has been right `owed` more
 // times in a row.
 pub data MixUp is Json { slip: Slip, times: Size, owed: Size }

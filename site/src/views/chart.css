@@ -9,7 +9,7 @@
 
 li {
   display: grid;
-  grid-template-rows: auto 1fr auto;
+  grid-template-rows: auto 2rem 1fr;
   place-items: center;
   padding: 0.4rem 0.1rem;
   border: 1px solid var(--faint);
@@ -19,6 +19,10 @@ li {
 
 span { color: var(--pencil); font-size: 0.75rem; line-height: 1.2 }
 b { color: var(--ink); font: 1.3rem var(--font-heading) }
+
+li:has(small) { --tone: var(--right); background: color-mix(in srgb, var(--tone) 9%, transparent) }
+li:has(.shaky) { --tone: var(--wrong) }
+small { color: var(--tone); font-size: 0.75rem; font-weight: 600 }
 
 @media (max-width: 700px) {
   .chart { grid-template-columns: repeat(5, minmax(0, 1fr)) }

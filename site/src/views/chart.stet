@@ -1,32 +1,39 @@
 import ../rules/braille { Sign }
 import ../rules/cell { Cell }
+import ../rules/progress { Tally }
 import ../rules/symbol { Digit, Mark, Symbol, small_letters }
 import ./drawn_cell { DrawnCell }
 
 // The letters are in rows of ten, so that each one stands under the shape that it's built from.
-pub view Chart() {
+pub view Chart(tallies: Map<Cell, Tally>) {
   <section class="sheet stack">
-    <h2>"The cells"</h2>
+    <hgroup>
+      <h2>"The cells"</h2>
+      <p>"Once you've practiced a cell, it shows how often you had it right at the first try."</p>
+    </hgroup>
     <ul class="chart" aria-label="Letters and digits">
       for i, letter in small_letters.sorted_by(it => it == :small(:w)) key i {
-        <Entry cell={letter.cell()}>
+        <Entry tallies={tallies} cell={letter.cell()}>
           <b>{letter.print()}</b>
           if Digit.from_cell(letter.cell()) is some(digit) { " {digit.print}" }
         </Entry>
       }
     </ul>
     <ul class="chart" aria-label="Signs and punctuation">
-      for sign in Sign.all { <Entry cell={sign.cell()}>{sign.title}</Entry> }
+      for sign in Sign.all { <Entry tallies={tallies} cell={sign.cell()}>{sign.title}</Entry> }
       for mark in Mark.all {
-        <Entry cell={Symbol.mark(mark).cell()}><b>{mark.print}</b></Entry>
+        <Entry tallies={tallies} cell={Symbol.mark(mark).cell()}><b>{mark.print}</b></Entry>
       }
     </ul>
   </section>
 }
 
-view Entry(cell: Cell, children: view()) {
+view Entry(tallies: Map<Cell, Tally>, cell: Cell, children: view()) {
   <li>
     <DrawnCell cell={cell}/>
     <span>children()</span>
+    if tallies.get(cell) is some(tally) {
+      <small class.shaky={tally.is_shaky()}>"{tally.clean} of {tally.tries}"</small>
+    }
   </li>
 }
