@@ -1,7 +1,9 @@
 import site
+import widgets/dialog
 import widgets/tabs
 import widgets/tooltips
 import ./rules/cell { Cell }
+import ./state/drill
 import ./state/input { Screen }
 import ./views/drawn_cell { DrawnCell }
 import ./views/lesson_list { LessonList }
@@ -9,6 +11,9 @@ import ./views/practice { Practice }
 import ./views/report { Report }
 
 const config = site.Config { base: "./" }
+
+// Progress is erased only after the learner has agreed to it.
+claim before drill.erase_progress() { dialog.confirm returned true }
 
 view Page() {
   <div class="app" on.keydown={input.key_down(event)} on.keyup={input.key_up(event)}>
@@ -33,6 +38,7 @@ view Page() {
         }
       </tabs.Panel>
     </main>
+    <dialog.ConfirmDialog/>
     <tooltips.Tooltips/>
   </div>
 }

@@ -66,3 +66,40 @@ test "saved progress that can't be read leaves a page that works" {
   tab.click("Cells and progress")
   expect tab.has_text(css("main"), "None so far.")
 }
+
+test "a review works through the open mix-ups, and passes no lesson" {
+  tab = open_with_mix_ups()
+  tab.click("Practice my mix-ups")
+  expect printed(tab).has('r') and printed(tab).has('w')
+  for _ in 0..6 { write(tab, printed(tab)) }
+  expect tab.is_visible("Review finished") and tab.count(css("nav .passed")) == 0
+  tab.click("Back to the lessons")
+  expect printed(tab) == "abcde"
+  tab.click("Cells and progress")
+  expect tab.texts(css("tbody .badge")) == ["Cleared", "Cleared", "Cleared"]
+  expect not tab.is_visible("Practice my mix-ups")
+}
+
+test "progress is erased only after a yes" {
+  tab = open_with_mix_ups()
+  for target in ["Erase my progress", "Cancel"] { tab.click(target) }
+  expect tab.count(css("tbody tr")) == 3
+  for target in ["Erase my progress", "Erase"] { tab.click(target) }
+  tab.reload()
+  tab.click("Cells and progress")
+  expect tab.has_text(css("main"), "None so far.")
+}
+
+test "two tabs that practice in turn add to the same progress" {
+  (first, second) = (open_tab("/"), open_tab("/"))
+  var written = ""
+  for tab in [first, second] { write(tab, "abcde") }
+  for tab in [first, second, first] {
+    written.add(printed(tab))
+    write(tab, printed(tab))
+  }
+
+  second.click("Cells and progress")
+  tries = written.bytes.count(byte => byte == 'a')
+  expect second.texts(css(".chart li:first-child small")) == ["{tries} of {tries}"]
+}

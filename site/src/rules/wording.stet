@@ -35,7 +35,8 @@ pub fn cell_name(cell: Cell, in_number: Bool = false) -> Text {
 // What there is to practice after this slip. It names both cells only if they look alike.
 pub fn trouble_name(slip: Slip) -> Text {
   match slip.kind {
-    :mirror | :upside_down | :row_shift => "telling {cell_name(slip.wanted)} from {cell_name(slip.given)}"
+    :mirror | :upside_down | :row_shift =>
+      "telling {cell_name(slip.wanted)} from {cell_name(slip.given)}"
     :late_finger => "the timing of {cell_name(slip.wanted)}"
     else => "another go at {cell_name(slip.wanted)}"
   }

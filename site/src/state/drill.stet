@@ -29,6 +29,10 @@ pub fn start(lesson: Lesson, direction: Direction) {
   @round = Round(lesson, direction, @progress, roll())
 }
 
+pub fn review(direction: Direction) { @round = Round.review(direction, @progress, roll()) }
+
+pub fn erase_progress() { @saved.set(Progress {}) }
+
 // People end a word with a space out of habit, and by then the next line has begun.
 live ignores_space = @round.attempt.done.is_empty()
 

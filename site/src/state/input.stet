@@ -29,6 +29,12 @@ pub fn start(lesson: Lesson, direction: Direction) {
   focus_desk()
 }
 
+pub fn review(direction: Direction) {
+  open(:practice)
+  drill.review(direction)
+  focus_desk()
+}
+
 pub fn go_on() {
   if drill.next_step is some((lesson, direction)) {
     start(lesson, direction)
@@ -38,7 +44,8 @@ pub fn go_on() {
 }
 
 pub fn turn(direction: Direction) {
-  if direction != drill.round.direction { start(drill.round.lesson, direction) }
+  if direction == drill.round.direction { return }
+  if drill.round.is_review { review(direction) } else { start(drill.round.lesson, direction) }
 }
 
 // The desk and the whole page both send their keys here, so that chords work wherever the focus is.

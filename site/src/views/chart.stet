@@ -20,7 +20,9 @@ pub view Chart(tallies: Map<Cell, Tally>) {
       }
     </ul>
     <ul class="chart" aria-label="Signs and punctuation">
-      for sign in Sign.all { <Entry tallies={tallies} cell={sign.cell()}>{sign.title}</Entry> }
+      for sign in Sign.all {
+        <Entry tallies={tallies} cell={sign.cell()}>{sign.title}</Entry>
+      }
       for mark in Mark.all {
         <Entry tallies={tallies} cell={Symbol.mark(mark).cell()}><b>{mark.print}</b></Entry>
       }

@@ -10,7 +10,14 @@ pub Row is fields.Fields
 
 fn Row.new(at: Int, mix_up: MixUp) -> Row {
   slip = mix_up.slip
-  Row { at, wanted: cell_name(slip.wanted), given: cell_name(slip.given), kind: slip.kind.title, times: mix_up.times, owed: mix_up.owed }
+  Row {
+    at,
+    wanted: cell_name(slip.wanted),
+    given: cell_name(slip.given),
+    kind: slip.kind.title,
+    times: mix_up.times,
+    owed: mix_up.owed,
+  }
 }
 
 pub view MixUpTable(mix_ups: List<MixUp>) {
@@ -31,7 +38,9 @@ pub view MixUpTable(mix_ups: List<MixUp>) {
         "wanted" => <NamedCell cell={slip.wanted}/>
         "given" => <NamedCell cell={slip.given}/>
         "owed" if row.owed == 0 => <span class="badge success">"Cleared"</span>
-        "owed" => <span class="badge warning">"{clean_tries_to_clear - row.owed} of {clean_tries_to_clear} right"</span>
+        "owed" => <span class="badge warning">
+          "{clean_tries_to_clear - row.owed} of {clean_tries_to_clear} right"
+        </span>
         else => "{@table.cell_text(row, field)}"
       }
     }

@@ -6,12 +6,17 @@ import ../state/input
 import ./desk { Desk }
 import ./summary { Summary }
 
+const review_tip =
+  "These lines come from every lesson you've reached, starting with those that have your mix-ups."
+
 pub view Practice() {
   round = drill.round
 
   <div class="practice">
     <header>
-      <h2>{round.lesson.title}</h2>
+      <h2>
+        if round.is_review { "Review" } else { {round.lesson.title} }
+      </h2>
       <div class="segmented" role="group" aria-label="Direction">
         for direction in Direction.all {
           <button aria-pressed={direction == round.direction} on.click={input.turn(direction)}>
@@ -19,7 +24,9 @@ pub view Practice() {
           </button>
         }
       </div>
-      <p class="tip">{tip(round.lesson)}</p>
+      <p class="tip">
+        {if round.is_review { review_tip } else { tip(round.lesson) }}
+      </p>
     </header>
     if round.is_over() {
       <Summary round={round}/>
