@@ -1,0 +1,32 @@
+import ./helpers { dots, glyphs }
+
+expect prepare("  It’s   me ").text == "It's me"
+expect prepare("Bye... - Dad").text == "Bye... - Dad"
+
+test "what the lessons can't braille is refused" {
+  expect prepare(" ") fails Problem.empty
+  expect prepare("Zoë") fails Problem.unknown('ë')
+  expect prepare("OK") fails Problem.all_capitals
+  expect prepare("what ?") fails Problem.loose_mark
+  expect prepare(".5") fails Problem.loose_mark
+}
+
+test "a note has up to 80 characters, and a word up to 28 cells with its signs" {
+  expect prepare("{"a ".repeat(39)}ab").glyphs.size == 80
+  expect prepare("{"a ".repeat(40)}a") fails Problem.too_long
+  expect prepare("a".repeat(28)).glyphs.size == 28
+  expect prepare("A{"a".repeat(27)}") fails Problem.long_word
+}
+
+test "a row is filled to its last cell before the next begins" {
+  expect rows(glyphs("{"a".repeat(25)} bc")).size == 1
+  expect rows(glyphs("{"a".repeat(25)} Bc"))[1][..4] == [6, 12, 14, 0].map(dots)
+}
+
+test "the rows of any accepted note have all its cells, in order" (symbols: List<Symbol>) {
+  line = prepare(symbols.map(symbol => symbol.print()).join("e")) catch _ { return }
+  laid = rows(line.glyphs)
+  expect laid.all(row => row.size == 28)
+  written = line.glyphs.flat_map(glyph => glyph.cells()).filter(cell => cell != blank)
+  expect laid.flat_map(row => row).filter(cell => cell != blank) == written
+}
