@@ -9,3 +9,7 @@ h1 span { font-weight: 400; color: var(--pencil) }
 @media (max-width: 900px) {
   .course { grid-template-columns: minmax(0, 1fr) }
 }
+
+@media print {
+  header { display: none }
+}

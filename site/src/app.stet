@@ -1,12 +1,14 @@
 import site
 import widgets/dialog
 import widgets/tabs
+import widgets/toasts
 import widgets/tooltips
 import ./rules/cell { Cell }
 import ./state/drill
 import ./state/input { Screen }
 import ./views/drawn_cell { DrawnCell }
 import ./views/lesson_list { LessonList }
+import ./views/own_note { OwnNote }
 import ./views/practice { Practice }
 import ./views/report { Report }
 
@@ -35,10 +37,12 @@ view Page() {
         match input.screen {
           :practice => <div class="course"><LessonList/><Practice/></div>
           :progress => <Report/>
+          :note => <OwnNote/>
         }
       </tabs.Panel>
     </main>
     <dialog.ConfirmDialog/>
+    <toasts.ToastList/>
     <tooltips.Tooltips/>
   </div>
 }

@@ -1,13 +1,16 @@
 // Decides what each key means, and sends finished chords where they belong.
+import ../rules/attempt { Stroke }
 import ../rules/chord { Holder, Key }
 import ../rules/lesson { Direction, Lesson }
 import ../rules/symbol { Symbol }
 import ./drill
 import ./keys
+import ./notepad
 
 pub table Screen | title: Str {
   practice       | "Practice"
   progress       | "Cells and progress"
+  note           | "Your note"
 }
 
 pub var screen = Screen.practice
@@ -15,6 +18,7 @@ pub var screen = Screen.practice
 // What the keyboard is being used for, if anything.
 live activity: Direction? = match @screen {
   :practice if not drill.round.is_over() => drill.round.direction
+  :note if notepad.stage == :chording => Direction.writing
   else => none
 }
 
@@ -48,6 +52,12 @@ pub fn turn(direction: Direction) {
   if drill.round.is_review { review(direction) } else { start(drill.round.lesson, direction) }
 }
 
+pub fn begin_note() {
+  keys.cancel()
+  notepad.begin()
+  focus_desk()
+}
+
 // The desk and the whole page both send their keys here, so that chords work wherever the focus is.
 pub fn key_down(event: KeyEvent) {
   event.stop_propagation()
@@ -70,7 +80,7 @@ pub fn key_down(event: KeyEvent) {
 }
 
 pub fn show_hint() {
-  drill.show_hint()
+  if @screen == :note { notepad.show_hint() } else { drill.show_hint() }
   focus_desk()
 }
 
@@ -92,7 +102,9 @@ fn take_key(event: KeyEvent) -> Bool {
   not event.repeat
 }
 
-pub fn focus_desk() { Window.focus("desk") }
+pub fn focus_desk() {
+  if @activity is not none { Window.focus("desk") }
+}
 
 pub fn key_up(event: KeyEvent) {
   if keys.key_at(event.code) is some(key) { release(:keyboard(key), event.time_stamp) }
@@ -112,9 +124,15 @@ pub fn pointer_down(key: Key, event: PointerEvent) {
 pub fn pointer_up(event: PointerEvent) { release(:finger(event.id), event.time_stamp) }
 
 fn tap(key: Key, now_ms: F64) {
-  if keys.tap(key, now_ms) is some(stroke) { drill.write(stroke) }
+  if keys.tap(key, now_ms) is some(stroke) { write(stroke) }
 }
 
 fn release(holder: Holder, now_ms: F64) {
-  if keys.release(holder, now_ms) is some(stroke) { drill.write(stroke) }
+  if keys.release(holder, now_ms) is some(stroke) { write(stroke) }
+}
+
+fn write(stroke: Stroke) {
+  // The desk may have been put away while the keys were down.
+  if @activity != Direction.writing { return }
+  if @screen == :note { notepad.write(stroke) } else { drill.write(stroke) }
 }

@@ -1,0 +1,66 @@
+import test_tabs { BrowserTab, css, open_tab, role }
+import ./helpers { children, chord, coach_says, done_count, drawn, write }
+
+with test_tabs
+
+fn begin(text: Str) -> BrowserTab {
+  tab = open_tab("/")
+  tab.click("Your note")
+  tab.type("What would you like to say?", text)
+  tab.press("enter")
+  tab
+}
+
+fn first_row(tab: BrowserTab) -> List<Text> {
+  children(tab, ".pattern > :first-child").map(cell => drawn(tab, cell))
+}
+
+test "a note is chorded, and then drawn for a brailler and for a slate" {
+  tab = begin("Hi 5")
+  write(tab, "Hi 5")
+  expect first_row(tab)[..7] == ["6", "125", "24", "", "3456", "15", ""]
+  tab.click("For a slate")
+  expect first_row(tab)[21..] == ["", "24", "1236", "", "15", "245", "3"]
+  tab.click("Copy the braille")
+  expect tab.copied() == "⠠⠓⠊\u{2800}⠼⠑"
+}
+
+test "the coach helps with a note, which leaves the lesson and the progress alone" {
+  tab = begin("7am")
+  write(tab, "7")
+  chord(tab, "f")
+  expect coach_says(tab)[1]
+    == "Without the letter sign, that reads as “1” and not “a”. Write dots 5-6 first."
+  for keys in ["kl", "f"] { chord(tab, keys) }
+  tab.click("Show me")
+  expect coach_says(tab)[0] == "For “m”, press dots 1-3-4 S F J"
+  tab.click("Practice")
+  expect done_count(tab) == 0
+  tab.click("Cells and progress")
+  expect tab.has_text(css("main"), "None so far.")
+}
+
+test "a note that can't be brailled says why, and the draft outlasts a reload" {
+  tab = begin("dad & kids")
+  expect tab.has_text(role(:alert), "The lessons don't cover “&”.")
+  tab.reload()
+  tab.click("Your note")
+  expect tab.value("What would you like to say?") == "dad & kids"
+}
+
+test "a key that's still down when the note is left doesn't finish it" {
+  tab = begin("a")
+  tab.key_down("f")
+  tab.click("Change the words")
+  tab.key_up("f")
+  expect tab.is_visible("Braille it")
+}
+
+test "a note can be written when the browser has no room to save it" {
+  tab = open_tab("/")
+  tab.set_storage_full(true)
+  tab.click("Your note")
+  tab.type("What would you like to say?", "hi")
+  for target in ["Braille it", "Skip to the pattern"] { tab.click(target) }
+  expect first_row(tab)[..2] == ["125", "24"]
+}

@@ -1,0 +1,39 @@
+// The learner's own note. It may have cells that haven't been learned, so it isn't scored.
+import storage
+import ../rules/attempt { Attempt, Stroke }
+import ../rules/note { Problem, prepare }
+
+pub type Stage = drafting | chording | finished
+
+live saved_draft = storage.slot("six-keys.note", Text(""))
+pub live draft = @saved_draft.value
+
+pub var stage = Stage.drafting
+pub var problem: Problem? = none
+pub var attempt = Attempt([])
+
+pub fn set_draft(text: Str) {
+  @saved_draft.set(text)
+  @problem = none
+}
+
+pub fn begin() {
+  line = prepare(@draft) catch found {
+    @problem = found
+    return
+  }
+
+  @attempt = Attempt(line.glyphs)
+  @stage = :chording
+}
+
+pub fn write(stroke: Stroke) {
+  _ = @attempt.write(stroke)
+  if @attempt.is_finished() { finish() }
+}
+
+pub fn show_hint() { @attempt.show() }
+
+pub fn finish() { @stage = :finished }
+
+pub fn redraft() { @stage = :drafting }

@@ -1,0 +1,25 @@
+section { min-width: 0; outline: none }
+h3 { margin-right: auto; font: italic 1.4rem var(--font-heading); overflow-wrap: anywhere }
+
+.pattern {
+  --cell-width: 100%;
+  display: grid;
+  gap: 0.8rem;
+  overflow-x: auto;
+  padding: 1.5rem 0.8rem;
+  border: 1px solid var(--faint);
+  border-radius: 10px;
+}
+
+.pattern div { display: grid; grid-auto-flow: column; grid-auto-columns: 1fr; gap: 3px; min-width: 36rem }
+
+/* A slate has a window for each cell. If it has to scroll, it starts at the right, as writing does. */
+.slate { direction: rtl; background: var(--machine) }
+.slate div { direction: ltr }
+.slate :global(.cell) { border-radius: 5px; background: var(--paper) }
+
+@media print {
+  section { box-shadow: none }
+  footer, .segmented { display: none }
+  .slate { background: none }
+}

@@ -1,0 +1,51 @@
+// A finished note, as a pattern to emboss from either side of the paper.
+import widgets/toasts
+import ../rules/braille { Glyph }
+import ../rules/note
+import ../state/notepad
+import ./drawn_cell { DrawnCell }
+
+table Side | title: Str       | advice: Str {
+  front    | "For a brailler" | "This is the front, as it will be felt. Ink can't be read by touch, so emboss these cells from left to right."
+  back     | "For a slate"    | "This is the back of the paper, so every cell is mirrored. Punch from right to left, and then turn the sheet over."
+}
+
+action copy_braille(glyphs: List<Glyph>) {
+  skip if running
+
+  text = glyphs.flat_map(glyph => glyph.cells()).map(cell => "{cell.unicode()}").join("")
+  if await Clipboard.write(text) {
+    toasts.show("Copied as braille characters.", kind: :success)
+  } else {
+    toasts.show("This browser wouldn't copy it.", kind: :error)
+  }
+}
+
+pub view NoteCard(glyphs: List<Glyph>) {
+  var side = Side.front
+
+  <section class="sheet stack" aria-label="Your note" tabindex="-1" autofocus>
+    <header class="row">
+      <h3>{glyphs.map(glyph => glyph.symbol.print()).join("")}</h3>
+      <div class="segmented" role="group" aria-label="Side of the paper">
+        for choice in Side.all {
+          <button aria-pressed={choice == @side} on.click={@side = choice}>{choice.title}</button>
+        }
+      </div>
+    </header>
+    <div class="pattern" class.slate={@side == :back}>
+      for i, row in note.rows(glyphs) key i {
+        cells = if @side == :back { note.from_behind(row) } else { row }
+        <div>
+          for j, cell in cells key j { <DrawnCell cell={cell}/> }
+        </div>
+      }
+    </div>
+    <p class="muted">{@side.advice}</p>
+    <footer class="row">
+      <button class="primary" on.click={Window.print()}>"Print the pattern"</button>
+      <button on.click={copy_braille(glyphs)}>"Copy the braille"</button>
+      <button class="ghost end" on.click={notepad.redraft()}>"Write another"</button>
+    </footer>
+  </section>
+}

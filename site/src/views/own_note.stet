@@ -1,0 +1,49 @@
+// The screen where the learner drafts a note, chords it, and gets it ready to emboss.
+import ../state/input
+import ../state/notepad
+import ./desk { Desk }
+import ./note_card { NoteCard }
+
+const ideas: List<Text> = ["I love you. Dad", "Look under your pillow!", "Only 3 more sleeps."]
+
+pub view OwnNote() {
+  <div class="note">
+    <hgroup>
+      <h2>"A note in your own words"</h2>
+      <p>
+        "Chord it here with the coach beside you, and get a pattern to copy on a brailler or a slate."
+      </p>
+    </hgroup>
+    match notepad.stage {
+      :drafting => <Draft/>
+      :chording => <Chording/>
+      :finished => <NoteCard glyphs={notepad.attempt.glyphs}/>
+    }
+  </div>
+}
+
+view Draft() {
+  <form class="sheet stack" on.submit={input.begin_note()}>
+    <label>
+      "What would you like to say?"
+      <input autocomplete="off" value={notepad.draft} on.input={notepad.set_draft(value)}/>
+    </label>
+    if notepad.problem is some(problem) { <p class="danger" role="alert">{problem.message()}</p> }
+    <div class="row">
+      <span class="muted">"Or try"</span>
+      for idea in ideas {
+        <button type="button" class="small" on.click={notepad.set_draft(idea)}>{idea}</button>
+      }
+    </div>
+    <footer><button class="primary">"Braille it"</button></footer>
+  </form>
+}
+
+view Chording() {
+  <Desk attempt={notepad.attempt} lesson={:messages} direction={:writing}>
+    <div class="row">
+      <button class="small ghost" on.click={notepad.redraft()}>"Change the words"</button>
+      <button class="small ghost end" on.click={notepad.finish()}>"Skip to the pattern"</button>
+    </div>
+  </Desk>
+}
