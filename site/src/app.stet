@@ -5,7 +5,8 @@ import widgets/toasts
 import widgets/tooltips
 import ./rules/cell { Cell }
 import ./state/drill
-import ./state/input { Screen }
+import ./state/input
+import ./state/screens { Screen }
 import ./views/drawn_cell { DrawnCell }
 import ./views/lesson_list { LessonList }
 import ./views/own_note { OwnNote }
@@ -26,15 +27,15 @@ view Page() {
         id="screens"
         aria-label="Screens"
         items={Screen.all}
-        selected={input.screen}
-        on.select={input.open(value)}
+        selected={screens.current}
+        on.select={screens.open(value)}
       >
         view label(screen) { {screen.title} }
       </tabs.Tabs>
     </header>
     <main>
       <tabs.Panel id="screens">
-        match input.screen {
+        match screens.current {
           :practice => <div class="course"><LessonList/><Practice/></div>
           :progress => <Report/>
           :note => <OwnNote/>

@@ -1,7 +1,7 @@
 import icons { Icon }
 import ../rules/lesson { Direction, Lesson }
 import ../state/drill
-import ../state/input
+import ../state/screens
 
 pub view LessonList() {
   <nav aria-label="Lessons">
@@ -12,7 +12,7 @@ pub view LessonList() {
         class="plain"
         id="lesson-{lesson.name}"
         aria-current={if is_current { "step" }}
-        on.click={input.start(lesson, drill.round.direction)}
+        on.click={screens.start(lesson, drill.round.direction)}
       >
         <span class="ordinal">"{lesson.number()}"</span>
         <span class="title">{lesson.title}</span>

@@ -1,5 +1,5 @@
 // The screen where the learner drafts a note, chords it, and gets it ready to emboss.
-import ../state/input
+import ../state/screens
 import ../state/notepad
 import ./desk { Desk }
 import ./note_card { NoteCard }
@@ -23,7 +23,7 @@ pub view OwnNote() {
 }
 
 view Draft() {
-  <form class="sheet stack" on.submit={input.begin_note()}>
+  <form class="sheet stack" on.submit={screens.begin_note()}>
     <label>
       "What would you like to say?"
       <input autocomplete="off" value={notepad.draft} on.input={notepad.set_draft(value)}/>

@@ -2,7 +2,7 @@ import ../rules/lesson { Direction, tip }
 import ../rules/round { Round }
 import ../rules/wording { trouble_name }
 import ../state/drill
-import ../state/input
+import ../state/screens
 import ./desk { Desk }
 import ./summary { Summary }
 
@@ -19,7 +19,7 @@ pub view Practice() {
       </h2>
       <div class="segmented" role="group" aria-label="Direction">
         for direction in Direction.all {
-          <button aria-pressed={direction == round.direction} on.click={input.turn(direction)}>
+          <button aria-pressed={direction == round.direction} on.click={screens.turn(direction)}>
             {direction.title}
           </button>
         }

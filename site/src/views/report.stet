@@ -2,7 +2,7 @@
 import widgets/dialog
 import ../rules/progress { clean_tries_to_clear }
 import ../state/drill
-import ../state/input
+import ../state/screens
 import ./chart { Chart }
 import ./kind_bars { KindBars }
 import ./mix_up_table { MixUpTable }
@@ -18,7 +18,7 @@ action ask_to_erase() {
     is_destructive: true,
   ) {
     drill.erase_progress()
-    input.start(:a_to_e, :writing)
+    screens.start(:a_to_e, :writing)
   }
 }
 
@@ -45,7 +45,7 @@ view MixUps() {
         </p>
       </hgroup>
       if not drill.progress.troubles().is_empty() {
-        <button class="primary" on.click={input.review(drill.round.direction)}>
+        <button class="primary" on.click={screens.review(drill.round.direction)}>
           "Practice my mix-ups"
         </button>
       }

@@ -3,7 +3,7 @@ import ../rules/attempt { Outcome }
 import ../rules/progress { pass_percent }
 import ../rules/round { Round }
 import ../state/drill
-import ../state/input
+import ../state/screens
 import ./drawn_cell { DrawnCell }
 import ./kind_bars { KindBars }
 
@@ -17,7 +17,7 @@ pub view Summary(round: Round) {
     aria-label="Results"
     tabindex="-1"
     autofocus
-    on.keydown.enter={if event.target_is_self { input.go_on() }}
+    on.keydown.enter={if event.target_is_self { screens.go_on() }}
   >
     <header>
       <p class="score" class.passed={score.percent() >= pass_percent}>"{score.percent()}%"</p>
@@ -39,9 +39,9 @@ pub view Summary(round: Round) {
       </div>
     </div>
     <footer class="row">
-      <button class="primary" on.click={input.go_on()}>{next_label(round)}</button>
+      <button class="primary" on.click={screens.go_on()}>{next_label(round)}</button>
       if not round.is_review and drill.next_step != (round.lesson, round.direction) {
-        <button on.click={input.start(round.lesson, round.direction)}>"Another round"</button>
+        <button on.click={screens.start(round.lesson, round.direction)}>"Another round"</button>
       }
     </footer>
   </section>

@@ -1,0 +1,61 @@
+// Which screen is open, and the ways of getting to the desk.
+import ../rules/lesson { Direction, Lesson }
+import ./drill
+import ./keys
+import ./notepad
+
+pub table Screen | title: Str {
+  practice       | "Practice"
+  progress       | "Cells and progress"
+  note           | "Your note"
+}
+
+pub var current = Screen.practice
+
+// What the keyboard is being used for, if anything.
+pub live activity: Direction? = match @current {
+  :practice if not drill.round.is_over() => drill.round.direction
+  :note if notepad.stage == :chording => Direction.writing
+  else => none
+}
+
+pub fn open(next: Screen) {
+  keys.cancel()
+  @current = next
+}
+
+pub fn start(lesson: Lesson, direction: Direction) {
+  open(:practice)
+  drill.start(lesson, direction)
+  focus_desk()
+}
+
+pub fn review(direction: Direction) {
+  open(:practice)
+  drill.review(direction)
+  focus_desk()
+}
+
+pub fn go_on() {
+  if drill.next_step is some((lesson, direction)) {
+    start(lesson, direction)
+  } else {
+    open(:progress)
+  }
+}
+
+pub fn turn(direction: Direction) {
+  if direction == drill.round.direction { return }
+  if drill.round.is_review { review(direction) } else { start(drill.round.lesson, direction) }
+}
+
+pub fn begin_note() {
+  keys.cancel()
+  notepad.begin()
+  focus_desk()
+}
+
+// While a button has the focus, the space bar would press it and not write a space.
+pub fn focus_desk() {
+  if @activity is not none { Window.focus("desk") }
+}
