@@ -13,16 +13,16 @@ pub table Direction | title: Str {
 pub Direction is Json
 
 // A round has the opening line, which shows the lesson's new cells, and then `length` more.
-pub table Lesson | title: Str       | opening: Str   | length: Int {
-  a_to_e         | "Letters a to e" | "abcde"        | 6
-  f_to_j         | "Letters f to j" | "fghij"        | 7
-  k_to_o         | "Letters k to o" | "klmno"        | 7
-  p_to_t         | "Letters p to t" | "pqrst"        | 7
-  u_to_z         | "Letters u to z" | "uvxyzw"       | 7
-  capitals       | "Capitals"       | "Dad"          | 6
-  numbers        | "Numbers"        | "1234567890"   | 6
-  punctuation    | "Punctuation"    | "a, b. c! d?"  | 6
-  messages       | "Short messages" | "Hi, it's me!" | 3
+pub table Lesson | title: Str       | opening: Str     | length: Int {
+  a_to_e         | "Letters a to e" | "abcde"          | 6
+  f_to_j         | "Letters f to j" | "fghij"          | 7
+  k_to_o         | "Letters k to o" | "klmno"          | 7
+  p_to_t         | "Letters p to t" | "pqrst"          | 7
+  u_to_z         | "Letters u to z" | "uvxyzw"         | 7
+  capitals       | "Capitals"       | "Dad"            | 6
+  numbers        | "Numbers"        | "1234567890"     | 6
+  punctuation    | "Punctuation"    | "a,d.f!h?c:c-a'" | 6
+  messages       | "Short messages" | "Hi! It's 9am."  | 3
 }
 
 pub Lesson is Json
@@ -35,8 +35,8 @@ pub table tip(lesson: Lesson) -> Str {
   :u_to_z      => "Add dots 3 and 6 to the first five letters for u, v, x, y and z. The odd one out is w, which mirrors r."
   :capitals    => "There are no capital shapes. Each capital letter has the capital sign, dot 6, in a cell just before it."
   :numbers     => "After the number sign, dots 3-4-5-6, the letters a to j are the digits 1 to 0. One sign covers a whole number."
-  :punctuation => "Punctuation is a letter moved down: a makes a comma, d a period, f an exclamation mark and h a question mark."
-  :messages    => "Now it all comes together, in notes for a lunch box or a pillow. A space, a colon or a hyphen ends a number."
+  :punctuation => "Each mark is a letter moved down, so mind the rows. The warm-up puts every mark after the letter it comes from."
+  :messages    => "A space, a colon or a hyphen ends a number. So does the letter sign, dots 5-6, which a to j need just after a digit."
 }
 
 // A word, a phrase or a message to practice.

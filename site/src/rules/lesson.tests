@@ -1,3 +1,4 @@
+import ./cell { blank }
 import ./symbol { Symbol, digits, marks, small_letters }
 
 fn taught_in(symbol: Symbol) -> Lesson {
@@ -13,10 +14,22 @@ fn symbols_in(lines: [Line]) -> List<Symbol> {
   lines.flat_map(line => line.glyphs.map(glyph => glyph.symbol))
 }
 
+fn cells_in(lines: [Line]) -> List<Cell> {
+  lines.flat_map(line => line.glyphs.flat_map(glyph => glyph.cells()))
+}
+
 test "no lesson asks for what hasn't been taught" {
   for lesson in Lesson.all {
     used = symbols_in(lesson.lines() + [Line(lesson.opening)])
     expect used.filter(symbol => not lesson.includes(taught_in(symbol))) == []
+  }
+}
+
+test "every cell is shown in a warm-up before it's asked for" {
+  var shown = Set.of([blank])
+  for lesson in Lesson.all {
+    for cell in cells_in([Line(lesson.opening)]) { _ = shown.add(cell) }
+    expect cells_in(lesson.lines()).filter(cell => not shown.has(cell)) == []
   }
 }
 
