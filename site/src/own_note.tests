@@ -21,6 +21,7 @@ test "a note is chorded, and then drawn for a brailler and for a slate" {
   expect first_row(tab)[..7] == ["6", "125", "24", "", "3456", "15", ""]
   tab.click("For a slate")
   expect first_row(tab)[21..] == ["", "24", "1236", "", "15", "245", "3"]
+  expect tab.texts(css("figcaption")).join("") == "5iH"
   tab.click("Copy the braille")
   expect tab.copied() == "⠠⠓⠊\u{2800}⠼⠑"
 }

@@ -51,38 +51,42 @@ table clash(previous: Symbol, symbol: Symbol) -> Problem? {
   _                        | _              => none
 }
 
-fn words(glyphs: [Glyph]) -> List<List<Cell>> {
-  var found: List<List<Cell>> = [[]]
+// A cell of the pattern, with its print to keep one's place by. A sign has no print.
+pub data Spot { cell: Cell = blank, print: Text = "" }
+
+fn spots(glyph: Glyph) -> List<Spot> {
+  own = Spot { cell: glyph.symbol.cell(), print: glyph.symbol.print() }
+  if glyph.sign is some(sign) { [Spot { cell: sign.cell() }, own] } else { [own] }
+}
+
+fn words(glyphs: [Glyph]) -> List<List<Spot>> {
+  var found: List<List<Spot>> = [[]]
   for glyph in glyphs {
-    if glyph.symbol == :space {
-      found.push([])
-    } else {
-      found[found.size - 1].append(glyph.cells())
-    }
+    if glyph.symbol == :space { found.push([]) } else { found[found.size - 1].append(spots(glyph)) }
   }
 
   found
 }
 
 // Breaks a prepared note between words, into rows that are filled out to the slate's width.
-pub fn rows(glyphs: [Glyph]) -> List<List<Cell>> {
-  var laid = List<List<Cell>>()
+pub fn rows(glyphs: [Glyph]) -> List<List<Spot>> {
+  var laid = List<List<Spot>>()
   for word in words(glyphs) {
     if laid.last() is some(row) and row.size + 1 + word.size <= slate_width {
-      laid[laid.size - 1].append([blank] + word)
+      laid[laid.size - 1].append([Spot {}] + word)
     } else {
       laid.push(word)
     }
   }
 
-  for edit row in laid { row.grow_by(slate_width - row.size, blank) }
+  for edit row in laid { row.grow_by(slate_width - row.size, Spot {}) }
   laid
 }
 
 // A stylus punches from the back of the paper, where a row runs from right to left.
-pub fn from_behind(row: [Cell]) -> List<Cell> {
+pub fn from_behind(row: [Spot]) -> List<Spot> {
   claim result.size == row.size
-  claim every i, cell in row { result[row.size - 1 - i].mirrored() == cell }
+  claim every i, spot in row { result[row.size - 1 - i].cell.mirrored() == spot.cell }
 
-  row.reversed().map(cell => cell.mirrored())
+  row.reversed().map(spot => Spot { ..spot, cell: spot.cell.mirrored() })
 }

@@ -20,7 +20,8 @@ test "a note has up to 80 characters, and a word up to 28 cells with its signs" 
 
 test "a row is filled to its last cell before the next begins" {
   expect rows(glyphs("{"a".repeat(25)} bc")).size == 1
-  expect rows(glyphs("{"a".repeat(25)} Bc"))[1][..4] == [6, 12, 14, 0].map(dots)
+  expect rows(glyphs("{"a".repeat(25)} Bc"))[1][..4].map(spot => spot.cell)
+    == [6, 12, 14, 0].map(dots)
 }
 
 test "the rows of any accepted note have all its cells, in order" (symbols: List<Symbol>) {
@@ -28,5 +29,5 @@ test "the rows of any accepted note have all its cells, in order" (symbols: List
   laid = rows(line.glyphs)
   expect laid.all(row => row.size == 28)
   written = line.glyphs.flat_map(glyph => glyph.cells()).filter(cell => cell != blank)
-  expect laid.flat_map(row => row).filter(cell => cell != blank) == written
+  expect laid.flat_map(row => row.map(spot => spot.cell)).filter(cell => cell != blank) == written
 }

@@ -35,9 +35,11 @@ pub view NoteCard(glyphs: List<Glyph>) {
     </header>
     <div class="pattern" class.slate={@side == :back}>
       for i, row in note.rows(glyphs) key i {
-        cells = if @side == :back { note.from_behind(row) } else { row }
+        spots = if @side == :back { note.from_behind(row) } else { row }
         <div>
-          for j, cell in cells key j { <DrawnCell cell={cell}/> }
+          for j, spot in spots key j {
+            <figure><DrawnCell cell={spot.cell}/><figcaption>{spot.print}</figcaption></figure>
+          }
         </div>
       }
     </div>
