@@ -43,29 +43,29 @@ fn use_key(event: KeyEvent, act: fn()) {
 }
 
 fn press_on_keyboard(key: Key, now_ms: F64) {
-  if keys.is_latching or keys.is_latched {
-    tap(key, now_ms)
-  } else {
-    keys.press(:keyboard(key), key, now_ms)
-  }
+  if keys.takes_taps { tap(key, now_ms) } else { keys.press(:keyboard(key), key, now_ms) }
 }
 
 pub fn key_up(event: KeyEvent) {
   if keys.key_at(event.code) is some(key) { release(:keyboard(key), event.time_stamp) }
 }
 
-pub fn pointer_down(key: Key, event: PointerEvent) {
-  if event.button != 0 { return }
-  focus_desk()
+fn holds_keys(event: PointerEvent) -> Bool { event.touch and not keys.takes_taps }
 
-  if event.touch and not keys.is_latching {
-    keys.press(:finger(event.id), key, event.time_stamp)
-  } else {
-    tap(key, event.time_stamp)
-  }
+pub fn pointer_down(key: Key, event: PointerEvent) {
+  if holds_keys(event) { keys.press(:finger(event.id), key, event.time_stamp) }
 }
 
-pub fn pointer_up(event: PointerEvent) { release(:finger(event.id), event.time_stamp) }
+pub fn pointer_up(key: Key, event: PointerEvent) {
+  if keys.chord.holders.has(:finger(event.id)) {
+    release(:finger(event.id), event.time_stamp)
+  } else if event.button == 0 and not holds_keys(event) {
+    tap(key, event.time_stamp)
+  }
+
+  // Moving the focus can scroll the page, which would pull the keys from under other fingers.
+  if not event.touch { focus_desk() }
+}
 
 fn tap(key: Key, now_ms: F64) {
   if keys.tap(key, now_ms) is some(stroke) { write(stroke) }

@@ -17,6 +17,7 @@ live saved_latching = storage.slot("six-keys.latching", @is_on_phone)
 
 pub live is_latching = @saved_latching.value
 pub live is_latched = @chord.holders.has(:latch)
+pub live takes_taps = @is_latching or @is_latched
 
 pub table cap(dot: Dot) -> Str {
   1    => "F"

@@ -51,16 +51,18 @@ view DotKey(dot: Dot, guide: Cell?) {
   </KeyButton>
 }
 
-// These buttons stand for keys that the keyboard already has, so they never take the focus.
+// These buttons stand for keys that the keyboard already has, so they never take the focus. A
+// touch makes no click either, which could land on whatever replaces the desk after the last cell.
 view KeyButton(which: Key, children: view(), ...button) {
   <button
     type="button"
     class="plain key"
     tabindex="-1"
     on.mousedown.prevent={}
+    on.touchstart.prevent={}
     on.contextmenu.prevent={}
     on.pointerdown={input.pointer_down(which, event)}
-    on.pointerup={input.pointer_up(event)}
+    on.pointerup={input.pointer_up(which, event)}
     on.pointercancel={keys.cancel()}
     ...
   >

@@ -63,7 +63,7 @@ view WritingHelp(glyph: Glyph, wanted: Cell, is_shown: Bool) {
     <p>
       if wanted == blank {
         "Press the space bar."
-      } else if keys.is_latching or keys.is_latched {
+      } else if keys.takes_taps {
         "Latch each dot's key down, and then press Release, which is the space bar."
       } else {
         "Rest your fingers on S D F and J K L. Press a cell's keys together, and let them all go to write it."
