@@ -23,10 +23,12 @@
 }
 
 html, body { background: var(--table) }
-h2 { font-family: var(--font-heading) }
+h2 { font-family: var(--font-heading); font-size: clamp(1.15rem, 4vw, 1.5rem) }
+.segmented { background: color-mix(in srgb, var(--faint) 55%, transparent) }
 h1, h2, h3, p, figure { margin: 0 }
 
 .sheet {
+  --background: var(--paper);
   background: var(--paper);
   color: var(--ink);
   border-radius: 8px;

@@ -23,6 +23,7 @@ view Page() {
     <header>
       <DrawnCell cell={Cell.from_unicode('⠿')} class="logo" aria-hidden="true"/>
       <h1>"Six Keys " <span>"for Braille"</span></h1>
+      <p class="motto">"Learn to write notes that your child can read."</p>
       <tabs.Tabs
         id="screens"
         aria-label="Screens"

@@ -20,7 +20,7 @@ p { color: var(--pencil); font-size: 0.95rem }
 .correcting p { color: var(--ink) }
 
 @media (pointer: coarse) {
-  kbd { display: none }
+  kbd, .home-row { display: none }
 }
 
 @container (max-width: 520px) {

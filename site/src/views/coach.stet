@@ -66,7 +66,8 @@ view WritingHelp(glyph: Glyph, wanted: Cell, is_shown: Bool) {
       } else if keys.takes_taps {
         "Latch each dot's key down, and then press Release, which is the space bar."
       } else {
-        "Rest your fingers on S D F and J K L. Press a cell's keys together, and let them all go to write it."
+        <span class="home-row">"Rest your fingers on S D F and J K L. "</span>
+        "Press a cell's keys together, and let them all go to write it."
       }
     </p>
   </hgroup>

@@ -1,5 +1,5 @@
 .line {
-  --cell-width: clamp(1.5rem, 78cqw / var(--cells), 4.6rem);
+  --cell-width: clamp(1.5rem, (82cqw - 2.5rem) / var(--cells), 4.6rem);
   display: flex;
   flex-wrap: wrap;
   place-content: center;

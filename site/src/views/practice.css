@@ -1,5 +1,4 @@
 .practice { display: grid; gap: 0.8rem; align-content: start; container-type: inline-size }
-h2 { font-size: 1.5rem }
 header { display: grid; grid-template-columns: 1fr auto; align-items: center; gap: 0.2rem 1rem }
 .tip { grid-column: 1 / -1; color: var(--pencil); font-size: 0.95rem }
 
@@ -10,6 +9,7 @@ header { display: grid; grid-template-columns: 1fr auto; align-items: center; ga
 .previous { color: var(--right); font-family: var(--font-heading); animation: feed 400ms ease-out }
 
 @container (max-width: 520px) {
+  .tip { font-size: 0.82rem; line-height: 1.3 }
   .reason + .previous { display: none }
 }
 

@@ -8,9 +8,9 @@ hgroup p { color: var(--pencil) }
 .details { display: flex; flex-wrap: wrap; gap: 1.5rem 2.5rem; padding-block: 1.5rem; border-block: 1px solid var(--faint) }
 .mistakes { flex: 1 1 13rem; display: grid; gap: 0.5rem; align-content: start }
 .lines { flex: 3 1 24rem; display: flex; flex-wrap: wrap; align-content: start; gap: 1rem 2rem; margin: 0; padding: 0 }
-.lines li { display: flex; flex-wrap: wrap }
+.lines li { display: flex; flex-wrap: wrap; gap: 4px }
 
-.glyph { --cell-width: 1.45rem; display: grid; align-content: end; text-align: center; font-family: var(--font-heading) }
-.glyph div { display: flex }
+.written { --cell-width: 1.45rem; display: grid; align-content: end; text-align: center; font-family: var(--font-heading) }
+.written div { display: flex; gap: 4px }
 .slipped { color: var(--wrong) }
 .slipped span { text-decoration: underline dotted 2px }

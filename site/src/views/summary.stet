@@ -66,7 +66,7 @@ fn next_label(round: Round) -> Text {
 view FinishedLine(line: [Outcome]) {
   <li>
     for i, outcome in line key i {
-      <div class="glyph" class.slipped={not outcome.is_clean()}>
+      <div class="written" class.slipped={not outcome.is_clean()}>
         <span>{outcome.glyph.symbol.print()}</span>
         <div>
           for j, cell in outcome.glyph.cells() key j { <DrawnCell cell={cell} aria-hidden="true"/> }
