@@ -47,6 +47,8 @@ pub fn Line.new(text: Str) -> Line {
 }
 
 pub fn Line.has(self, cell: Cell) -> Bool {
+  claim result == any glyph in @glyphs { glyph.cells().has(cell) }
+
   @glyphs.any(glyph => glyph.symbol.cell() == cell or glyph.sign?.cell() == cell)
 }
 

@@ -71,19 +71,27 @@ table forgetting(sign: Sign) -> Kind {
 // What went wrong when `given` was chorded in place of `wanted`, which is one of the glyph's cells.
 pub fn in_writing(glyph: Glyph, wanted: Cell, given: Cell) -> Slip {
   claim result.wanted == wanted and result.given == given
+  claim if glyph.cells().has(wanted) and wanted != given and reflects(wanted, given) {
+    result.kind == :mirror
+  }
+
+  // The dots come first, since the number sign is also what a mirrored v looks like.
+  kind = compare(wanted, given)
+  if kind == :mirror { return Slip { wanted, given, kind } }
 
   if glyph.sign is some(sign) and wanted == sign.cell() and given == glyph.symbol.cell() {
     return Slip { wanted, given, kind: forgetting(sign) }
   }
 
-  // The dots come first, since the number sign is also what a mirrored v looks like.
-  kind = compare(wanted, given)
   is_sign = Sign.all.any(sign => sign.cell() == given)
   Slip { wanted, given, kind: if kind == :other and is_sign { :needless_sign } else { kind } }
 }
 
 // What went wrong when the glyph was read as `answer`.
 pub fn in_reading(glyph: Glyph, answer: Symbol) -> Slip {
+  spec drawn = glyph.symbol.cell()
+  claim (result.kind == :mirror) == (drawn != answer.cell() and reflects(drawn, answer.cell()))
+
   (wanted, given) = (glyph.symbol.cell(), answer.cell())
   if wanted != given { return Slip { wanted, given, kind: compare(wanted, given) } }
 
