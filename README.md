@@ -22,7 +22,7 @@ These are proved, of the functions in site/src/rules:
 
 - **A chord becomes one cell only when all its keys are released.** The last release always gives the cell. It has every dot that was pressed and not unlatched, and none is left for the next chord. (chord.stet)
 - **Number and capital signs are required.** A character is finished only by its own cell, after any sign that it needs, and is read only by giving exactly that character (attempt.stet). The signs are placed so that a reader who has only the cells gets back just the print that was meant (braille.stet). That reader is a model, in reader.stet, which uses the page's table of letters.
-- **A mistake is called a mirror image only when the dots reflect exactly,** left to right, and then it always is. Comparing two cells also finds a row shift, missing dots or extra dots exactly when that's how they differ. A finger is called late only if it brought exactly the dots that were missing. (mistake.stet)
+- **A mistake is called a mirror image only when the dots reflect exactly,** left to right, and then it always is. Comparing two cells that aren't blank also finds a row shift, missing dots or extra dots exactly when that's how they differ. A finger is called late only if it brought exactly the dots that were missing. (mistake.stet)
 - **Words are chosen for your mix-ups.** If any line on offer has the cell that was needed in an open mix-up, the chosen line has such a cell. (choice.stet, progress.stet)
 - A row for a slate is the same row backward, with each cell mirrored. (note.stet)
 

@@ -55,3 +55,14 @@ test "the page opens where it was left" {
   tab.reload()
   expect printed(tab) == "klmno" and tab.attribute("Read", "aria-pressed") == "true"
 }
+
+test "a row shift says and shows which way the shape moved" {
+  tab = open_tab("/")
+  choose_lesson(tab, "Punctuation")
+  chord(tab, "s")
+  expect coach_says(tab)[1].ends_with("yours is two rows too low.")
+  expect tab.name_of(css(".relation span")) == "moved down"
+  write(tab, "aa")
+  expect coach_says(tab)[1].ends_with("yours is one row too high.")
+  expect tab.name_of(css(".relation span")) == "moved up"
+}

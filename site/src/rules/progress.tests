@@ -51,3 +51,10 @@ test "a pass takes 85%, is for one direction, and outlasts a bad round" {
   for percent in [85, 10] { progress.add_score(:numbers, :writing, percent) }
   expect progress.has_passed(:numbers, :writing) and not progress.has_passed(:numbers, :reading)
 }
+
+test "going back to an earlier lesson doesn't forget the furthest" {
+  var progress = Progress {}
+  progress.record(:numbers, Outcome { glyph: glyphs("1")[0] })
+  progress.get_right("a")
+  expect progress.furthest == :numbers
+}

@@ -14,10 +14,7 @@ pub view Comparison(slip: Slip) {
       match slip.kind {
         :mirror => {}
         :upside_down => <Icon name={icons.arrow_down_up}/>
-        :row_shift if slip.wanted.rows_to(slip.given) is some(1 | 2) => <Icon
-          name={icons.arrow_down_right}
-        />
-        :row_shift => <Icon name={icons.arrow_up_right}/>
+        :row_shift => <ShiftArrow is_down={slip.wanted.rows_to(slip.given) is some(1 | 2)}/>
         :late_finger => <Icon name={icons.timer}/>
         else => <Icon name={icons.equal_not}/>
       }
@@ -27,6 +24,12 @@ pub view Comparison(slip: Slip) {
       <figcaption>"Yours"</figcaption>
     </figure>
   </div>
+}
+
+view ShiftArrow(is_down: Bool) {
+  <span role="img" aria-label={if is_down { "moved down" } else { "moved up" }}>
+    <Icon name={if is_down { icons.arrow_down_right } else { icons.arrow_up_right }}/>
+  </span>
 }
 
 // Where just a dot or two is wrong, only those are picked out.
