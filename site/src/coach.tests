@@ -1,4 +1,4 @@
-import test_tabs { BrowserTab, css, open_tab }
+import test_tabs { BrowserTab, css, open_tab, wait }
 import ./helpers { chord, coach_says, done_count, drawn, printed, write }
 
 with test_tabs
@@ -61,6 +61,33 @@ test "the same finger after a pause is another try" {
   tab = open_at_d()
   chord(tab, "fj", pause: 400ms)
   chord(tab, "k")
+  expect coach_says(tab)[1] == "You left out dots 1-4. For “d”, press dots 1-4-5."
+}
+
+test "a finger is late for 300 ms, from the others lifting until it lands" {
+  (gap, title) = each((0ms, "Late finger"), (299ms, "Late finger"), (301ms, "Incomplete cell"))
+  tab = open_at_d()
+
+  // Both pieces are held for longer than that, so timing any other two events would show.
+  chord(tab, "fj", hold: 1s, pause: gap)
+  chord(tab, "k", hold: 1s)
+  expect coach_says(tab)[0] == title and done_count(tab) == 3
+}
+
+test "a late piece is timed by its first finger" {
+  tab = open_at_d()
+  chord(tab, "f", pause: 200ms)
+  tab.key_down("j")
+  wait(200ms)
+  chord(tab, "k")
+  tab.key_up("j")
+  expect coach_says(tab)[0] == "Late finger"
+}
+
+test "a dot that's latched is never late, however soon it comes" {
+  tab = open_at_d()
+  chord(tab, "fj", pause: 50ms)
+  for key in ["Dot 5", "Release"] { tab.click(key) }
   expect coach_says(tab)[1] == "You left out dots 1-4. For “d”, press dots 1-4-5."
 }
 

@@ -13,8 +13,9 @@ pub fn drawn(tab: BrowserTab, selector: Str) -> Text {
 }
 
 // Presses the keys together, lets them go, and pauses as a learner would.
-pub fn chord(tab: BrowserTab, keys: Str, pause: Duration = 1s) {
+pub fn chord(tab: BrowserTab, keys: Str, hold: Duration = 0s, pause: Duration = 1s) {
   for key in keys.chars { tab.key_down("{key}") }
+  if hold > 0s { wait(hold) }
   for key in keys.chars { tab.key_up("{key}") }
   wait(pause)
 }

@@ -1,4 +1,4 @@
-import test_tabs { css, open_tab }
+import test_tabs { BrowserTab, css, open_tab }
 import ./helpers { chord, done_count, drawn, printed, write }
 
 with test_tabs
@@ -23,20 +23,40 @@ test "the warm-up shows its dots, and the words after it don't" {
   expect drawn(tab, ".line") == ""
 }
 
+type Interruption =
+  | escape
+  | ctrl
+  | alt
+  | meta
+  | hidden_tab
+  | lost_focus
+  | other_screen
+  | mode_switch
+
+// Tab from the last control goes to the browser's own bar. The page still shows, but its window
+// has lost the focus.
+fn leave_window_and_return(tab: BrowserTab) {
+  tab.press_in("One key at a time", "tab")
+  expect tab.count(css(":focus")) == 0
+  tab.focus(css("#desk"))
+}
+
 test "a chord that's interrupted writes nothing, and doesn't spoil the next" {
   tab = open_tab("/")
   tab.key_down("f")
   tab.key_down("l")
-  match each("escape", "another window", "another screen") {
-    "escape" => tab.press("escape")
-    "another window" => {
+  match each(Interruption.all) {
+    :escape => tab.press("escape")
+    :ctrl => tab.press("ctrl+b")
+    :alt => tab.press("alt+b")
+    :meta => tab.press("meta+b")
+    :hidden_tab => {
       tab.hide()
       tab.show()
     }
-    else => {
-      tab.click("Cells and progress")
-      tab.click("Practice")
-    }
+    :lost_focus => leave_window_and_return(tab)
+    :other_screen => for screen in ["Cells and progress", "Practice"] { tab.click(screen) }
+    :mode_switch => for _ in 0..2 { tab.click("One key at a time") }
   }
 
   // The page never hears that L came up.
