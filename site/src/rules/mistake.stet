@@ -34,24 +34,99 @@ fn reflects(a: Cell, b: Cell) -> Bool {
   }
 }
 
+// Columns and rows count from 0. There are no dots above or below the cell.
+spec fn is_raised(cell: Cell, column: Int, row: Int) -> Bool {
+  0 <= column <= 1 and 0 <= row <= 2 and cell.has(3 * column + row + 1)
+}
+
 // Every dot of `high` is in `low`, in the same column and `rows` further down, and nothing else is.
 spec fn slides(high: Cell, low: Cell, rows: Int) -> Bool {
-  every dot in all_dots {
-    row = (dot - 1) % 3
-    goes = any to in all_dots { to == dot + rows and row + rows <= 2 and low.has(to) }
-    comes = any from in all_dots { from == dot - rows and row >= rows and high.has(from) }
-    high.has(dot) == goes and low.has(dot) == comes
+  every column in 0..=1 {
+    every row in -2..=2 {
+      is_raised(high, column, row) == is_raised(low, column, row + rows)
+    }
   }
 }
 
-pub fn compare(wanted: Cell, given: Cell) -> Kind {
-  spec differ = wanted != given and wanted != blank and given != blank
-  claim (result == :mirror) == (wanted != given and reflects(wanted, given))
-  claim (result == :row_shift)
-    == (differ and any rows in 1..=2 { slides(wanted, given, rows) or slides(given, wanted, rows) })
-  claim (result == :incomplete) == (differ and given.is_within(wanted))
-  claim (result == :extra_dots) == (differ and wanted.is_within(given))
+spec fn is_shifted(a: Cell, b: Cell) -> Bool {
+  slides(a, b, 1) or slides(a, b, 2) or slides(b, a, 1) or slides(b, a, 2)
+}
 
+// The cells reflect from top to bottom, so that rows whose numbers add up to `sum` face each other.
+spec fn turns_over(a: Cell, b: Cell, sum: Int) -> Bool {
+  every column in 0..=1 {
+    every row in -2..=4 { is_raised(a, column, row) == is_raised(b, column, sum - row) }
+  }
+}
+
+spec fn is_turned(a: Cell, b: Cell) -> Bool {
+  any sum in 0..=4 { turns_over(a, b, sum) }
+}
+
+// Each of these names is given when that's how the two cells differ, and at no other time.
+pub spec fn fits(kind: Kind, wanted: Cell, given: Cell) -> Bool {
+  differ = wanted != given and wanted != blank and given != blank
+  is_mirrored = reflects(wanted, given)
+  is_shift = is_shifted(wanted, given)
+
+  (kind == :mirror) == (wanted != given and is_mirrored)
+    and (kind == :row_shift) == (differ and is_shift)
+    and (kind == :upside_down)
+      == (differ and is_turned(wanted, given) and not is_mirrored and not is_shift)
+    and (kind == :incomplete) == (differ and given.is_within(wanted))
+    and (kind == :extra_dots) == (differ and wanted.is_within(given))
+    and (kind == :spacing) == (wanted != given and not differ)
+}
+
+// The sign that this kind of mistake says was forgotten.
+spec fn blamed_sign(kind: Kind) -> Sign? {
+  match kind {
+    :no_capital_sign => Sign.capital
+    :no_number_sign => Sign.number
+    :no_letter_sign => Sign.letter
+    else => none
+  }
+}
+
+// Whether the slip is a true account of chording `given` in place of the glyph's cell `wanted`.
+// Going straight to the symbol is forgetting its sign, and anything else is judged by its dots.
+pub spec fn Slip.describes_chord(self, glyph: Glyph, wanted: Cell, given: Cell) -> Bool {
+  skips_sign =
+    glyph.sign?.cell() == wanted and given == glyph.symbol.cell() and not reflects(wanted, given)
+  is_named = if skips_sign {
+    blamed_sign(@kind) == glyph.sign
+  } else {
+    fits(@kind, wanted, given) and blamed_sign(@kind) is none
+  }
+
+  @wanted == wanted and @given == given and is_named and @kind != :late_finger
+}
+
+// The same for a misreading. If the answer has the right dots, the mistake is about a sign.
+pub spec fn Slip.describes_answer(self, glyph: Glyph, answer: Symbol) -> Bool {
+  (drawn, given) = (glyph.symbol.cell(), answer.cell())
+  if drawn == given {
+    return blamed_sign(@kind)?.cell() == @wanted or @kind == :needless_sign
+  }
+
+  @wanted == drawn
+    and @given == given
+    and fits(@kind, drawn, given)
+    and blamed_sign(@kind) is none
+    and @kind != :late_finger
+}
+
+// Whether the piece is all that an incomplete cell was missing.
+pub spec fn Slip.lacks_just(self, piece: Cell) -> Bool {
+  @kind == :incomplete and piece != blank and piece == @wanted.minus(@given)
+}
+
+pub fn compare(wanted: Cell, given: Cell) -> Kind {
+  claim fits(result, wanted, given)
+
+  proof shift_is_found(wanted, given)
+  proof shift_is_found(wanted.flipped(), given)
+  proof turn_is_flip_and_shift(wanted, given)
   if wanted == given { return :other }
   if wanted == blank or given == blank { return :spacing }
   if given == wanted.mirrored() { return :mirror }
@@ -62,6 +137,19 @@ pub fn compare(wanted: Cell, given: Cell) -> Kind {
   :other
 }
 
+proof fn shift_is_found(a: Cell, b: Cell) {
+  claim (a.rows_to(b) is not none) == (a == b or is_shifted(a, b))
+
+  prove (a.lowered() == b) == slides(a, b, 1)
+  prove (b.lowered() == a) == slides(b, a, 1)
+  prove (a.lowered()?.lowered() == b) == slides(a, b, 2)
+  prove (b.lowered()?.lowered() == a) == slides(b, a, 2)
+}
+
+proof fn turn_is_flip_and_shift(a: Cell, b: Cell) {
+  claim is_turned(a, b) == (a.flipped() == b or is_shifted(a.flipped(), b)) by bits
+}
+
 table forgetting(sign: Sign) -> Kind {
   :capital => :no_capital_sign
   :number  => :no_number_sign
@@ -70,7 +158,7 @@ table forgetting(sign: Sign) -> Kind {
 
 // What went wrong when `given` was chorded in place of `wanted`, which is one of the glyph's cells.
 pub fn in_writing(glyph: Glyph, wanted: Cell, given: Cell) -> Slip {
-  claim result.wanted == wanted and result.given == given
+  claim result.describes_chord(glyph, wanted, given)
   claim if glyph.cells().has(wanted) and wanted != given and reflects(wanted, given) {
     result.kind == :mirror
   }
@@ -90,6 +178,7 @@ pub fn in_writing(glyph: Glyph, wanted: Cell, given: Cell) -> Slip {
 // What went wrong when the glyph was read as `answer`.
 pub fn in_reading(glyph: Glyph, answer: Symbol) -> Slip {
   spec drawn = glyph.symbol.cell()
+  claim result.describes_answer(glyph, answer)
   claim (result.kind == :mirror) == (drawn != answer.cell() and reflects(drawn, answer.cell()))
 
   (wanted, given) = (glyph.symbol.cell(), answer.cell())
@@ -113,6 +202,13 @@ fn overlooked(sign: Sign, given: Cell) -> Slip {
 // This adds the late piece to an incomplete cell, or is none if it isn't a part that was missing.
 pub fn Slip.joined_by(self, piece: Cell) -> Slip? {
   claim if result?.kind == Kind.late_finger { piece == @wanted.minus(@given) }
+  claim if @given.is_within(@wanted) { (result?.kind == Kind.late_finger) == @lacks_just(piece) }
+
+  // Until the last piece has come, it's still an incomplete cell.
+  claim if result is some(joined) {
+    is_growing = joined.kind == :incomplete and joined.given == @given.plus(piece)
+    joined.wanted == @wanted and (joined.kind == :late_finger or is_growing)
+  }
 
   if @kind != :incomplete or piece == blank { return none }
   if not piece.is_within(@wanted.minus(@given)) { return none }
