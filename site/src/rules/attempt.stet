@@ -23,6 +23,7 @@ pub type Attempt {
   pub readonly latest_slip: Slip? = none,
   pub readonly latest_answer: Symbol? = none,
   slips: List<Slip> = [],
+  is_latest_counted: Bool = false,
 }
 
 pub fn Attempt.new(take glyphs: List<Glyph>) -> Attempt {
@@ -82,7 +83,8 @@ pub fn Attempt.answer(edit self, symbol: Symbol) -> Outcome? {
 }
 
 fn Attempt.note(edit self, slip: Slip) {
-  if not @slips.any(earlier => earlier.wanted == slip.wanted) { @slips.push(slip) }
+  @is_latest_counted = not @slips.any(earlier => earlier.wanted == slip.wanted)
+  if @is_latest_counted { @slips.push(slip) }
   @latest_slip = slip
 }
 
@@ -91,7 +93,7 @@ fn Attempt.join_late_finger(edit self, stroke: Stroke) -> Bool {
   if not stroke.is_on_heels { return false }
   first = @latest_slip else return false
   joined = first.joined_by(stroke.cell) else return false
-  if @slips.find(first) is some(at) { @slips[at] = joined }
+  if @is_latest_counted { @slips[@slips.size - 1] = joined }
   @latest_slip = joined
   true
 }

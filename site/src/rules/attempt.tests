@@ -34,6 +34,14 @@ test "a finger isn't late if it comes after a pause, or brings other dots" {
   expect after_chords("d", [14, 56, 145], is_on_heels: true).kinds() == [:incomplete]
 }
 
+test "a late finger on a second try doesn't rename the first mistake" {
+  var attempt = after_chords("d", [14, 14])
+  _ = attempt.write(Stroke { cell: dots(5), is_on_heels: true })
+  expect attempt.latest_slip?.kind == Kind.late_finger
+  _ = attempt.write(Stroke { cell: dots(145) })
+  expect attempt.kinds() == [:incomplete]
+}
+
 test "a hint is about one character" {
   var attempt = Attempt(glyphs("ab"))
   attempt.show()
