@@ -66,3 +66,13 @@ test "a row shift says and shows which way the shape moved" {
   expect coach_says(tab)[1].ends_with("yours is one row too high.")
   expect tab.name_of(css(".relation span")) == "moved up"
 }
+
+test "a space between a line's first sign and its letter is a mistake" {
+  tab = open_tab("/")
+  choose_lesson(tab, "Capitals")
+  tab.press("space")
+  expect not tab.is_visible("Spacing")
+  chord(tab, "l")
+  tab.press("space")
+  expect tab.is_visible("Spacing")
+}

@@ -65,3 +65,11 @@ test "a note can be written when the browser has no room to save it" {
   for target in ["Braille it", "Skip to the pattern"] { tab.click(target) }
   expect first_row(tab)[..2] == ["125", "24"]
 }
+
+test "a space before a note's first character is ignored" {
+  tab = begin("hi")
+  tab.press("space")
+  expect not tab.is_visible("Spacing")
+  write(tab, "h ")
+  expect tab.is_visible("Spacing")
+}

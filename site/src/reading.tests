@@ -37,3 +37,12 @@ test "a key that's held answers once, and choosing Read again loses nothing" {
   tab.click("Read")
   expect done_count(tab) == 1 and coach_says(tab)[0] == "This is “b”"
 }
+
+test "a space after a finished word isn't a misreading, but one inside a word is" {
+  tab = open_tab("/")
+  tab.click("Read")
+  type_keys(tab, "abcd ")
+  expect tab.is_visible("Spacing")
+  type_keys(tab, "e ")
+  expect not tab.is_visible("Spacing")
+}

@@ -36,6 +36,9 @@ pub fn Attempt.current(self) -> Glyph? { @glyphs.get(@done.size) }
 
 pub fn Attempt.is_finished(self) -> Bool { @current() is none }
 
+// People end a word with a space out of habit, and by then the next line has begun.
+pub fn Attempt.ignores_space(self) -> Bool { @done.is_empty() and not @has_sign }
+
 // The next cell to write.
 pub fn Attempt.wanted(self) -> Cell? {
   glyph = try @current()

@@ -33,16 +33,13 @@ pub fn review(direction: Direction) { @round = Round.review(direction, @progress
 
 pub fn erase_progress() { @saved.set(Progress {}) }
 
-// People end a word with a space out of habit, and by then the next line has begun.
-live ignores_space = @round.attempt.done.is_empty()
-
 pub fn write(stroke: Stroke) {
-  if stroke.cell == blank and @ignores_space { return }
+  if stroke.cell == blank and @round.attempt.ignores_space() { return }
   if @round.attempt.write(stroke) is some(outcome) { settle(outcome) }
 }
 
 pub fn answer(symbol: Symbol) {
-  if symbol == :space and @ignores_space { return }
+  if symbol == :space and @round.attempt.ignores_space() { return }
   if @round.attempt.answer(symbol) is some(outcome) { settle(outcome) }
 }
 

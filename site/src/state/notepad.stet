@@ -1,6 +1,7 @@
 // The learner's own note. It may have cells that haven't been learned, so it isn't scored.
 import storage
 import ../rules/attempt { Attempt, Stroke }
+import ../rules/cell { blank }
 import ../rules/note { Problem, prepare }
 
 pub type Stage = drafting | chording | finished
@@ -28,6 +29,7 @@ pub fn begin() {
 }
 
 pub fn write(stroke: Stroke) {
+  if stroke.cell == blank and @attempt.ignores_space() { return }
   _ = @attempt.write(stroke)
   if @attempt.is_finished() { finish() }
 }
