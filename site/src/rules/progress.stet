@@ -37,6 +37,11 @@ fn Progress.add_slip(edit self, slip: Slip) {
   // A missed or a stray space says nothing about which cells look alike.
   if slip.kind == :spacing { return }
 
+  // The cell needn't be one of the character's own, as when a number's second digit is misread.
+  for edit mix_up in @mix_ups {
+    if mix_up.slip.wanted == slip.wanted and mix_up.owed > 0 { mix_up.owed = clean_tries_to_clear }
+  }
+
   if @mix_ups.find_where(known => known.slip == slip) is some(at) {
     @mix_ups[at].times += 1
     @mix_ups[at].owed = clean_tries_to_clear

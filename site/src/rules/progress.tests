@@ -29,6 +29,17 @@ test "a hint breaks the run" {
   expect progress.troubles() == [slip("e", "i")]
 }
 
+test "overlooking the number sign in the middle of a number breaks the sign's run" {
+  var progress = Progress {}
+  progress.get_wrong("3", "c")
+  progress.get_right("1 1")
+  second_digit = glyphs("12")[1]
+  misread = mistake.in_reading(second_digit, :small(:b))
+  progress.record(:numbers, Outcome { glyph: second_digit, slips: [misread] })
+  progress.get_right("1")
+  expect progress.troubles() == [slip("3", "c"), misread]
+}
+
 test "the commonest trouble comes first, and spacing isn't one" {
   var progress = Progress {}
   for (wanted, given) in [("e", "i"), ("d", "f"), (" ", "a"), ("d", "f")] {
