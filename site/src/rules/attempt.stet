@@ -1,7 +1,7 @@
 // One line being written or read. It moves on only when the right answer is given.
 import ./braille { Glyph }
 import ./cell { Cell }
-import ./mistake { Slip }
+import ./mistake { Kind, Slip }
 import ./symbol { Symbol }
 
 // A finished chord. It's on the heels of the one before if it began too soon after that one to
@@ -25,9 +25,22 @@ pub type Attempt {
   slips: List<Slip> = [],
   is_latest_counted: Bool = false,
 }
+  claim @done.size <= @glyphs.size and every i, outcome in @done { outcome.glyph == @glyphs[i] }
+  claim if @is_latest_counted or @latest_slip is not none { not @slips.is_empty() }
+  claim if @latest_slip is some(slip) { @could_be_latest(slip) }
+  // Only a stroke supplies a sign, and only a stroke or an answer moves the line on. So neither a
+  // hint nor a method that's added later can waive anything.
+  claim every pub method { @glyphs == old @glyphs }
+  claim every pub method except [write, answer] {
+    @has_sign == old @has_sign and @done == old @done
+  }
+  // Nor can one name a mistake, or wipe out a mistake or a hint.
+  claim every pub method except [write, answer] {
+    @slips == old @slips and @latest_slip == old @latest_slip and (@is_shown or not old @is_shown)
+  }
 
 pub fn Attempt.new(take glyphs: List<Glyph>) -> Attempt {
-  claim result.done.is_empty() and not result.has_sign
+  claim result.glyphs == glyphs and result.done.is_empty() and not result.has_sign
 
   Attempt { glyphs }
 }
@@ -45,19 +58,71 @@ pub fn Attempt.wanted(self) -> Cell? {
   if glyph.sign is some(sign) and not @has_sign { sign.cell() } else { glyph.symbol.cell() }
 }
 
-pub fn Attempt.show(edit self) { @is_shown = true }
+pub fn Attempt.show(edit self) {
+  claim @is_shown
+
+  @is_shown = true
+}
+
+// A late piece is added to an incomplete cell, so that has to be a part of the cell that's wanted.
+spec fn Attempt.could_be_latest(self, slip: Slip) -> Bool {
+  is_about_wanted = @latest_answer is not none or slip.wanted == @wanted()
+  slip.kind != :incomplete or (slip.given.is_within(slip.wanted) and is_about_wanted)
+}
+
+spec fn Attempt.has_slipped(self) -> Bool { @latest_slip is not none and not @slips.is_empty() }
+
+// What a stroke or an answer does to the record. A finished character takes its mistakes and its
+// hint along. Until then none is lost, and a mistake is recorded only as the coach has named it.
+spec fn Attempt.follows(self, before: Attempt, finished: Outcome?) -> Bool {
+  match finished {
+    some(outcome) => @done == before.done + [outcome]
+      and outcome.slips == before.slips
+      and outcome.was_shown == before.is_shown
+      and @slips.is_empty()
+      and not @is_shown
+    none => @done == before.done
+      and @is_shown == before.is_shown
+      and @slips.size >= before.slips.size
+      and every slip in @slips { before.slips.has(slip) or slip == @latest_slip }
+  }
+}
 
 // Returns the character's outcome if this stroke finishes it.
 pub fn Attempt.write(edit self, stroke: Stroke) -> Outcome? {
-  claim @glyphs == old @glyphs
-  claim @done.size == old @done.size + (if result is none { 0 } else { 1 })
+  spec due_glyph = (old @glyphs).get(old @done.size)
+  spec due_cell = (old self).wanted()
+  claim @follows(old self, result)
 
   // A character is finished by its own cell, and only once any sign that it needs is written.
-  claim if (old @glyphs).get(old @done.size) is some(due) {
+  claim if due_glyph is some(due) {
     owes_sign = due.sign is not none and not old @has_sign
     finishes = not owes_sign and stroke.cell == due.symbol.cell()
     signs = due.sign?.cell() == stroke.cell
     (result is not none) == finishes and @has_sign == (not finishes and (signs or old @has_sign))
+  }
+
+  // The right cell is never faulted, and a wrong one always is.
+  claim if due_cell is some(right) {
+    if stroke.cell == right { @latest_slip is none } else { @has_slipped() }
+  }
+
+  // A wrong cell is named by its dots, unless it's a late piece of the one before.
+  claim if due_glyph is some(due) and due_cell is some(right) and @latest_slip is some(slip) {
+    is_joined = stroke.is_on_heels and (old @latest_slip)?.joined_by(stroke.cell) == slip
+    is_joined or slip.describes_chord(due, right, stroke.cell)
+  }
+
+  // A finger is late exactly when it's on the heels of a cell that lacked just its dots.
+  claim if due_cell is some(right) and stroke.cell != right {
+    completes = old @latest_slip is some(first) and first.lacks_just(stroke.cell)
+    (@latest_slip?.kind == Kind.late_finger) == (stroke.is_on_heels and completes)
+  }
+
+  // However soon it comes, a reflection isn't taken for a late piece on a line that's being
+  // written.
+  claim if due_cell is some(right) and stroke.cell != right and old @latest_answer is none {
+    (@latest_slip?.kind == Kind.mirror) == (stroke.cell == right.mirrored())
   }
 
   glyph = try @current()
@@ -76,16 +141,22 @@ pub fn Attempt.write(edit self, stroke: Stroke) -> Outcome? {
 // Returns the character's outcome if this is what it says.
 pub fn Attempt.answer(edit self, symbol: Symbol) -> Outcome? {
   claim (result is not none) == ((old @glyphs).get(old @done.size)?.symbol == symbol)
-  claim @done.size == old @done.size + (if result is none { 0 } else { 1 })
+  claim @follows(old self, result)
+  claim @has_sign == (result is none and old @has_sign)
+  claim if result is none and (old self).current() is some(due) {
+    @has_slipped() and @latest_slip is some(slip) and slip.describes_answer(due, symbol)
+  }
 
   glyph = try @current()
   if symbol == glyph.symbol { return @finish(glyph) }
-  @note(mistake.in_reading(glyph, symbol))
   @latest_answer = symbol
+  @note(mistake.in_reading(glyph, symbol))
   none
 }
 
 fn Attempt.note(edit self, slip: Slip) {
+  proved require @could_be_latest(slip)
+
   @is_latest_counted = not @slips.any(earlier => earlier.wanted == slip.wanted)
   if @is_latest_counted { @slips.push(slip) }
   @latest_slip = slip
@@ -102,6 +173,8 @@ fn Attempt.join_late_finger(edit self, stroke: Stroke) -> Bool {
 }
 
 fn Attempt.finish(edit self, glyph: Glyph) -> Outcome {
+  proved require @current() == glyph
+
   outcome = Outcome { glyph, slips: @slips, was_shown: @is_shown }
   self = Attempt { glyphs: @glyphs, done: @done + [outcome] }
   outcome
