@@ -1,5 +1,5 @@
 // One line being written or read. It moves on only when the right answer is given.
-import ./braille { Glyph }
+import ./braille { Glyph, is_signed }
 import ./cell { Cell }
 import ./mistake { Kind, Slip }
 import ./symbol { Symbol }
@@ -25,6 +25,8 @@ pub type Attempt {
   slips: List<Slip> = [],
   is_latest_counted: Bool = false,
 }
+  // Whoever sets a line, in a lesson, a review or a note, can't leave out a sign.
+  claim is_signed(@glyphs)
   claim @done.size <= @glyphs.size and every i, outcome in @done { outcome.glyph == @glyphs[i] }
   claim if @is_latest_counted or @latest_slip is not none { not @slips.is_empty() }
   claim if @latest_slip is some(slip) { @could_be_latest(slip) }
@@ -40,6 +42,7 @@ pub type Attempt {
   }
 
 pub fn Attempt.new(take glyphs: List<Glyph>) -> Attempt {
+  proved require is_signed(glyphs)
   claim result.glyphs == glyphs and result.done.is_empty() and not result.has_sign
 
   Attempt { glyphs }

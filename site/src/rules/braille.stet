@@ -35,12 +35,34 @@ table in_number_after(symbol: Symbol, in_number: Bool) -> Bool {
   _                               | _    => false
 }
 
+// Someone who has only the cells reads just the symbols that were meant, and needs every sign.
+pub spec fn is_signed(glyphs: [Glyph]) -> Bool {
+  opaque
+
+  reader.reads(glyphs.flat_map(glyph => glyph.cells()), glyphs.map(glyph => glyph.symbol), false)
+}
+
 pub fn translate(symbols: [Symbol], in_number: Bool = false) -> List<Glyph> {
   claim result.size == symbols.size
   claim every i, glyph in result { glyph.symbol == symbols[i] }
 
   // Someone who has only the cells reads just what was meant.
   claim reader.reads(result.flat_map(glyph => glyph.cells()), symbols, in_number)
+
+  // Whatever the reader's model says, no capital or first digit can be taken for a small letter.
+  claim every i, glyph in result {
+    may_run_on = if i == 0 {
+      in_number
+    } else {
+      symbols[i - 1] is :digit(_) | :mark(:period | :comma)
+    }
+
+    match symbols[i] {
+      :capital(_) => glyph.sign == Sign.capital
+      :digit(_) => may_run_on or glyph.sign == Sign.number
+      else => true
+    }
+  }
 
   symbol = symbols.first() else return []
   glyph = Glyph { sign: sign_before(symbol, in_number), symbol }
@@ -51,8 +73,9 @@ pub fn translate(symbols: [Symbol], in_number: Bool = false) -> List<Glyph> {
 
 proof fn glyph_reads_back(symbol: Symbol, in_number: Bool) {
   claim match sign_before(symbol, in_number) {
-    some(sign) =>
-      reader.is_sign(sign.cell()) and reader.after_sign(sign.cell(), symbol.cell()) == symbol
+    some(sign) => reader.is_sign(sign.cell())
+      and reader.after_sign(sign.cell(), symbol.cell()) == symbol
+      and reader.alone(symbol.cell(), in_number) != symbol
     none => not reader.is_sign(symbol.cell()) and reader.alone(symbol.cell(), in_number) == symbol
   }
 }

@@ -1,6 +1,6 @@
 // The course, from five letters up to short messages.
 import json { Json }
-import ./braille { Glyph, translate }
+import ./braille { Glyph, is_signed, translate }
 import ./cell { Cell }
 import ./symbol { parse }
 import ./texts
@@ -40,10 +40,16 @@ pub table tip(lesson: Lesson) -> Str {
 }
 
 // A word, a phrase or a message to practice.
-pub data Line { text: Text, glyphs: List<Glyph> }
+pub type Line { pub readonly text: Text, pub readonly glyphs: List<Glyph> }
+  claim is_signed(@glyphs)
 
 pub fn Line.new(text: Str) -> Line {
-  Line { text, glyphs: translate(parse(text) else panic("a lesson's text can't be brailled")) }
+  claim result.text == text and parse(text) == result.glyphs.map(glyph => glyph.symbol)
+
+  symbols = parse(text) else panic("a lesson's text can't be brailled")
+  glyphs = translate(symbols)
+  prove glyphs.map(glyph => glyph.symbol) == symbols
+  Line { text, glyphs }
 }
 
 pub fn Line.has(self, cell: Cell) -> Bool {

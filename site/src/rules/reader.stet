@@ -3,7 +3,7 @@
 import ./cell { Cell, blank }
 import ./symbol { Digit, Letter, Mark, Symbol }
 
-// Whether the cells are read as exactly these symbols.
+// Whether the cells are read as exactly these symbols, with no sign that could have been left out.
 pub spec fn reads(cells: [Cell], symbols: [Symbol], in_number: Bool) -> Bool {
   symbol = symbols.first() else return cells.is_empty()
   first = cells.first() else return false
@@ -12,6 +12,7 @@ pub spec fn reads(cells: [Cell], symbols: [Symbol], in_number: Bool) -> Bool {
   if is_sign(first) {
     cells.size >= 2
       and after_sign(first, cells[1]) == symbol
+      and alone(cells[1], in_number) != symbol
       and reads(cells[2..], symbols[1..], goes_on)
   } else {
     alone(first, in_number) == symbol and reads(cells[1..], symbols[1..], goes_on)
