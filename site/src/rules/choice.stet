@@ -17,6 +17,13 @@ pub fn choose(lines: [Line], troubles: [Slip], roll: Size) -> Choice? {
     lines.has(choice.line) and (if can_help { helps } else { choice.reason is none })
   }
 
+  // It's for the most pressing trouble that any line can help with, and has both cells if one does.
+  claim if result is some(choice) and choice.reason is some(reason) {
+    choice.reason == troubles.first_where(trouble => lines.any(line => line.has(trouble.wanted)))
+      and (choice.line.has(reason.given)
+        or every line in lines { not (line.has(reason.wanted) and line.has(reason.given)) })
+  }
+
   for trouble in troubles {
     if line_for(trouble, lines, roll) is some(line) { return Choice { line, reason: trouble } }
   }

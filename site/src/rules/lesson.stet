@@ -60,6 +60,10 @@ pub fn Line.has(self, cell: Cell) -> Bool {
 
 pub fn Lesson.lines(self) -> List<Line> { texts.of(self).map(text => Line(text)) }
 
+pub fn Lesson.lines_so_far(self) -> List<Line> {
+  Lesson.all.filter(other => @includes(other)).flat_map(other => other.lines())
+}
+
 pub fn Lesson.number(self) -> Int { Int(self) + 1 }
 
 pub fn Lesson.next(self) -> Lesson? { Lesson.all.get(Int(self) + 1) }

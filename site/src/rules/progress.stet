@@ -23,6 +23,10 @@ pub data Progress is Json {
   furthest: Lesson = :a_to_e,
 }
 
+pub spec fn Progress.is_open(self, slip: Slip) -> Bool {
+  any mix_up in @mix_ups { mix_up.slip == slip and mix_up.owed > 0 }
+}
+
 pub fn Progress.record(edit self, lesson: Lesson, outcome: Outcome) {
   if lesson.includes(@furthest) { @furthest = lesson }
   for slip in outcome.slips { @add_slip(slip) }
@@ -64,6 +68,7 @@ fn Progress.add_try(edit self, cell: Cell, is_clean: Bool) {
 // The slips of the open mix-ups, with the most frequent first.
 pub fn Progress.troubles(self) -> List<Slip> {
   claim every mix_up in @mix_ups { mix_up.owed == 0 or result.has(mix_up.slip) }
+  claim every slip in result { @is_open(slip) }
 
   open = @mix_ups.filter(mix_up => mix_up.owed > 0)
   open.sorted_by(mix_up => -mix_up.times).map(mix_up => mix_up.slip)

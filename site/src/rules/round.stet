@@ -23,7 +23,31 @@ pub type Round {
 
 const review_length = 6
 
+// Whether the line on the desk is one of those on offer, and was chosen for an open mix-up if any
+// of them could be. The rest are still on offer.
+spec fn Round.is_dealt_from(self, offer: [Line], progress: Progress) -> Bool {
+  can_help = any mix_up in progress.mix_ups {
+    mix_up.owed > 0 and any line in offer { line.has(mix_up.slip.wanted) }
+  }
+
+  helps = @reason is some(reason)
+    and progress.is_open(reason)
+    and any glyph in @attempt.glyphs { glyph.cells().has(reason.wanted) }
+
+  is_offered = any line in offer {
+    @attempt.glyphs == line.glyphs and @unused == offer.filter(other => other.text != line.text)
+  }
+
+  is_offered and @attempt.done.is_empty() and (if can_help { helps } else { @reason is none })
+}
+
 pub fn Round.new(lesson: Lesson, direction: Direction, progress: Progress, roll: Size) -> Round {
+  claim if result.is_warming_up {
+    result.unused == lesson.lines()
+  } else {
+    result.is_dealt_from(lesson.lines(), progress)
+  }
+
   var round = Round { lesson, direction, length: lesson.length, unused: lesson.lines() }
   if progress.has_passed(lesson, direction) {
     round.deal(progress, roll)
@@ -37,8 +61,10 @@ pub fn Round.new(lesson: Lesson, direction: Direction, progress: Progress, roll:
 
 // A review draws on every lesson up to the furthest that's been practiced.
 pub fn Round.review(direction: Direction, progress: Progress, roll: Size) -> Round {
+  claim result.is_dealt_from(progress.furthest.lines_so_far(), progress)
+
   lesson = progress.furthest
-  unused = Lesson.all.filter(other => lesson.includes(other)).flat_map(other => other.lines())
+  unused = lesson.lines_so_far()
   var round = Round { lesson, direction, is_review: true, length: review_length, unused }
   round.deal(progress, roll)
   round
@@ -48,6 +74,12 @@ pub fn Round.is_over(self) -> Bool { @finished.size >= @length }
 
 // Goes on to the next line, if this one is finished.
 pub fn Round.advance(edit self, progress: Progress, roll: Size) {
+  claim if not (old @attempt).is_finished() {
+    identical(self, old self)
+  } else {
+    @is_over() or @is_dealt_from(old @unused, progress)
+  }
+
   if @is_over() or not @attempt.is_finished() { return }
   @previous = @attempt.done
   if not @is_warming_up { @finished.push(@previous) }
@@ -56,6 +88,8 @@ pub fn Round.advance(edit self, progress: Progress, roll: Size) {
 }
 
 fn Round.deal(edit self, progress: Progress, roll: Size) {
+  claim @is_dealt_from(old @unused, progress)
+
   next = choose(@unused, progress.troubles(), roll) else panic("the lesson has too few lines")
   @unused.retain(line => line.text != next.line.text)
   @attempt = Attempt(next.line.glyphs)
