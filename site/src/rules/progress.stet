@@ -28,6 +28,10 @@ pub spec fn Progress.is_open(self, slip: Slip) -> Bool {
 }
 
 pub fn Progress.record(edit self, lesson: Lesson, outcome: Outcome) {
+  // Every mistake but a space's is an open mix-up afterward, so it steers the next line.
+  claim every slip in outcome.slips { slip.kind == :spacing or @is_open(slip) }
+  claim identical(@best_scores, old @best_scores)
+
   if lesson.includes(@furthest) { @furthest = lesson }
   for slip in outcome.slips { @add_slip(slip) }
 
@@ -75,6 +79,14 @@ pub fn Progress.troubles(self) -> List<Slip> {
 }
 
 pub fn Progress.add_score(edit self, lesson: Lesson, direction: Direction, percent: Int) {
+  // A pass takes 85%, is for just that lesson and direction, and is never taken away.
+  claim every other: Lesson {
+    every way: Direction {
+      earns = other == lesson and way == direction and percent >= 85
+      @has_passed(other, way) == (earns or (old self).has_passed(other, way))
+    }
+  }
+
   @best_scores[(lesson, direction)] = max(percent, @best_scores.get((lesson, direction)) else 0)
 }
 

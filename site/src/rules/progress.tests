@@ -69,3 +69,30 @@ test "going back to an earlier lesson doesn't forget the furthest" {
   progress.get_right("a")
   expect progress.furthest == :numbers
 }
+
+// In a history, a dot is a clean e, a question mark is an e after a hint, a dash is a clean i, and
+// a letter was written in place of an e.
+fn histories(length: Int) -> List<Text> {
+  if length == 0 { return [""] }
+  histories(length - 1).flat_map(start => [".", "?", "-", "i", "d"].map(step => "{start}{step}"))
+}
+
+test "a mix-up is open exactly until three clean tries in a row have followed it" {
+  var outcomes = Map<u8, Outcome>()
+  e = glyphs("e")[0]
+  outcomes['.'] = Outcome { glyph: e }
+  outcomes['?'] = Outcome { glyph: e, was_shown: true }
+  outcomes['-'] = Outcome { glyph: glyphs("i")[0] }
+  outcomes['i'] = Outcome { glyph: e, slips: [slip("e", "i")] }
+  outcomes['d'] = Outcome { glyph: e, slips: [slip("e", "d")] }
+
+  for history in histories(6) {
+    var progress = Progress {}
+    for step in history.bytes { progress.record(:a_to_e, outcomes[step]) }
+    tries_at_e = history.replace("-", "")
+    for letter in "id".bytes {
+      is_open = tries_at_e.cut_last(letter).1 is some(since) and not since.contains("...")
+      expect (history, progress.troubles().has(outcomes[letter].slips[0])) == (history, is_open)
+    }
+  }
+}

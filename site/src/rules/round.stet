@@ -104,6 +104,9 @@ pub fn Round.slips(self) -> List<Slip> {
 pub data Score { clean: Size, total: Size }
 
 pub fn Score.percent(self) -> Int {
+  // Rounding never turns a near miss into a pass, or a pass into a miss.
+  claim (result >= 85) == (@total > 0 and @clean * 100 >= @total * 85)
+
   if @total == 0 { 0 } else { @clean * 100 / @total }
 }
 
