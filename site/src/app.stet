@@ -3,7 +3,9 @@ import widgets/dialog
 import widgets/tabs
 import widgets/toasts
 import widgets/tooltips
+import ./rules/attempt { Attempt }
 import ./rules/cell { Cell }
+import ./rules/chord { Chord }
 import ./state/drill
 import ./state/input
 import ./state/screens { Screen }
@@ -17,6 +19,11 @@ const config = site.Config { base: "./" }
 
 // Progress is erased only after the learner has agreed to it.
 claim before drill.erase_progress() { dialog.confirm returned true }
+
+// Whichever handler writes a cell, it's one that a chord's last release gave in that handler.
+claim before Attempt.write(_, stroke) {
+  any Chord.release(_, _) returned some(cell) { cell == stroke.cell }
+}
 
 view Page() {
   <div class="app" on.keydown={input.key_down(event)} on.keyup={input.key_up(event)}>

@@ -1,5 +1,6 @@
-import test_tabs { BrowserTab, css, open_tab }
+import test_tabs { BrowserTab, css, open_tab, wait }
 import ./helpers { chord, done_count, drawn, printed, write }
+import ./rules/cell { Dot, all_dots }
 
 with test_tabs
 
@@ -13,6 +14,59 @@ test "a chord is written only when its last key comes up" {
   tab.key_up("k")
   expect done_count(tab) == 4
   expect drawn(tab, ".character:nth-child(4) .embossed") == "145"
+}
+
+// Each of these moves the key for that dot: down if it's up, and otherwise up. There are too few to
+// finish the warm-up.
+type Moves = List<Dot> where it.size <= 14
+
+test "however the keys overlap, a cell comes only when all are up, and has every dot" (
+  moves: Moves,
+) {
+  set_time_limit(120s)
+  tab = open_tab("/")
+  write(tab, "a")
+  var held = List<Int>(), gathered = "", given = "", done = 1
+
+  // The last moves let go of whatever is still down.
+  for dot in moves + all_dots.filter(dot => moves.count(it => it == dot) % 2 == 1) {
+    key = "fdsjkl"[dot - 1..dot]
+    if held.has(dot) {
+      tab.key_up(key)
+      held.retain(other => other != dot)
+    } else {
+      tab.key_down(key)
+      held.push(dot)
+      gathered =
+        ["1", "2", "3", "4", "5", "6"].filter(it => it == "{dot}" or gathered.contains(it)).join("")
+    }
+
+    if held.is_empty() {
+      is_right = gathered == ["1", "12", "14", "145", "15"][done]
+      if is_right { done += 1 }
+      given = if is_right { "" } else { gathered }
+      gathered = ""
+      wait(1s)
+    }
+
+    expect (drawn(tab, ".preview"), drawn(tab, ".given"), done_count(tab))
+      == (gathered, given, done)
+  }
+}
+
+test "a chord that's shared by the keyboard and a mouse or a finger waits for both" {
+  (is_mouse, is_key_first) = (each(true, false), each(true, false))
+  tab = open_tab("/")
+  write(tab, "a")
+  tab.key_down("f")
+  if is_mouse { tab.click("Dot 2") } else { tab.finger_down("Dot 2", 30.0, 50.0) }
+
+  for is_key in [is_key_first, not is_key_first] {
+    expect drawn(tab, ".preview") == "12" and done_count(tab) == 1
+    if is_key { tab.key_up("f") } else if is_mouse { tab.click("Release") } else { tab.finger_up() }
+  }
+
+  expect done_count(tab) == 2
 }
 
 test "the warm-up shows its dots, and the words after it don't" {

@@ -4,6 +4,8 @@ import ./cell { Cell, Dot, blank }
 pub type Key = dot(Dot) | space
 
 pub fn Key.cell(self) -> Cell {
+  claim every dot: Dot { result.has(dot) == (self == :dot(dot)) }
+
   match self {
     :dot(dot) => Cell.of_dot(dot)
     :space => blank
@@ -17,8 +19,17 @@ pub type Holder = keyboard(Key) | finger(id: Int) | latch
 pub type Chord { pub readonly holders: List<Holder>, pub readonly dots: Cell }
   // No dot is left over to spoil the next chord.
   claim if @holders.is_empty() { @dots == blank }
+  // Nothing but its release lets go of a key or a finger, so no other method can end a chord early.
+  claim every pub method except [release] {
+    every holder in old @holders { holder == :latch or @holders.has(holder) }
+  }
+  claim every pub method except [release, toggle] { (old @dots).is_within(@dots) }
 
-pub fn Chord.new() -> Chord { Chord { holders: [], dots: blank } }
+pub fn Chord.new() -> Chord {
+  claim result.holders.is_empty()
+
+  Chord { holders: [], dots: blank }
+}
 
 pub fn Chord.press(edit self, holder: Holder, key: Key) {
   claim @dots == (old @dots).plus(key.cell())
@@ -51,7 +62,9 @@ pub fn Chord.toggle(edit self, dot: Dot) {
     @dots.has(other) == ((old @dots).has(other) != (other == dot))
   }
 
-  claim every holder in old @holders { holder == :latch or @holders.has(holder) }
+  // Only the latch can take hold, and it lets go only when there's no dot left to hold.
+  claim every holder in @holders { holder == :latch or (old @holders).has(holder) }
+  claim @holders.has(:latch) == (@dots.has(dot) or (@dots != blank and (old @holders).has(:latch)))
 
   if not @dots.has(dot) { return @press(:latch, :dot(dot)) }
   @dots = @dots.minus(Cell.of_dot(dot))
