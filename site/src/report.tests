@@ -1,6 +1,6 @@
 import json
 import test_tabs { BrowserTab, css, open_blank_tab, open_tab }
-import ./helpers { drawn, printed, write }
+import ./helpers { choose_lesson, drawn, printed, write }
 import ./rules/helpers as rules
 import ./rules/progress { MixUp, Progress }
 
@@ -67,6 +67,18 @@ test "saved progress that can't be read leaves a page that works" {
   expect tab.has_text(css("main"), "None so far.")
 }
 
+test "a saved mix-up steers a passed lesson's first line, however that's opened" {
+  var progress = Progress { mix_ups: [MixUp { slip: rules.slip("r", "w"), times: 1, owed: 3 }] }
+  progress.add_score(:u_to_z, :writing, 100)
+  tab = open_blank_tab()
+  tab.store(:local, "six-keys.progress", json.encode(progress))
+  tab.visit("/")
+  choose_lesson(tab, "Letters u to z")
+  if each(true, false) { tab.reload() }
+  expect tab.texts(css(".margin p")) == ["Line 1 of 7", "Chosen for telling “r” from “w”"]
+  expect printed(tab).has('r') and printed(tab).has('w')
+}
+
 test "a review works through the open mix-ups, and passes no lesson" {
   tab = open_with_mix_ups()
   tab.click("Practice my mix-ups")
@@ -88,6 +100,13 @@ test "progress is erased only after a yes" {
   tab.reload()
   tab.click("Cells and progress")
   expect tab.has_text(css("main"), "None so far.")
+}
+
+test "erasing starts the course again" {
+  tab = open_tab("/")
+  choose_lesson(tab, "Numbers")
+  for target in ["Cells and progress", "Erase my progress", "Erase"] { tab.click(target) }
+  expect printed(tab) == "abcde"
 }
 
 test "two tabs that practice in turn add to the same progress" {

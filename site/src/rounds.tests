@@ -65,3 +65,14 @@ test "a mirrored letter brings a word with both letters, and the page says why" 
   expect tab.texts(css(".reason")) == ["Chosen for telling “e” from “i”"]
   expect printed(tab).has('e') and printed(tab).has('i')
 }
+
+test "a pass waits for the round's last character, and survives one mistake" {
+  tab = open_tab("/")
+  for _ in 0..6 { write(tab, printed(tab)) }
+  last = printed(tab)
+  write(tab, "z{last[..last.size - 1]}")
+  expect tab.count(css("nav .passed")) == 0
+  write(tab, last[last.size - 1..])
+  expect tab.texts(css(".summary header h3")) == ["Passed in writing"]
+  expect tab.count(css("nav .passed")) == 1 and tab.count(css(".score.passed")) == 1
+}

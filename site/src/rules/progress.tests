@@ -96,3 +96,5 @@ test "a mix-up is open exactly until three clean tries in a row have followed it
     }
   }
 }
+
+expect Tally { clean: 84, tries: 100 }.is_shaky() and not Tally { clean: 85, tries: 100 }.is_shaky()

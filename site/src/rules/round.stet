@@ -110,6 +110,12 @@ pub fn Score.percent(self) -> Int {
   if @total == 0 { 0 } else { @clean * 100 / @total }
 }
 
+pub fn Score.is_pass(self) -> Bool {
+  claim result == (@total > 0 and @clean * 100 >= @total * 85)
+
+  @percent() >= pass_percent
+}
+
 pub fn Round.score(self) -> Score {
   outcomes = @finished.flat_map(line => line)
   Score { clean: outcomes.count(outcome => outcome.is_clean()), total: outcomes.size }
@@ -117,7 +123,7 @@ pub fn Round.score(self) -> Score {
 
 // What to practice after this round, or none at the end of the course.
 pub fn Round.next_step(self, progress: Progress) -> (Lesson, Direction)? {
-  if @score().percent() < pass_percent { return (@lesson, @direction) }
+  if not @score().is_pass() { return (@lesson, @direction) }
   for direction in Direction.all {
     if direction != @direction and not progress.has_passed(@lesson, direction) {
       return (@lesson, direction)

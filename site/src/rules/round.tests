@@ -1,7 +1,10 @@
-fn Round.read_line(edit self, roll: Size = 0) -> Text {
+import ./helpers { glyphs, slip }
+import ./progress { MixUp }
+
+fn Round.read_line(edit self, roll: Size = 0, progress: Progress = Progress {}) -> Text {
   symbols = @attempt.glyphs.map(glyph => glyph.symbol)
   for symbol in symbols { _ = @attempt.answer(symbol) }
-  @advance(Progress {}, roll)
+  @advance(progress, roll)
   symbols.map(symbol => symbol.print()).join("")
 }
 
@@ -36,4 +39,35 @@ test "a review keeps to the lessons that have been reached" (roll: Size) {
   while not round.is_over() {
     expect round.read_line(roll).bytes.all(byte => byte is 'a'..='j')
   }
+}
+
+test "a review goes back to an earlier lesson for a mix-up's cell" (roll: Size) {
+  mix_ups: List<MixUp> = [MixUp { slip: slip("3", "c"), times: 1, owed: 3 }]
+  progress = Progress { mix_ups, furthest: :punctuation }
+  var round = Round.review(:reading, progress, roll)
+  while not round.is_over() {
+    expect round.read_line(roll, progress).bytes.any(byte => byte.is_digit())
+  }
+}
+
+// What comes after a round of 100 characters, for someone who has passed in the `passed`
+// directions.
+fn step_after(
+  lesson: Lesson,
+  direction: Direction,
+  clean: Int,
+  passed: [Direction],
+) -> (Lesson, Direction)? {
+  var progress = Progress {}
+  for way in passed { progress.add_score(lesson, way, 100) }
+  line = List.filled_by(100, i => Outcome { glyph: glyphs("a")[0], was_shown: i >= clean })
+  Round { lesson, direction, length: 1, finished: [line], unused: [] }.next_step(progress)
+}
+
+test step_after {
+  :a_to_e, :writing, 84, []                     => (Lesson.a_to_e, Direction.writing)
+  :a_to_e, :writing, 85, [:writing]             => (Lesson.a_to_e, Direction.reading)
+  :a_to_e, :reading, 85, [:reading]             => (Lesson.a_to_e, Direction.writing)
+  :a_to_e, :writing, 85, [:writing, :reading]   => (Lesson.f_to_j, Direction.writing)
+  :messages, :reading, 85, [:writing, :reading] => none
 }

@@ -20,7 +20,7 @@ pub view Summary(round: Round) {
     on.keydown.enter={if event.target_is_self { screens.go_on() }}
   >
     <header>
-      <p class="score" class.passed={score.percent() >= pass_percent}>"{score.percent()}%"</p>
+      <p class="score" class.passed={score.is_pass()}>"{score.percent()}%"</p>
       <hgroup>
         <h3>{verdict(round)}</h3>
         <p>
@@ -49,7 +49,7 @@ pub view Summary(round: Round) {
 
 fn verdict(round: Round) -> Text {
   if round.is_review { return "Review finished" }
-  if round.score().percent() >= pass_percent {
+  if round.score().is_pass() {
     "Passed in {round.direction.name}"
   } else {
     "A pass takes {pass_percent}%"
