@@ -8,6 +8,7 @@ test "what the lessons can't braille is refused" {
   expect prepare("Zoë") fails Problem.unknown('ë')
   expect prepare("OK") fails Problem.all_capitals
   expect prepare("what ?") fails Problem.loose_mark
+  expect prepare("well-?") fails Problem.loose_mark
   expect prepare(".5") fails Problem.loose_mark
 }
 
@@ -30,4 +31,45 @@ test "the rows of any accepted note have all its cells, in order" (symbols: List
   expect laid.all(row => row.size == 28)
   written = line.glyphs.flat_map(glyph => glyph.cells()).filter(cell => cell != blank)
   expect laid.flat_map(row => row.map(spot => spot.cell)).filter(cell => cell != blank) == written
+}
+
+// A capital and a digit each take two cells.
+table Start | print: Str | cells: Int {
+  small     | "k"        | 1
+  capital   | "K"        | 2
+  digit     | "7"        | 2
+}
+
+type Rest = Int where 0 <= it <= 26
+
+test "words are kept whole and a space apart, and go to a new row only if they must" (
+  first: (Start, Rest),
+  others: List<(Start, Rest)>,
+) {
+  var typed = List<Text>(), expected = List<Text>()
+  for (start, rest) in [first] + others {
+    typed.push("{start.print}{"x".repeat(rest)}")
+    word = "{"#".repeat(start.cells - 1)}{typed[typed.size - 1]}"
+    if expected.last() is some(row) and "{row} {word}".size <= 28 {
+      expected[expected.size - 1].add(" {word}")
+    } else {
+      expected.push(word)
+    }
+  }
+
+  expect rows(glyphs(typed.join(" "))).map(row => sketch(row))
+    == expected.map(row => row.pad_end(28))
+}
+
+// A row's print, with a # for each sign.
+fn sketch(row: [Spot]) -> Text {
+  row
+    .map(spot => if spot.cell == blank {
+      Text(" ")
+    } else if spot.print == "" {
+      Text("#")
+    } else {
+      spot.print
+    })
+    .join("")
 }

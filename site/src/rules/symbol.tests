@@ -15,3 +15,7 @@ test "a symbol's print is read back as that symbol" (symbol: Symbol) {
 }
 
 expect parse("café") is none
+
+test "a text is parsed into just its symbols" (symbols: List<Symbol>) {
+  expect parse(symbols.map(symbol => symbol.print()).join("")) == symbols
+}
