@@ -57,6 +57,15 @@ test "a key that's still down when the note is left doesn't finish it" {
   expect tab.is_visible("Braille it")
 }
 
+test "a dot that was left latched doesn't carry over into the next note" {
+  tab = begin("a")
+  tab.click("Dot 6")
+  expect drawn(tab, ".preview") == "6"
+  for target in ["Change the words", "Braille it"] { tab.click(target) }
+  write(tab, "a")
+  expect tab.is_visible("Print the pattern")
+}
+
 test "a note can be written when the browser has no room to save it" {
   tab = open_tab("/")
   tab.set_storage_full(true)

@@ -1,5 +1,5 @@
 import test_tabs { BrowserTab, css, open_tab, wait }
-import ./helpers { chord, done_count, drawn, printed, write }
+import ./helpers { chord, coach_says, done_count, drawn, printed, write }
 import ./rules/cell { Dot, all_dots }
 
 with test_tabs
@@ -167,4 +167,24 @@ test "fingers make a chord on a touch screen, unless the touch is interrupted" {
   expect done_count(tab) == 1
   tab.finger_up(finger: 2)
   expect done_count(tab) == 2
+}
+
+test "a finger on a touch screen can be late too" {
+  (gap, title) = each((100ms, "Late finger"), (1s, "Incomplete cell"))
+  tab = open_tab("/")
+  write(tab, "a")
+  tab.tap("Dot 1")
+  wait(gap)
+  tab.tap("Dot 2")
+  expect coach_says(tab)[0] == title and done_count(tab) == 1
+}
+
+test "other keys and the right mouse button neither add a dot nor end a chord" {
+  tab = open_tab("/")
+  tab.key_down("f")
+  for key in "abceghimnopqrtuvwxyz;1".chars { tab.press("{key}") }
+  tab.right_click("Dot 6")
+  expect drawn(tab, ".preview") == "1" and done_count(tab) == 0
+  tab.key_up("f")
+  expect done_count(tab) == 1
 }
