@@ -27,6 +27,23 @@ test "a capital isn't taken without its sign, and the paper doesn't give that aw
   expect tab.count(css(".line .cell")) == tab.count(css(".line .character"))
 }
 
+test "a hint shows a sign, and doesn't write it" {
+  (lesson, bare_cell, sign, title) = each(
+    ("Capitals", "fjk", "l", "Forgotten capital sign"),
+    ("Numbers", "f", "sjkl", "Forgotten number sign"),
+  )
+  tab = open_tab("/")
+  choose_lesson(tab, lesson)
+  tab.press("enter")
+  expect tab.count(css(".current .embossed")) == 0
+  chord(tab, bare_cell)
+  expect coach_says(tab)[0] == title and done_count(tab) == 0
+  chord(tab, sign)
+  expect tab.count(css(".current .embossed")) == 1 and done_count(tab) == 0
+  chord(tab, bare_cell)
+  expect done_count(tab) == 1
+}
+
 test "signs count in reading too, and the Shift key lasts for one letter" {
   tab = open_tab("/")
   tab.click("Read")
