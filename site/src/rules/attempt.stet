@@ -27,11 +27,15 @@ pub type Attempt {
 }
   // Whoever sets a line, in a lesson, a review or a note, can't leave out a sign.
   claim is_signed(@glyphs)
+  // Characters are finished in order.
   claim @done.size <= @glyphs.size and every i, outcome in @done { outcome.glyph == @glyphs[i] }
+  // At most one mistake is counted at each cell.
+  claim every i, slip in @slips {
+    every earlier in 0..i { @slips[earlier].wanted != slip.wanted }
+  }
+  // Joining a late piece to the latest slip relies on these three.
   claim if @is_latest_counted or @latest_slip is not none { not @slips.is_empty() }
   claim if @is_latest_counted and @latest_slip is some(slip) { @slips.last() == slip }
-  // At most one mistake is counted at each cell.
-  claim every i, slip in @slips { every earlier in 0..i { @slips[earlier].wanted != slip.wanted } }
   claim if @latest_slip is some(slip) { @could_be_latest(slip) }
   // Only a stroke supplies a sign, and only a stroke or an answer moves the line on. So neither a
   // hint nor a method that's added later can waive anything.

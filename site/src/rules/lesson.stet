@@ -46,10 +46,7 @@ pub type Line { pub readonly text: Text, pub readonly glyphs: List<Glyph> }
 pub fn Line.new(text: Str) -> Line {
   claim result.text == text and parse(text) == result.glyphs.map(glyph => glyph.symbol)
 
-  symbols = parse(text) else panic("a lesson's text can't be brailled")
-  glyphs = translate(symbols)
-  prove glyphs.map(glyph => glyph.symbol) == symbols
-  Line { text, glyphs }
+  Line { text, glyphs: translate(parse(text) else panic("a lesson's text can't be brailled")) }
 }
 
 pub fn Line.has(self, cell: Cell) -> Bool {
