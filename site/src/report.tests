@@ -58,6 +58,24 @@ test "the chart counts each try after the warm-up" {
   expect tab.count(css(".shaky")) == 1
 }
 
+test "a saved mirror image whose dots don't reflect is never shown" {
+  // The cell that was needed is d. These are the bits of f, and of p.
+  (given, rows) = each((11, 1), (15, 0))
+  slip = `{"wanted": {"bits": 25}, "given": {"bits": GIVEN}, "kind": "mirror"}`.replace(
+    "GIVEN",
+    "{given}",
+  )
+  tab = open_blank_tab()
+  tab.store(
+    :local,
+    "six-keys.progress",
+    `{"mix_ups": [{"times": 1, "owed": 3, "slip": ` + slip + "}]}",
+  )
+  tab.visit("/")
+  tab.click("Cells and progress")
+  expect tab.count(css("tbody tr")) == rows
+}
+
 test "saved progress that can't be read leaves a page that works" {
   tab = open_blank_tab()
   tab.store(:local, "six-keys.progress", `{"mix_ups": 7}`)
