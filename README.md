@@ -18,24 +18,35 @@ It's written in Stet, whose pages are experimental. It has only been tried in Ch
 
 ## The rules that it keeps
 
-These are proved, of the functions in site/src/rules:
+The proofs are of the functions in site/src/rules, apart from two in app.stet that cover every handler. They're about calls that return, and those two rest on Stet's experimental model of a page.
 
-- **A chord becomes one cell only when all its keys are released.** The last release always gives the cell. It has every dot that was pressed and not unlatched, and none is left for the next chord. (chord.stet)
-- **Number and capital signs are required.** A character is finished only by its own cell, after any sign that it needs, and is read only by giving exactly that character (attempt.stet). The signs are placed so that a reader who has only the cells gets back just the print that was meant (braille.stet). That reader is a model, in reader.stet, which uses the page's table of letters.
-- **A mistake is called a mirror image only when the dots reflect exactly,** left to right, and then it always is. Comparing two cells that aren't blank also finds a row shift, missing dots or extra dots exactly when that's how they differ. A finger is called late only if it brought exactly the dots that were missing. (mistake.stet)
-- **Words are chosen for your mix-ups.** If any line on offer has the cell that was needed in an open mix-up, the chosen line has such a cell. (choice.stet, progress.stet)
-- A row for a slate is the same row backward, with each cell mirrored. (note.stet)
+**A chord becomes one cell only when all its keys are released.** (chord.stet, app.stet)
+- Proved: The last release always gives the cell. It has every dot that was pressed and not unlatched, and none is left for the next chord. Every cell that the page writes is one that such a release gave.
+- Only tested: That keys, touches and clicks make the right presses and releases, and that each chord is then written once. That a chord is abandoned on Escape, a shortcut, an interrupted touch, a change of screen or of mode, a hidden tab, or the window's losing the focus.
 
-It's also proved that the page calls its function to erase progress only after you've said yes. (app.stet)
+**Number and capital signs are required.** (braille.stet, attempt.stet)
+- Proved: Every line on the desk, in a lesson, a review or a note, has its signs. A reader who has only the cells gets back just the characters that were meant, and needs every sign to do so. A character is finished only by its own cell, after any sign that it needs, and is read only by giving exactly that character. Neither a hint nor any other method of an attempt can supply a sign or move the line on.
+- Only tested: That each symbol has the standard's dots, and that text is split into the right symbols. The reader is a model, in reader.stet, which uses the page's own table of letters.
 
-The rest is only tested: that each symbol has the standard's dots, that there are no needless signs, that lessons use only what's been taught, how key presses and touches reach a chord, the timing of a late finger, the other kinds of mistake, when a mix-up opens and clears, preferring a word with both confused cells, scores, saving, checking and wrapping a note, and all that the page draws and says.
+**A mistake is called a mirror image only when the dots reflect exactly,** left to right, and then it always is. (mistake.stet, attempt.stet)
+- Proved: That, in writing and in reading. A row shift, an upside-down cell, missing dots, extra dots and spacing are also named exactly when that's how the two cells differ, with three exceptions: a mirror image or a row shift isn't also called upside down, going straight to a symbol is called forgetting its sign, and a late piece is added to the cell before it. A finger is called late exactly when it comes soon after an incomplete cell and brings just the dots that were missing. At most one mistake is counted at each cell, under a name that the coach was given.
+- Only tested: That soon means 300 ms, that the mistake which counts is the first, which sign a misreading is blamed on, and when a sign is one too many.
+- Checked at run time: A saved mirror image has to reflect exactly, or the saved progress isn't loaded. The other kinds aren't checked as they're loaded.
+
+**Words are chosen for your mix-ups.** (progress.stet, choice.stet, round.stet)
+- Proved: Recording a mistake, other than spacing, opens a mix-up. If any line that's still on offer has the cell that was needed in an open mix-up, the line that's dealt has such a cell. The reason that's given is always an open mix-up, and a line with both of its cells is preferred.
+- Only tested: When a mix-up clears, that the commonest comes first, which lessons a review draws on, and that the page records each character and deals from the latest progress.
+
+It's also proved that a score passes exactly when it's at least 85%, that adding a score never takes a pass away, that a row for a slate is the same row backward with each cell mirrored, and that the page calls its function to erase progress only after you've said yes.
+
+The rest is only tested: that lessons use only what's been taught, counting up a score and when it's saved, what follows a round, saving, checking and wrapping a note, and all that the page draws and says.
 
 ## Decisions where the brief is silent
 
 - Every capital and every number needs its sign, in every lesson. The first five lessons have neither. After a digit, a to j need the letter sign, as in "7am".
 - A reflection from top to bottom, such as f and h, is called *upside down* and not a mirror image.
 - A finger is *late* if it lands within 300 ms of the others lifting. The two pieces count as one mistake, and never as the cell.
-- A line waits for the right answer, and only the first mistake at each cell is counted. A space before a line's first character is ignored.
+- A line waits for the right answer, and only the first mistake at each cell is counted. A space before anything of a line has been written or read is ignored.
 - All lessons are open. A pass takes 85% of a round's characters right at the first try, with no hint. Warm-ups and your own notes aren't counted. Reloading starts a new round.
 - A mix-up is shared by writing and reading, and clears when its cell is right three times in a row. A digit counts as the letter whose cell it uses.
 - A note is refused if it needs rules that aren't taught, such as capitals in a row, accents or punctuation before a word. It has at most 80 characters, and a word has to fit a slate's 28 cells.
