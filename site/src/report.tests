@@ -1,6 +1,6 @@
 import json
 import test_tabs { BrowserTab, css, open_blank_tab, open_tab }
-import ./helpers { choose_lesson, drawn, printed, write }
+import ./helpers { choose_lesson, chord, drawn, printed, read_line, type_keys, write }
 import ./rules/helpers as rules
 import ./rules/progress { MixUp, Progress }
 
@@ -56,6 +56,30 @@ test "the chart counts each try after the warm-up" {
   }
 
   expect tab.count(css(".shaky")) == 1
+}
+
+fn capital_sign_tally(tab: BrowserTab) -> List<Text> {
+  tab.click("Cells and progress")
+  tab.texts(css("[aria-label='Signs and punctuation'] li:first-child small"))
+}
+
+test "a capital that's read as some other small letter earns nothing for its sign" {
+  tab = open_tab("/")
+  tab.click("Read")
+  choose_lesson(tab, "Capitals")
+  type_keys(tab, "Dad")
+  type_keys(tab, "x{read_line(tab)[..1]}")
+  expect capital_sign_tally(tab) == ["0 of 1"]
+}
+
+test "a sign that was written before a hint was still right at the first try" {
+  tab = open_tab("/")
+  choose_lesson(tab, "Capitals")
+  write(tab, "Dad")
+  chord(tab, "l")
+  tab.click("Show me")
+  write(tab, printed(tab)[..1].lower_ascii())
+  expect capital_sign_tally(tab) == ["1 of 1"]
 }
 
 test "a saved mirror image whose dots don't reflect is never shown" {
