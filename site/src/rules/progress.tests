@@ -1,4 +1,7 @@
+import ./attempt { Attempt, Stroke }
+import ./braille { Sign }
 import ./helpers { dots, glyphs, slip }
+import ./symbol { Letter, Symbol, digits, marks, small_letters }
 
 fn Progress.get_right(edit self, text: Str) {
   for glyph in glyphs(text) { @record(:a_to_e, Outcome { glyph }) }
@@ -94,6 +97,88 @@ test "a mix-up is open exactly until three clean tries in a row have followed it
       is_open = tries_at_e.cut_last(letter).1 is some(since) and not since.contains("...")
       expect (history, progress.troubles().has(outcomes[letter].slips[0])) == (history, is_open)
     }
+  }
+}
+
+type Credit = right | wrong | untouched
+
+// What the character that was last finished does to an open mix-up about the cell.
+fn credit(attempt: Attempt, cell: Cell) -> Credit {
+  outcome = attempt.done.last() else panic("nothing was finished")
+  mix_up = MixUp { slip: mistake.in_writing(outcome.glyph, cell, dots(123456)), times: 1, owed: 2 }
+  var progress = Progress { mix_ups: [mix_up] }
+  progress.record(:messages, outcome)
+  owed = progress.mix_ups[0].owed
+  if outcome.glyph.cells().has(cell) {
+    expect progress.tallies.get(cell) == Tally { clean: if owed == 1 { 1 } else { 0 }, tries: 1 }
+  }
+
+  match owed {
+    1 => :right
+    2 => :untouched
+    else => :wrong
+  }
+}
+
+// Reads the text, with a first try at its last character.
+fn read_after(text: Str, first_try: Symbol) -> Attempt {
+  var attempt = Attempt(glyphs(text))
+  for i, glyph in glyphs(text) {
+    if i == text.size - 1 { _ = attempt.answer(first_try) }
+    _ = attempt.answer(glyph.symbol)
+  }
+
+  attempt
+}
+
+const answers: List<Symbol> =
+  small_letters + Letter.all.map(letter => Symbol.capital(letter)) + digits + marks + [Symbol.space]
+
+test "in reading, a sign is right only if the first try is what that sign would make" {
+  for answer in answers {
+    print = answer.print()[0]
+    is_letter = print is 'a'..='z' | 'A'..='Z'
+    for (text, sign, is_right) in [
+      ("E", Sign.capital, print is 'A'..='Z'),
+      ("5", Sign.number, print.is_digit()),
+      ("1e", Sign.letter, is_letter),
+    ] {
+      attempt = read_after(text, answer)
+      expected = if is_right { Credit.right } else { Credit.wrong }
+      expect (text, answer, credit(attempt, sign.cell())) == (text, answer, expected)
+      if answer.cell() != dots(15) { expect credit(attempt, dots(15)) == :wrong }
+    }
+
+    // A later digit has no sign of its own, but a letter in its place overlooks the number's.
+    later = if is_letter { Credit.wrong } else { Credit.untouched }
+    expect (answer, credit(read_after("15", answer), dots(3456))) == (answer, later)
+  }
+}
+
+type Try = hint | chord(Cell)
+
+test "in writing, a cell is right only if it comes first, and before any hint" (
+  at_sign: List<Try>,
+  at_symbol: List<Try>,
+) {
+  for (text, sign) in [("E", dots(6)), ("5", dots(3456))] {
+    var attempt = Attempt(glyphs(text)), has_seen_hint = false
+    var expected = List<Credit>()
+    for (cell, tries) in [(sign, at_sign), (dots(15), at_symbol)] {
+      wrong_tries = tries.filter(it => it != :chord(cell))
+      for wrong in wrong_tries {
+        match wrong {
+          :hint => attempt.show()
+          :chord(given) => _ = attempt.write(Stroke { cell: given })
+        }
+      }
+
+      has_seen_hint = has_seen_hint or wrong_tries.has(:hint)
+      expected.push(if wrong_tries.is_empty() and not has_seen_hint { :right } else { :wrong })
+      _ = attempt.write(Stroke { cell })
+    }
+
+    expect [sign, dots(15)].map(cell => credit(attempt, cell)) == expected
   }
 }
 
