@@ -9,9 +9,10 @@ import ./symbol { Symbol }
 pub data Stroke { cell: Cell, is_on_heels: Bool = false }
 
 // How one character went. Only the first slip at each cell is kept, since later ones are guesses.
-pub data Outcome { glyph: Glyph, slips: List<Slip> = [], was_shown: Bool = false }
+// A cell is missed if it wasn't right at the first try, or if a hint showed it.
+pub data Outcome { glyph: Glyph, slips: List<Slip> = [], missed: List<Cell> = [] }
 
-pub fn Outcome.is_clean(self) -> Bool { @slips.is_empty() and not @was_shown }
+pub fn Outcome.is_clean(self) -> Bool { @missed.is_empty() }
 
 pub type Attempt {
   pub readonly glyphs: List<Glyph>,
@@ -23,6 +24,7 @@ pub type Attempt {
   pub readonly latest_slip: Slip? = none,
   pub readonly latest_answer: Symbol? = none,
   slips: List<Slip> = [],
+  missed: List<Cell> = [],
   is_latest_counted: Bool = false,
 }
   // Whoever sets a line, in a lesson, a review or a note, can't leave out a sign.
@@ -33,6 +35,9 @@ pub type Attempt {
   claim every i, slip in @slips {
     every earlier in 0..i { @slips[earlier].wanted != slip.wanted }
   }
+  // Neither a mistake nor a hint leaves its cell counted as right.
+  claim every slip in @slips { @missed.has(slip.wanted) }
+  claim if @is_shown and @current() is some(glyph) { @missed.has(glyph.symbol.cell()) }
   // Joining a late piece to the latest slip relies on these three.
   claim if @is_latest_counted or @latest_slip is not none { not @slips.is_empty() }
   claim if @is_latest_counted and @latest_slip is some(slip) { @slips.last() == slip }
@@ -46,6 +51,9 @@ pub type Attempt {
   // Nor can one name a mistake, or wipe out a mistake or a hint.
   claim every pub method except [write, answer] {
     @slips == old @slips and @latest_slip == old @latest_slip and (@is_shown or not old @is_shown)
+  }
+  claim every pub method except [write, answer] {
+    every cell in old @missed { @missed.has(cell) }
   }
 
 pub fn Attempt.new(take glyphs: List<Glyph>) -> Attempt {
@@ -71,6 +79,11 @@ pub fn Attempt.wanted(self) -> Cell? {
 pub fn Attempt.show(edit self) {
   claim @is_shown
 
+  if @current() is some(glyph) {
+    if glyph.sign is some(sign) and not @has_sign { @miss(sign.cell()) }
+    @miss(glyph.symbol.cell())
+  }
+
   @is_shown = true
 }
 
@@ -88,12 +101,14 @@ spec fn Attempt.follows(self, before: Attempt, finished: Outcome?) -> Bool {
   match finished {
     some(outcome) => @done == before.done + [outcome]
       and outcome.slips == before.slips
-      and outcome.was_shown == before.is_shown
+      and outcome.missed == before.missed
       and @slips.is_empty()
+      and @missed.is_empty()
       and not @is_shown
     none => @done == before.done
       and @is_shown == before.is_shown
       and @slips.size >= before.slips.size
+      and (every cell in before.missed { @missed.has(cell) })
       and every slip in @slips { before.slips.has(slip) or slip == @latest_slip }
   }
 }
@@ -161,15 +176,21 @@ pub fn Attempt.answer(edit self, symbol: Symbol) -> Outcome? {
   if symbol == glyph.symbol { return @finish(glyph) }
   @latest_answer = symbol
   @note(mistake.in_reading(glyph, symbol))
+  if mistake.overlooked_sign(glyph, symbol) is some(sign) { @miss(sign.cell()) }
   none
 }
 
 fn Attempt.note(edit self, slip: Slip) {
   proved require @could_be_latest(slip)
 
+  @miss(slip.wanted)
   @is_latest_counted = not @slips.any(earlier => earlier.wanted == slip.wanted)
   if @is_latest_counted { @slips.push(slip) }
   @latest_slip = slip
+}
+
+fn Attempt.miss(edit self, cell: Cell) {
+  if not @missed.has(cell) { @missed.push(cell) }
 }
 
 // Returns false if the stroke is a mistake of its own, and not the rest of the one before.
@@ -185,7 +206,7 @@ fn Attempt.join_late_finger(edit self, stroke: Stroke) -> Bool {
 fn Attempt.finish(edit self, glyph: Glyph) -> Outcome {
   proved require @current() == glyph
 
-  outcome = Outcome { glyph, slips: @slips, was_shown: @is_shown }
+  outcome = Outcome { glyph, slips: @slips, missed: @missed }
   self = Attempt { glyphs: @glyphs, done: @done + [outcome] }
   outcome
 }

@@ -194,6 +194,17 @@ pub fn in_reading(glyph: Glyph, answer: Symbol) -> Slip {
   }
 }
 
+// The sign that an answer takes no account of, whether or not it has the right dots. The number
+// sign governs a number's later digits too.
+pub fn overlooked_sign(glyph: Glyph, answer: Symbol) -> Sign? {
+  match (glyph.symbol, answer) {
+    (:digit(_), :digit(_)) | (:capital(_), :capital(_)) => none
+    (:small(_), :small(_) | :capital(_)) => none
+    (:digit(_), :small(_) | :capital(_)) => Sign.number
+    else => glyph.sign
+  }
+}
+
 fn overlooked(sign: Sign, given: Cell) -> Slip {
   Slip { wanted: sign.cell(), given, kind: forgetting(sign) }
 }

@@ -33,39 +33,35 @@ pub fn Progress.record(edit self, lesson: Lesson, outcome: Outcome) {
   claim identical(@best_scores, old @best_scores)
 
   if lesson.includes(@furthest) { @furthest = lesson }
-  for slip in outcome.slips { @add_slip(slip) }
-
-  for cell in outcome.glyph.cells() {
-    is_missed = outcome.slips.any(slip => slip.wanted == cell)
-    @add_try(cell, not is_missed and not outcome.was_shown)
+  cells = outcome.glyph.cells()
+  for cell in cells {
+    edit tally = @tallies.get_or_insert(cell, Tally {})
+    tally.tries += 1
+    if not outcome.missed.has(cell) { tally.clean += 1 }
   }
+
+  // A missed cell needn't be the character's own, as when a number's second digit is misread.
+  for edit mix_up in @mix_ups {
+    if mix_up.owed == 0 { continue }
+    if outcome.missed.has(mix_up.slip.wanted) {
+      mix_up.owed = clean_tries_to_clear
+    } else if cells.has(mix_up.slip.wanted) {
+      mix_up.owed -= 1
+    }
+  }
+
+  for slip in outcome.slips { @add_slip(slip) }
 }
 
 fn Progress.add_slip(edit self, slip: Slip) {
   // A missed or a stray space says nothing about which cells look alike.
   if slip.kind == :spacing { return }
 
-  // The cell needn't be one of the character's own, as when a number's second digit is misread.
-  for edit mix_up in @mix_ups {
-    if mix_up.slip.wanted == slip.wanted and mix_up.owed > 0 { mix_up.owed = clean_tries_to_clear }
-  }
-
   if @mix_ups.find_where(known => known.slip == slip) is some(at) {
     @mix_ups[at].times += 1
     @mix_ups[at].owed = clean_tries_to_clear
   } else {
     @mix_ups.push(MixUp { slip, times: 1, owed: clean_tries_to_clear })
-  }
-}
-
-fn Progress.add_try(edit self, cell: Cell, is_clean: Bool) {
-  edit tally = @tallies.get_or_insert(cell, Tally {})
-  tally.tries += 1
-  if is_clean { tally.clean += 1 }
-
-  for edit mix_up in @mix_ups {
-    if mix_up.slip.wanted != cell or mix_up.owed == 0 { continue }
-    mix_up.owed = if is_clean { mix_up.owed - 1 } else { clean_tries_to_clear }
   }
 }
 

@@ -1,5 +1,5 @@
 import ./attempt { Attempt, Stroke }
-import ./braille { Sign }
+import ./braille { Glyph, Sign }
 import ./helpers { dots, glyphs, slip }
 import ./symbol { Letter, Symbol, digits, marks, small_letters }
 
@@ -7,8 +7,12 @@ fn Progress.get_right(edit self, text: Str) {
   for glyph in glyphs(text) { @record(:a_to_e, Outcome { glyph }) }
 }
 
+fn slipped(glyph: Glyph, made: Slip) -> Outcome {
+  Outcome { glyph, slips: [made], missed: [made.wanted] }
+}
+
 fn Progress.get_wrong(edit self, wanted: Str, given: Str) {
-  @record(:a_to_e, Outcome { glyph: glyphs(wanted)[0], slips: [slip(wanted, given)] })
+  @record(:a_to_e, slipped(glyphs(wanted)[0], slip(wanted, given)))
 }
 
 test "a mix-up clears after three clean tries in a row, and opens if it's made again" {
@@ -27,7 +31,7 @@ test "a hint breaks the run" {
   var progress = Progress {}
   progress.get_wrong("e", "i")
   progress.get_right("ee")
-  progress.record(:a_to_e, Outcome { glyph: glyphs("e")[0], was_shown: true })
+  progress.record(:a_to_e, Outcome { glyph: glyphs("e")[0], missed: [dots(15)] })
   progress.get_right("ee")
   expect progress.troubles() == [slip("e", "i")]
 }
@@ -38,7 +42,7 @@ test "overlooking the number sign in the middle of a number breaks the sign's ru
   progress.get_right("1 1")
   second_digit = glyphs("12")[1]
   misread = mistake.in_reading(second_digit, :small(:b))
-  progress.record(:numbers, Outcome { glyph: second_digit, slips: [misread] })
+  progress.record(:numbers, slipped(second_digit, misread))
   progress.get_right("1")
   expect progress.troubles() == [slip("3", "c"), misread]
 }
@@ -84,10 +88,10 @@ test "a mix-up is open exactly until three clean tries in a row have followed it
   var outcomes = Map<u8, Outcome>()
   e = glyphs("e")[0]
   outcomes['.'] = Outcome { glyph: e }
-  outcomes['?'] = Outcome { glyph: e, was_shown: true }
+  outcomes['?'] = Outcome { glyph: e, missed: [dots(15)] }
   outcomes['-'] = Outcome { glyph: glyphs("i")[0] }
-  outcomes['i'] = Outcome { glyph: e, slips: [slip("e", "i")] }
-  outcomes['d'] = Outcome { glyph: e, slips: [slip("e", "d")] }
+  outcomes['i'] = slipped(e, slip("e", "i"))
+  outcomes['d'] = slipped(e, slip("e", "d"))
 
   for history in histories(6) {
     var progress = Progress {}

@@ -60,7 +60,9 @@ fn step_after(
 ) -> (Lesson, Direction)? {
   var progress = Progress {}
   for way in passed { progress.add_score(lesson, way, 100) }
-  line = List.filled_by(100, i => Outcome { glyph: glyphs("a")[0], was_shown: i >= clean })
+  glyph = glyphs("a")[0]
+  line =
+    List.filled_by(100, i => Outcome { glyph, missed: if i < clean { [] } else { glyph.cells() } })
   Round { lesson, direction, length: 1, finished: [line], unused: [] }.next_step(progress)
 }
 
