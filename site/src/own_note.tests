@@ -82,3 +82,11 @@ test "a space before a note's first character is ignored" {
   write(tab, "h ")
   expect tab.is_visible("Spacing")
 }
+
+test "a suggestion doesn't take the place of words that were typed" {
+  tab = open_tab("/")
+  tab.click("Your note")
+  tab.type("What would you like to say?", "Sleep well, Ava.")
+  if tab.is_visible("Only 3 more sleeps.") { tab.click("Only 3 more sleeps.") }
+  expect tab.value("What would you like to say?") == "Sleep well, Ava."
+}
