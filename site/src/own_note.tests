@@ -90,3 +90,22 @@ test "a suggestion doesn't take the place of words that were typed" {
   if tab.is_visible("Only 3 more sleeps.") { tab.click("Only 3 more sleeps.") }
   expect tab.value("What would you like to say?") == "Sleep well, Ava."
 }
+
+test "no button at any stage of a note loses the words that were typed" {
+  (words, steps) = each(("Zoë", 0), ("Hi Ava", 0), ("Hi Ava", 1), ("Hi Ava", 2))
+  tab = open_tab("/")
+  tab.click("Your note")
+  tab.type("What would you like to say?", words)
+  var at = 0
+  loop {
+    for target in ["Braille it", "Skip to the pattern"][..steps] { tab.click(target) }
+    label = tab.texts(css(".note button:not(.key)")).get(at) else break
+    tab.click(css(".note button", text: label))
+    tab.reload()
+    tab.click("Your note")
+    expect (label, tab.value("What would you like to say?")) == (label, words)
+    at += 1
+  }
+
+  expect at > 0
+}
