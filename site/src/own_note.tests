@@ -85,10 +85,12 @@ test "a space before a note's first character is ignored" {
 
 test "a suggestion doesn't take the place of words that were typed" {
   tab = open_tab("/")
-  tab.click("Your note")
+  for target in ["Your note", "I love you. Dad", "Only 3 more sleeps."] { tab.click(target) }
+  expect tab.value("What would you like to say?") == "Only 3 more sleeps."
   tab.type("What would you like to say?", "Sleep well, Ava.")
-  if tab.is_visible("Only 3 more sleeps.") { tab.click("Only 3 more sleeps.") }
-  expect tab.value("What would you like to say?") == "Sleep well, Ava."
+  expect not tab.is_visible("I love you. Dad")
+  tab.type("What would you like to say?", "")
+  expect tab.is_visible("I love you. Dad")
 }
 
 test "no button at any stage of a note loses the words that were typed" {

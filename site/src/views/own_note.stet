@@ -29,12 +29,15 @@ view Draft() {
       <input autocomplete="off" value={notepad.draft} on.input={notepad.set_draft(value)}/>
     </label>
     if notepad.problem is some(problem) { <p class="danger" role="alert">{problem.message()}</p> }
-    <div class="row">
-      <span class="muted">"Or try"</span>
-      for idea in ideas {
-        <button type="button" class="small" on.click={notepad.set_draft(idea)}>{idea}</button>
-      }
-    </div>
+    // An idea replaces the draft for good, so none is offered beside the learner's own words.
+    if notepad.draft.is_blank() or ideas.has(notepad.draft) {
+      <div class="row">
+        <span class="muted">"Or try"</span>
+        for idea in ideas {
+          <button type="button" class="small" on.click={notepad.set_draft(idea)}>{idea}</button>
+        }
+      </div>
+    }
     <footer><button class="primary">"Braille it"</button></footer>
   </form>
 }
