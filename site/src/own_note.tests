@@ -111,3 +111,12 @@ test "no button at any stage of a note loses the words that were typed" {
 
   expect at > 0
 }
+
+test "the space bar writes a space after a look at the chart" {
+  tab = begin("a b")
+  write(tab, "a")
+  for target in ["Cells and progress", "Your note"] { tab.click(target) }
+  expect coach_says(tab) == ["Press the space bar."]
+  tab.press("space")
+  expect done_count(tab) == 2
+}
