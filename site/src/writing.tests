@@ -188,3 +188,36 @@ test "other keys and the right mouse button neither add a dot nor end a chord" {
   tab.key_up("f")
   expect done_count(tab) == 1
 }
+
+test "wherever the mouse has clicked, the space bar and Enter still reach the desk" {
+  target = each(
+    css("h1"),
+    css("h2"),
+    css(".tip"),
+    css(".line"),
+    css(".speech"),
+    css(".preview"),
+    css("label"),
+    "One key at a time",
+    "Practice",
+    "Write",
+  )
+  tab = open_tab("/")
+  write(tab, "abcde")
+  write(tab, printed(tab)[..1])
+  tab.click(target)
+  tab.press("enter")
+  expect tab.count(css(".line .cell.guide")) == 1
+  tab.click(target)
+  tab.press("space")
+  expect coach_says(tab) == ["Spacing", "There's no space here."]
+}
+
+test "a control that's reached by the keyboard keeps the focus and its keys" {
+  tab = open_tab("/")
+  tab.press_in("One key at a time", "space")
+  expect tab.is_checked("One key at a time") and tab.is_focused("One key at a time")
+  tab.press_in("Practice", "right")
+  tab.press("left")
+  expect tab.is_focused("Practice")
+}
