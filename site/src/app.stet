@@ -26,7 +26,12 @@ claim before Attempt.write(_, stroke) {
 }
 
 view Page() {
-  <div class="app" on.keydown={input.key_down(event)} on.keyup={input.key_up(event)}>
+  <div
+    class="app"
+    on.keydown={input.key_down(event)}
+    on.keyup={input.key_up(event)}
+    on.pointerup={if not event.touch { input.return_to_desk() }}
+  >
     <header>
       <DrawnCell cell={Cell.from_unicode('⠿')} class="logo" aria-hidden="true"/>
       <h1>"Six Keys " <span>"for Braille"</span></h1>

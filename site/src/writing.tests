@@ -201,10 +201,12 @@ test "wherever the mouse has clicked, the space bar and Enter still reach the de
     "One key at a time",
     "Practice",
     "Write",
+    "Space",
   )
   tab = open_tab("/")
   write(tab, "abcde")
   write(tab, printed(tab)[..1])
+  tab.focus("Read")
   tab.click(target)
   tab.press("enter")
   expect tab.count(css(".line .cell.guide")) == 1

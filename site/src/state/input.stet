@@ -50,6 +50,17 @@ pub fn key_up(event: KeyEvent) {
   if keys.key_at(event.code) is some(key) { release(:keyboard(key), event.time_stamp) }
 }
 
+// A click leaves the focus on whatever it hit, which would then keep the space bar and Enter. The
+// tabs let no click through to the page, so this starts as the button comes up, and waits for the
+// click to be over. It isn't for a touch, since moving the focus can scroll the page, which would
+// pull the keys from under other fingers.
+pub action return_to_desk() {
+  restart if running
+
+  await sleep(0s)
+  focus_desk()
+}
+
 fn holds_keys(event: PointerEvent) -> Bool { event.touch and not keys.takes_taps }
 
 pub fn pointer_down(key: Key, event: PointerEvent) {
@@ -62,9 +73,6 @@ pub fn pointer_up(key: Key, event: PointerEvent) {
   } else if event.button == 0 and not holds_keys(event) {
     tap(key, event.time_stamp)
   }
-
-  // Moving the focus can scroll the page, which would pull the keys from under other fingers.
-  if not event.touch { focus_desk() }
 }
 
 fn tap(key: Key, now_ms: F64) {
