@@ -93,3 +93,13 @@ test "a space between a line's first sign and its letter is a mistake" {
   tab.press("space")
   expect tab.is_visible("Spacing")
 }
+
+test "Shift doesn't stay down in a lesson that has no Shift key" {
+  tab = open_tab("/")
+  tab.click("Read")
+  choose_lesson(tab, "Capitals")
+  tab.click("Shift")
+  choose_lesson(tab, "Letters a to e")
+  tab.click(css(".bank .key:first-child"))
+  expect done_count(tab) == 1
+}
