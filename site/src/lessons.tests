@@ -103,3 +103,22 @@ test "Shift doesn't stay down in a lesson that has no Shift key" {
   tab.click(css(".bank .key:first-child"))
   expect done_count(tab) == 1
 }
+
+type Sequel = typed_answer | same_lesson | other_lesson
+
+test "whatever ends a character or starts a round leaves the print keys as they'd be afresh" {
+  (tab, fresh) = (open_tab("/"), open_tab("/", browser: "other"))
+  sequel = each(Sequel.all)
+  for one in [tab, fresh] {
+    one.click("Read")
+    choose_lesson(one, "Capitals")
+    if one == tab { one.click("Shift") }
+    match sequel {
+      :typed_answer => type_keys(one, "D")
+      :same_lesson => choose_lesson(one, "Capitals")
+      :other_lesson => choose_lesson(one, "Letters f to j")
+    }
+  }
+
+  expect tab.texts(css(".key")) == fresh.texts(css(".key"))
+}
