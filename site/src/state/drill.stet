@@ -16,6 +16,9 @@ pub live progress = @saved.value
 
 pub var round = Round(@bookmark.value.lesson, @bookmark.value.direction, @progress, roll())
 
+// The drawn Shift key lasts for one answer, and never into another round.
+pub var is_shifted = false
+
 pub live next_step: (Lesson, Direction)? = if @round.is_review {
   (@bookmark.value.lesson, @bookmark.value.direction)
 } else {
@@ -26,10 +29,15 @@ fn roll() -> Size { Random.below(1_000_000) }
 
 pub fn start(lesson: Lesson, direction: Direction) {
   @bookmark.set(Bookmark { lesson, direction })
-  @round = Round(lesson, direction, @progress, roll())
+  begin(Round(lesson, direction, @progress, roll()))
 }
 
-pub fn review(direction: Direction) { @round = Round.review(direction, @progress, roll()) }
+pub fn review(direction: Direction) { begin(Round.review(direction, @progress, roll())) }
+
+fn begin(take next: Round) {
+  @round = next
+  @is_shifted = false
+}
 
 pub fn erase_progress() { @saved.set(Progress {}) }
 
@@ -38,7 +46,10 @@ pub fn write(stroke: Stroke) {
   if @round.attempt.write(stroke) is some(outcome) { settle(outcome) }
 }
 
+pub fn toggle_shift() { @is_shifted = not @is_shifted }
+
 pub fn answer(symbol: Symbol) {
+  @is_shifted = false
   if symbol == :space and @round.attempt.ignores_space() { return }
   if @round.attempt.answer(symbol) is some(outcome) { settle(outcome) }
 }

@@ -4,34 +4,27 @@ import ../rules/symbol { Letter, Symbol, digits, marks }
 import ../state/drill
 
 pub view PrintKeys(lesson: Lesson) {
-  var is_shifted = false
-
-  fn answer(symbol: Symbol) {
-    @is_shifted = false
-    drill.answer(symbol)
-  }
-
-  letters = Letter.all.map(letter => if @is_shifted {
+  letters = Letter.all.map(letter => if drill.is_shifted {
     Symbol.capital(letter)
   } else {
     Symbol.small(letter)
   })
 
   <div class="machine" on.mousedown.prevent={}>
-    <div class="bank"><KeyRun symbols={letters} on.press={answer(value)}/></div>
+    <div class="bank"><KeyRun symbols={letters} on.press={drill.answer(value)}/></div>
     if lesson.includes(:capitals) {
       <div class="bank others">
-        if lesson.includes(:numbers) { <KeyRun symbols={digits} on.press={answer(value)}/> }
-        if lesson.includes(:punctuation) { <KeyRun symbols={marks} on.press={answer(value)}/> }
+        if lesson.includes(:numbers) { <KeyRun symbols={digits} on.press={drill.answer(value)}/> }
+        if lesson.includes(:punctuation) { <KeyRun symbols={marks} on.press={drill.answer(value)}/> }
         <button
           class="plain key broad"
-          class.down={@is_shifted}
-          aria-pressed={@is_shifted}
-          on.click={@is_shifted = not @is_shifted}
+          class.down={drill.is_shifted}
+          aria-pressed={drill.is_shifted}
+          on.click={drill.toggle_shift()}
         >
           "Shift"
         </button>
-        <button class="plain key broad" on.click={answer(:space)}>"Space"</button>
+        <button class="plain key broad" on.click={drill.answer(:space)}>"Space"</button>
       </div>
     }
   </div>
