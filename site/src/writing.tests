@@ -223,3 +223,17 @@ test "a control that's reached by the keyboard keeps the focus and its keys" {
   tab.press("left")
   expect tab.is_focused("Practice")
 }
+
+fn slide_mouse(tab: BrowserTab, from: Str, to: Str) {
+  tab.hover(from)
+  tab.pointer_down()
+  tab.point_at(to, 20.0, 20.0)
+  tab.pointer_up()
+}
+
+test "a drag from the paper that ends over the space bar writes nothing" {
+  tab = open_tab("/")
+  write(tab, "a")
+  slide_mouse(tab, css(".speech"), "Space")
+  expect coach_says(tab)[0] == "For “b”, press dots 1-2 D F"
+}
