@@ -237,3 +237,21 @@ test "a drag from the paper that ends over the space bar writes nothing" {
   slide_mouse(tab, css(".speech"), "Space")
   expect coach_says(tab)[0] == "For “b”, press dots 1-2 D F"
 }
+
+test "the mouse works a key exactly when it goes down and comes up on that key" {
+  set_time_limit(120s)
+  tab = open_tab("/")
+  places: List<(Text, Text)> = [(css(".tip"), ""), ("Dot 1", "1"), ("Dot 2", "2")]
+  for (from, _) in places {
+    for (to, dot) in places {
+      slide_mouse(tab, from, to)
+      expect (from, to, drawn(tab, ".preview")) == (from, to, if from == to { dot } else { "" })
+      tab.press("escape")
+    }
+  }
+
+  // A press that slid away isn't saved up for a later release.
+  slide_mouse(tab, "Dot 1", css(".tip"))
+  slide_mouse(tab, css("h2"), "Dot 1")
+  expect drawn(tab, ".preview") == ""
+}
