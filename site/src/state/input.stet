@@ -8,6 +8,9 @@ import ./keys
 import ./notepad
 import ./screens { focus_desk }
 
+// The pointers that went down on a drawn key and are still on it. Each taps it as it comes up.
+var tapping = Set<Int>()
+
 // The desk and the whole page both send their keys here, so that chords work wherever the focus is.
 pub fn key_down(event: KeyEvent) {
   event.stop_propagation()
@@ -61,16 +64,20 @@ pub action return_to_desk() {
   focus_desk()
 }
 
-fn holds_keys(event: PointerEvent) -> Bool { event.touch and not keys.takes_taps }
-
 pub fn pointer_down(key: Key, event: PointerEvent) {
-  if holds_keys(event) { keys.press(:finger(event.id), key, event.time_stamp) }
+  if event.touch and not keys.takes_taps {
+    keys.press(:finger(event.id), key, event.time_stamp)
+  } else if event.button == 0 {
+    _ = @tapping.add(event.id)
+  }
 }
+
+pub fn pointer_leave(event: PointerEvent) { _ = @tapping.swap_remove(event.id) }
 
 pub fn pointer_up(key: Key, event: PointerEvent) {
   if keys.chord.holders.has(:finger(event.id)) {
     release(:finger(event.id), event.time_stamp)
-  } else if event.button == 0 and not holds_keys(event) {
+  } else if @tapping.swap_remove(event.id) {
     tap(key, event.time_stamp)
   }
 }

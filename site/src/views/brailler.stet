@@ -63,6 +63,7 @@ view KeyButton(which: Key, children: view(), ...button) {
     on.contextmenu.prevent={}
     on.pointerdown={input.pointer_down(which, event)}
     on.pointerup={input.pointer_up(which, event)}
+    on.pointerleave={input.pointer_leave(event)}
     on.pointercancel={keys.cancel()}
     ...
   >
