@@ -25,6 +25,11 @@ test "no lesson asks for what hasn't been taught" {
   }
 }
 
+test "the lesson that sets 8:15 says that its colon ends the number" {
+  expect texts.of(:punctuation).has("At 8:15.")
+  expect tip(:punctuation).contains("colon")
+}
+
 test "every cell is shown in a warm-up before it's asked for" {
   var shown = Set.of([blank])
   for lesson in Lesson.all {
