@@ -30,6 +30,26 @@ test "the lesson that sets 8:15 says that its colon ends the number" {
   expect tip(:punctuation).contains("colon")
 }
 
+test "where a word goes on past a number, a tip has said by then what that does to the signs" {
+  var tips = ""
+  for lesson in Lesson.all {
+    tips.add(tip(lesson))
+    for line in lesson.lines() + [Line(lesson.opening)] {
+      for i, glyph in line.glyphs {
+        if i == 0 or line.glyphs[i - 1].symbol is not :digit(_) { continue }
+        goes_on = line.glyphs.get(i + 1)?.symbol is some(:digit(_) | :small(_))
+        topic = match glyph.symbol {
+          :mark(mark) if goes_on => mark.title
+          :small(_) => "letter sign"
+          else => continue
+        }
+
+        expect (line.text, topic, tips.contains(topic)) == (line.text, topic, true)
+      }
+    }
+  }
+}
+
 test "every cell is shown in a warm-up before it's asked for" {
   var shown = Set.of([blank])
   for lesson in Lesson.all {
