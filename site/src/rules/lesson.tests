@@ -27,7 +27,7 @@ test "no lesson asks for what hasn't been taught" {
 
 test "the lesson that sets 8:15 says that its colon ends the number" {
   expect texts.of(:punctuation).has("At 8:15.")
-  expect tip(:punctuation).contains("colon")
+  expect tip(:punctuation).contains("A colon ends a number")
 }
 
 test "where a word goes on past a number, a tip has said by then what that does to the signs" {
