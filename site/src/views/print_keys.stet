@@ -14,8 +14,12 @@ pub view PrintKeys(lesson: Lesson) {
     <div class="bank"><KeyRun symbols={letters} on.press={drill.answer(value)}/></div>
     if lesson.includes(:capitals) {
       <div class="bank others">
-        if lesson.includes(:numbers) { <KeyRun symbols={digits} on.press={drill.answer(value)}/> }
-        if lesson.includes(:punctuation) { <KeyRun symbols={marks} on.press={drill.answer(value)}/> }
+        if lesson.includes(:numbers) {
+          <KeyRun symbols={digits} on.press={drill.answer(value)}/>
+        }
+        if lesson.includes(:punctuation) {
+          <KeyRun symbols={marks} on.press={drill.answer(value)}/>
+        }
         <button
           class="plain key broad"
           class.down={drill.is_shifted}
