@@ -1,6 +1,7 @@
 // A round is a few lines from one lesson. Each is chosen when its turn comes, so that it can answer
 // a mistake in the line before.
 import ./attempt { Attempt, Outcome }
+import ./cell { Cell }
 import ./choice { choose }
 import ./lesson { Direction, Lesson, Line }
 import ./mistake { Slip }
@@ -24,7 +25,7 @@ pub type Round {
 const review_length = 6
 
 // Whether the line on the desk is one of those on offer, and was chosen for an open mix-up if any
-// of them could be. The rest are still on offer.
+// of them could be, with both its cells if any has both. The rest are still on offer.
 spec fn Round.is_dealt_from(self, offer: [Line], progress: Progress) -> Bool {
   can_help = any mix_up in progress.mix_ups {
     mix_up.owed > 0 and any line in offer { line.has(mix_up.slip.wanted) }
@@ -32,13 +33,19 @@ spec fn Round.is_dealt_from(self, offer: [Line], progress: Progress) -> Bool {
 
   helps = @reason is some(reason)
     and progress.is_open(reason)
-    and any glyph in @attempt.glyphs { glyph.cells().has(reason.wanted) }
+    and @shows(reason.wanted)
+    and (@shows(reason.given)
+      or every line in offer { not (line.has(reason.wanted) and line.has(reason.given)) })
 
   is_offered = any line in offer {
     @attempt.glyphs == line.glyphs and @unused == offer.filter(other => other.text != line.text)
   }
 
   is_offered and @attempt.done.is_empty() and (if can_help { helps } else { @reason is none })
+}
+
+spec fn Round.shows(self, cell: Cell) -> Bool {
+  any glyph in @attempt.glyphs { glyph.cells().has(cell) }
 }
 
 pub fn Round.new(lesson: Lesson, direction: Direction, progress: Progress, roll: Size) -> Round {
