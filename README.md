@@ -8,13 +8,21 @@ It's written in Stet, whose pages are experimental. It has only been tried in Ch
     stet test           # needs Node 22.15 or later, and Chromium
     stet release        # writes the site to site/dist
 
+## Open questions for the owner
+
+- **Should Enter be ignored at the start of a line, as a space is?** It shows a hint there, so a reader who ends each word with Enter can fail a round without one misreading. Ignoring it would leave only *Show me* for a line's first character.
+- **Should a mistake count if its character is never finished?** It's saved with the right answer, so it isn't listed until then, and reloading or changing lessons first drops it.
+- **Should the page say when saved progress can't be read?** It starts from nothing without a word, and keeps the old text under "six-keys.progress.unread". It would take a hand edit or another version of the page to cause that, or to load a mix-up with a false name or count.
+- **Should a lesson teach numbers such as 1.5 and 1,000?** A note may have them, and they're brailled with one number sign, but no tip says so.
+- **Should a long note show a row at a time on a phone?** At 80 characters, its first row and the keys don't fit on the screen together.
+
 ## Using it
 
-- **Write.** Rest your fingers on S D F and J K L, which are dots 3 2 1 and 4 5 6. Press a cell's keys together, and let go. Enter shows a hint, and Escape abandons a chord.
+- **Write.** Rest your fingers on S D F and J K L, which are dots 3 2 1 and 4 5 6. Press a cell's keys together, and let go. Enter shows a hint, and Escape abandons a chord. A button that you've tabbed to keeps Enter and the space bar, until you press a dot's key or click anywhere.
 - **The drawn keys** work with fingers or a mouse. If your keyboard can't report six keys at once, turn on *One key at a time*: each key latches down, and the space bar releases them.
 - **Read.** Type what the highlighted cells say.
 - **Cells and progress** has the whole chart and your mix-ups, and starts a review of them.
-- **Your note** coaches you through words of your own, and then draws them as a pattern for a brailler, or mirrored for a slate.
+- **Your note** coaches you through words of your own, and then draws them as a pattern for a brailler, or mirrored for a slate. It offers suggestions only while you've typed nothing of your own.
 
 ## The rules that it keeps
 
@@ -35,7 +43,7 @@ The proofs are of the functions in site/src/rules, apart from two in app.stet th
 
 **Words are chosen for your mix-ups.** (progress.stet, choice.stet, round.stet)
 - Proved: Recording a mistake, other than spacing, opens a mix-up. If any line that's still on offer has the cell that was needed in an open mix-up, the line that's dealt has such a cell. The reason that's given is always an open mix-up, and a line with both of its cells is preferred.
-- Only tested: When a mix-up clears, that the commonest comes first, which lessons a review draws on, and that the page records each character and deals from the latest progress.
+- Only tested: Which cells count as right and when a mix-up clears, that the commonest comes first, which lessons a review draws on, and that the page records each character and deals from the latest progress.
 
 It's also proved that a score passes exactly when it's at least 85%, that adding a score never takes a pass away, that a row for a slate is the same row backward with each cell mirrored, and that the page calls its function to erase progress only after you've said yes.
 
@@ -49,7 +57,8 @@ The rest is only tested: that lessons use only what's been taught, counting up a
 - A line waits for the right answer, and only the first mistake at each cell is counted. A space before anything of a line has been written or read is ignored.
 - All lessons are open. A pass takes 85% of a round's characters right at the first try, with no hint. Warm-ups and your own notes aren't counted. Reloading starts a new round.
 - A mix-up is shared by writing and reading, and clears when its cell is right three times in a row. A digit counts as the letter whose cell it uses.
-- A note is refused if it needs rules that aren't taught, such as capitals in a row, accents or punctuation before a word. It has at most 80 characters, and a word has to fit a slate's 28 cells.
+- A sign is judged apart from its letter. It's right if it's written before any hint, or if it's read as what it makes: any capital after a capital sign, and any digit after a number sign.
+- A note is refused if it needs rules that aren't taught, such as capitals in a row, accents, or punctuation other than a hyphen before a word. It has at most 80 characters, and a word has to fit a slate's 28 cells.
 
 ## The code
 
