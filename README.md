@@ -11,9 +11,6 @@ It's written in Stet, whose pages are experimental. It has only been tried in Ch
 ## Open questions for the owner
 
 - **Should Enter be ignored at the start of a line, as a space is?** It shows a hint there, so a reader who ends each word with Enter can fail a round without one misreading. Ignoring it would leave only *Show me* for a line's first character.
-- **Should a mistake count if its character is never finished?** It's saved with the right answer, so it isn't listed until then, and reloading or changing lessons first drops it.
-- **Should the page say when saved progress can't be read?** It starts from nothing without a word, and keeps the old text under "six-keys.progress.unread". It would take a hand edit or another version of the page to cause that, or to load a mix-up with a false name or count.
-- **Should a lesson teach numbers such as 1.5 and 1,000?** A note may have them, and they're brailled with one number sign, but no tip says so.
 - **Should a long note show a row at a time on a phone?** At 80 characters, its first row and the keys don't fit on the screen together.
 
 ## Using it
@@ -52,10 +49,13 @@ The rest is only tested: that lessons use only what's been taught, counting up a
 ## Decisions where the brief is silent
 
 - Every capital and every number needs its sign, in every lesson. The first five lessons have neither. After a digit, a to j need the letter sign, as in "7am".
+- A period or a comma inside a number doesn't end it, so 1.5 and 1,000 take one number sign. The punctuation lesson teaches that, and the coach gives it as the reason when a second number sign is written there.
 - A reflection from top to bottom, such as f and h, is called *upside down* and not a mirror image.
 - A finger is *late* if it lands within 300 ms of the others lifting. The two pieces count as one mistake, and never as the cell.
 - A line waits for the right answer, and only the first mistake at each cell is counted. A space before anything of a line has been written or read is ignored.
 - All lessons are open. A pass takes 85% of a round's characters right at the first try, with no hint. Warm-ups and your own notes aren't counted. Reloading starts a new round.
+- A mistake is saved only when its character is finished. It isn't listed until then, and reloading or changing lessons first drops it.
+- If saved progress can't be read, the page starts afresh, and says so in a notice that stays until you dismiss it or erase your progress. The notice comes back at each load until new progress has been saved. That save keeps the old text under "six-keys.progress.unread". A save that was edited by hand gets no further checks.
 - A mix-up is shared by writing and reading, and clears when its cell is right three times in a row. A digit counts as the letter whose cell it uses.
 - A sign is judged apart from its letter. It's right if it's written before any hint, or if it's read as what it makes: any capital after a capital sign, and any digit after a number sign.
 - A note is refused if it needs rules that aren't taught, such as capitals in a row, accents, or punctuation other than a hyphen before a word. It has at most 80 characters, and a word has to fit a slate's 28 cells.
