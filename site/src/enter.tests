@@ -1,7 +1,11 @@
 // Enter asks for a hint, but people also press it out of habit at the end of a line.
-import test_tabs { BrowserTab, css, open_tab }
+import json
+import test_tabs { BrowserTab, css, open_blank_tab, open_tab }
 import ./helpers { printed, read_line, type_keys, write }
+import ./rules/attempt { Outcome }
+import ./rules/helpers as rules
 import ./rules/lesson { Direction }
+import ./rules/progress { MixUp, Progress }
 
 with test_tabs
 
@@ -33,4 +37,102 @@ test "a perfect round scores 100% with an Enter after each line" {
   expect tab.is_visible("Warm-up") and tab.attribute(other, "aria-pressed") == "true"
   tab.click("Cells and progress")
   expect tab.count(css(".shaky")) == 0
+}
+
+// Starts a lesson or a review for someone who has an open mix-up, and returns their progress too.
+fn open_round(direction: Direction, is_review: Bool) -> (BrowserTab, Progress) {
+  progress = Progress { mix_ups: [MixUp { slip: rules.slip("d", "f"), times: 1, owed: 3 }] }
+  tab = open_blank_tab()
+  tab.store(:local, "six-keys.progress", json.encode(progress))
+  tab.visit("/")
+  tab.click(direction.title)
+  if is_review {
+    for target in ["Cells and progress", "Practice my mix-ups"] { tab.click(target) }
+  }
+
+  (tab, progress)
+}
+
+fn hold_enter(tab: BrowserTab) {
+  tab.key_down("enter")
+  for _ in 0..2 { tab.key_repeat("enter") }
+  tab.key_up("enter")
+}
+
+test "an Enter after each line, however long it's held, leaves no trace in what's saved" {
+  set_time_limit(120s)
+  (direction, is_review) = (each(Direction.all), each(false, true))
+  (tab, before) = open_round(direction, is_review)
+  var expected = before
+  for number in (if is_review { 1 } else { 0 })..=6 {
+    line = line_of(tab, direction)
+    give(tab, direction, line)
+    hold_enter(tab)
+    if number == 0 { continue }
+    for glyph in rules.glyphs(line) { expected.record(:a_to_e, Outcome { glyph }) }
+  }
+
+  if not is_review { expected.add_score(:a_to_e, direction, 100) }
+  expect tab.texts(css(".score")) == ["100%"]
+  expect tab.stored(:local, "six-keys.progress") == json.encode(expected)
+}
+
+type Step = enter | held_enter | space | right | wrong | show_me | rest_of_line
+type Steps = List<Step> where it.size <= 8
+
+// What the next Enter will do, in the words of README.md.
+type NextEnter = is_passed_over | is_second | acts
+
+test "whatever comes before it, only the first Enter after a finished line is passed over" (
+  direction: Direction,
+  is_review: Bool,
+  steps: Steps,
+) {
+  set_time_limit(120s)
+  (tab, _) = open_round(direction, is_review)
+  if not is_review { give(tab, direction, "abcde") }
+  var next = if is_review { NextEnter.acts } else { NextEnter.is_passed_over }
+  var line = line_of(tab, direction), at = 0, lines = 0, total = 0, clean = 0
+  var is_hinted = false, is_wrong = false
+
+  // The last steps finish the round.
+  for step in steps + List.filled(6, Step.rest_of_line) {
+    match step {
+      :enter | :held_enter => {
+        if step == :enter { tab.press("enter") } else { hold_enter(tab) }
+        is_hinted = is_hinted or next != :is_passed_over
+        next = if next == :is_passed_over { :is_second } else { :acts }
+      }
+      :space => {
+        tab.press("space")
+        is_wrong = is_wrong or at > 0
+      }
+      :wrong => {
+        give(tab, direction, "z")
+        (is_wrong, next) = (true, :acts)
+      }
+      :show_me => if not is_hinted and not is_wrong {
+        tab.click("Show me")
+        (is_hinted, next) = (true, :acts)
+      }
+      :right | :rest_of_line => {
+        count = if step == :right { 1 } else { line.size - at }
+        give(tab, direction, line[at..at + count])
+        clean += if is_hinted or is_wrong { count - 1 } else { count }
+        (at, total, is_hinted, is_wrong, next) = (at + count, total + count, false, false, :acts)
+      }
+    }
+
+    if at == line.size {
+      lines += 1
+      if lines == 6 { break }
+      (line, at, next) = (line_of(tab, direction), 0, :is_passed_over)
+    }
+
+    expect shows_hint(tab) == is_hinted
+    expect tab.is_visible("Press Enter again for a hint.") == (next == :is_second)
+  }
+
+  expect tab.texts(css(".summary hgroup p"))
+    == ["{clean} of {total} characters were right at the first try, with no hint."]
 }
