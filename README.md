@@ -10,12 +10,12 @@ It's written in Stet, whose pages are experimental. It has only been tried in Ch
 
 ## Open questions for the owner
 
-- **Should Enter be ignored at the start of a line, as a space is?** It shows a hint there, so a reader who ends each word with Enter can fail a round without one misreading. Ignoring it would leave only *Show me* for a line's first character.
 - **Should a long note show a row at a time on a phone?** At 80 characters, its first row and the keys don't fit on the screen together.
 
 ## Using it
 
 - **Write.** Rest your fingers on S D F and J K L, which are dots 3 2 1 and 4 5 6. Press a cell's keys together, and let go. Enter shows a hint, and Escape abandons a chord. A button that you've tabbed to keeps Enter and the space bar, until you press a dot's key or click anywhere.
+- **Enter at the end of a line** does no harm. When a line of a lesson or a review has just been finished, be it the warm-up or the last, the first Enter is passed over, and the page says that a second shows a hint or, on the results, goes on. Enter acts at once after any chord or answer on the new line, and at the start of a round or a note. An ignored space changes nothing, an Enter that's held down is one press, and *Show me* always works at once.
 - **The drawn keys** work with fingers or a mouse. If your keyboard can't report six keys at once, turn on *One key at a time*: each key latches down, and the space bar releases them.
 - **Read.** Type what the highlighted cells say.
 - **Cells and progress** has the whole chart and your mix-ups, and starts a review of them.

@@ -94,7 +94,12 @@ test "a dot that's latched is never late, however soon it comes" {
 test "a hint shows one character" {
   tab = open_tab("/")
   write(tab, "abcde")
-  if each(true, false) { tab.click("Show me") } else { tab.press("enter") }
+  if each(true, false) {
+    tab.click("Show me")
+  } else {
+    for _ in 0..2 { tab.press("enter") }
+  }
+
   expect tab.count(css(".line .cell.guide")) == 1
   write(tab, printed(tab)[..1])
   expect tab.count(css(".line .cell.guide")) == 0

@@ -1,7 +1,9 @@
 // Enter asks for a hint, but people also press it out of habit at the end of a line.
 import json
 import test_tabs { BrowserTab, css, open_blank_tab, open_tab }
-import ./helpers { printed, read_line, type_keys, write }
+import ./helpers {
+  choose_lesson, chord, coach_says, done_count, printed, read_line, type_keys, write,
+}
 import ./rules/attempt { Outcome }
 import ./rules/helpers as rules
 import ./rules/lesson { Direction }
@@ -135,4 +137,65 @@ test "whatever comes before it, only the first Enter after a finished line is pa
 
   expect tab.texts(css(".summary hgroup p"))
     == ["{clean} of {total} characters were right at the first try, with no hint."]
+}
+
+test "a second Enter shows the hint, as Show me does at once, and it costs one character" {
+  (tab, _) = open_round(:reading, false)
+  for _ in 0..2 { type_keys(tab, read_line(tab)) }
+  if each(true, false) {
+    for key in ["space", "enter"] { tab.press(key) }
+    expect coach_says(tab) == ["Press Enter again for a hint."] and not shows_hint(tab)
+    tab.press("enter")
+  } else {
+    tab.click("Show me")
+  }
+
+  expect printed(tab) == read_line(tab)[..1]
+  for _ in 0..5 { type_keys(tab, read_line(tab)) }
+  total = tab.count(css(".summary .written"))
+  expect tab.texts(css(".summary hgroup p"))
+    == ["{total - 1} of {total} characters were right at the first try, with no hint."]
+}
+
+test "one Enter shows the hint after a line's first letter, or just its sign" {
+  (lesson, opening) = each(("Letters a to e", "abcde"), ("Capitals", "Dad"))
+  tab = open_tab("/")
+  choose_lesson(tab, lesson)
+  write(tab, opening)
+  if opening == "Dad" { chord(tab, "l") } else { write(tab, printed(tab)[..1]) }
+  tab.press("enter")
+  expect tab.count(css(".current .cell.guide")) == 1
+  expect done_count(tab) == if opening == "Dad" { 0 } else { 1 }
+}
+
+test "one Enter shows the hint at the start of a review or a note, even just after a lesson's line" {
+  (tab, _) = open_round(:writing, false)
+  write(tab, "abcde")
+  for target in ["Your note", "I love you. Dad", "Braille it"] { tab.click(target) }
+  tab.press("enter")
+  expect shows_hint(tab)
+  for target in ["Cells and progress", "Practice my mix-ups"] { tab.click(target) }
+  expect not shows_hint(tab)
+  tab.press("enter")
+  expect shows_hint(tab)
+}
+
+test "a button that's been tabbed to keeps the first Enter after a line" {
+  (tab, _) = open_round(:reading, false)
+  type_keys(tab, "abcde")
+  tab.press_in("Show me", "enter")
+  expect shows_hint(tab)
+  for _ in 0..6 { type_keys(tab, read_line(tab)) }
+  tab.press_in(css(".summary .primary"), "enter")
+  expect not tab.is_visible(css(".summary")) and tab.is_visible("Warm-up")
+}
+
+test "a second Enter that's held goes on from the results, and does no more" {
+  // The lesson is passed first, so that a poor round leads to another with no warm-up.
+  (tab, _) = open_round(:reading, false)
+  for _ in 0..7 { type_keys(tab, read_line(tab)) }
+  choose_lesson(tab, "Letters a to e")
+  for _ in 0..6 { type_keys(tab, "z{read_line(tab)}") }
+  for _ in 0..2 { hold_enter(tab) }
+  expect tab.is_visible("Line 1 of 6") and not shows_hint(tab)
 }

@@ -9,7 +9,7 @@ test "passing a lesson both ways leads to the next, and the passes are kept" {
   tab.press("space")
   expect tab.texts(css(".summary .score, .summary header h3")) == ["100%", "Passed in writing"]
   expect tab.count(css("nav .passed")) == 1
-  tab.press("enter")
+  for _ in 0..2 { tab.press("enter") }
   for _ in 0..7 { type_keys(tab, read_line(tab)) }
   tab.click("Next: Letters f to j")
   tab.reload()

@@ -70,6 +70,11 @@ pub fn Attempt.is_finished(self) -> Bool { @current() is none }
 // People end a word with a space out of habit, and by then the next line has begun.
 pub fn Attempt.ignores_space(self) -> Bool { @done.is_empty() and not @has_sign }
 
+// Whether the line has yet to have a chord, an answer or a hint.
+pub fn Attempt.is_untouched(self) -> Bool {
+  @done.is_empty() and not @has_sign and @missed.is_empty()
+}
+
 // The next cell to write.
 pub fn Attempt.wanted(self) -> Cell? {
   glyph = try @current()

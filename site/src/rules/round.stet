@@ -7,6 +7,9 @@ import ./lesson { Direction, Lesson, Line }
 import ./mistake { Slip }
 import ./progress { Progress, pass_percent }
 
+// People end a line with Enter out of habit, and by then the next line or the results are showing.
+type LineEnd = not_reached | before_enter | after_enter
+
 pub type Round {
   pub readonly lesson: Lesson,
   pub readonly direction: Direction,
@@ -20,6 +23,7 @@ pub type Round {
   pub readonly previous: List<Outcome> = [],
   pub readonly finished: List<List<Outcome>> = [],
   unused: List<Line>,
+  line_end: LineEnd = :not_reached,
 }
 
 const review_length = 6
@@ -91,7 +95,28 @@ pub fn Round.advance(edit self, progress: Progress, roll: Size) {
   @previous = @attempt.done
   if not @is_warming_up { @finished.push(@previous) }
   @is_warming_up = false
+  @line_end = :before_enter
   if not @is_over() { @deal(progress, roll) }
+}
+
+fn Round.is_between_lines(self) -> Bool { @is_over() or @attempt.is_untouched() }
+
+fn Round.will_pass_over_enter(self) -> Bool { @line_end == :before_enter and @is_between_lines() }
+
+pub fn Round.has_passed_over_enter(self) -> Bool {
+  @line_end == :after_enter and @is_between_lines()
+}
+
+// Enter shows a hint, unless it's the first since a line was finished. Returns true if it's time to
+// go on from the results.
+pub fn Round.press_enter(edit self) -> Bool {
+  if @will_pass_over_enter() {
+    @line_end = :after_enter
+    return false
+  }
+
+  if not @is_over() { @attempt.show() }
+  @is_over()
 }
 
 fn Round.deal(edit self, progress: Progress, roll: Size) {

@@ -56,6 +56,9 @@ pub fn answer(symbol: Symbol) {
 
 pub fn show_hint() { @round.attempt.show() }
 
+// Returns true if it's time to go on from the results.
+pub fn press_enter() -> Bool { @round.press_enter() }
+
 fn settle(outcome: Outcome) {
   (lesson, direction) = (@round.lesson, @round.direction)
   if not @round.is_warming_up { @saved.change(it => it.record(lesson, outcome)) }

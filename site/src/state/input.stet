@@ -24,13 +24,24 @@ pub fn key_down(event: KeyEvent) {
   if event.key is " " | "Enter" and not event.target_is_self { return }
 
   if event.key == "Enter" {
-    use_key(event, () => show_hint())
+    press_enter(event)
   } else if direction == :writing {
     key = keys.key_at(event.code) else return
     use_key(event, () => press_on_keyboard(key, event.time_stamp))
   } else if Symbol.from_print(event.key) is some(symbol) {
     use_key(event, () => drill.answer(symbol))
   }
+}
+
+// The results send their Enter here too.
+pub fn press_enter(event: KeyEvent) {
+  use_key(event, () => {
+    if screens.current == :note {
+      notepad.show_hint()
+    } else if drill.press_enter() {
+      screens.go_on()
+    }
+  })
 }
 
 pub fn show_hint() {

@@ -11,7 +11,12 @@ import ../state/input
 import ../state/keys
 import ./comparison { Comparison }
 
-pub view Coach(attempt: Attempt, direction: Direction, is_shown: Bool) {
+pub view Coach(
+  attempt: Attempt,
+  direction: Direction,
+  is_shown: Bool,
+  has_passed_over_enter: Bool,
+) {
   glyph = attempt.current() else return
   wanted = attempt.wanted() else return
 
@@ -19,6 +24,8 @@ pub view Coach(attempt: Attempt, direction: Direction, is_shown: Bool) {
     <div class="speech" role="status">
       if attempt.latest_slip is some(slip) {
         <Correction slip={slip} glyph={glyph} answer={attempt.latest_answer}/>
+      } else if has_passed_over_enter {
+        <p>"Press Enter again for a hint."</p>
       } else if direction == :writing {
         <WritingHelp glyph={glyph} wanted={wanted} is_shown={is_shown}/>
       } else if is_shown {

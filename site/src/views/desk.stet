@@ -13,6 +13,7 @@ pub view Desk(
   lesson: Lesson,
   direction: Direction,
   is_guided: Bool = false,
+  has_passed_over_enter: Bool = false,
   children: view(),
 ) {
   is_shown = is_guided or attempt.is_shown
@@ -21,7 +22,12 @@ pub view Desk(
     <div class="sheet">
       children()
       <LineView attempt={attempt} direction={direction} is_guided={is_guided}/>
-      <Coach attempt={attempt} direction={direction} is_shown={is_shown}/>
+      <Coach
+        attempt={attempt}
+        direction={direction}
+        is_shown={is_shown}
+        has_passed_over_enter={has_passed_over_enter}
+      />
     </div>
     match direction {
       :writing => <Brailler guide={if is_shown { attempt.wanted() } else { none }}/>

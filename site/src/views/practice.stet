@@ -36,6 +36,7 @@ pub view Practice() {
         attempt={round.attempt}
         direction={round.direction}
         is_guided={round.is_warming_up}
+        has_passed_over_enter={round.has_passed_over_enter()}
       >
         <Margin round={round}/>
       </Desk>

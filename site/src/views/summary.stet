@@ -3,6 +3,7 @@ import ../rules/attempt { Outcome }
 import ../rules/progress { pass_percent }
 import ../rules/round { Round }
 import ../state/drill
+import ../state/input
 import ../state/screens
 import ./drawn_cell { DrawnCell }
 import ./kind_bars { KindBars }
@@ -17,7 +18,7 @@ pub view Summary(round: Round) {
     aria-label="Results"
     tabindex="-1"
     autofocus
-    on.keydown.enter={if event.target_is_self { screens.go_on() }}
+    on.keydown.enter={if event.target_is_self { input.press_enter(event) }}
   >
     <header>
       <p class="score" class.passed={score.is_pass()}>"{score.percent()}%"</p>
@@ -43,6 +44,9 @@ pub view Summary(round: Round) {
       if not round.is_review and drill.next_step != (round.lesson, round.direction) {
         <button on.click={screens.start(round.lesson, round.direction)}>"Another round"</button>
       }
+      <p role="status">
+        if round.has_passed_over_enter() { "Press Enter again to go on." }
+      </p>
     </footer>
   </section>
 }
