@@ -30,21 +30,29 @@ const patterns: List<Text> = [
   "256", "2", "235", "236", "3", "25", "36",
 ]
 
-fn chord_dots(tab: BrowserTab, dots: Str) {
+// Chords a cell that's given by its dots, as in "145". A space has none.
+pub fn chord_dots(tab: BrowserTab, dots: Str) {
+  if dots == "" { return tab.press("space") }
   chord(tab, dots.bytes.map(dot => "{Char("fdsjkl"[dot - '1'])}").join(""))
 }
 
-// Chords the text as someone who knows braille would, signs and all.
-pub fn write(tab: BrowserTab, text: Str) {
-  var in_number = false
+// The text's cells as someone who knows braille would write them, signs and all.
+pub fn cells_of(text: Str) -> List<Text> {
+  var cells = List<Text>(), in_number = false
   for i, byte in text.lower_ascii().bytes {
     place = digits.bytes.find(byte) else characters.bytes.find(byte) else -1
-    if byte != text[i] { chord_dots(tab, "6") }
-    if byte.is_digit() and not in_number { chord_dots(tab, "3456") }
-    if in_number and text[i] is 'a'..='j' { chord_dots(tab, "56") }
-    if byte == ' ' { tab.press("space") } else { chord_dots(tab, patterns[place]) }
+    if byte != text[i] { cells.push("6") }
+    if byte.is_digit() and not in_number { cells.push("3456") }
+    if in_number and text[i] is 'a'..='j' { cells.push("56") }
+    if byte == ' ' { cells.push("") } else { cells.push(patterns[place]) }
     in_number = byte.is_digit()
   }
+
+  cells
+}
+
+pub fn write(tab: BrowserTab, text: Str) {
+  for dots in cells_of(text) { chord_dots(tab, dots) }
 }
 
 // Reads the line from its drawn cells, as someone who knows braille would.

@@ -1,5 +1,6 @@
 // A note of any length is chorded without scrolling.
-import test_tabs { BrowserTab, css, open_blank_tab }
+import test_tabs { BoundingBox, BrowserTab, css, open_blank_tab }
+import ./helpers { cells_of, chord, chord_dots, coach_says }
 
 with test_tabs
 
@@ -22,4 +23,92 @@ test "the keys are on the screen at the start of a long note" {
   tab = begin(school_note, width, height)
   expect tab.bounding_boxes(css(".current, .key"))
     .all(box => box.y >= 0.0 and box.y + box.height <= F64(height))
+}
+
+// Layout works in fractions of a pixel, and scrolling in whole ones.
+fn is_inside(inner: BoundingBox, outer: BoundingBox) -> Bool {
+  inner.x > outer.x - 1.0
+    and inner.y > outer.y - 1.0
+    and inner.x + inner.width < outer.x + outer.width + 1.0
+    and inner.y + inner.height < outer.y + outer.height + 1.0
+}
+
+// A key sinks while it's down, so this goes by what holds the keys.
+fn place_of_keys(tab: BrowserTab) -> BoundingBox { tab.bounding_box(css(".keys")) }
+
+// The current character, the coach and the keys are wholly on the screen, with none over another.
+fn expect_in_view(tab: BrowserTab, width: Int, height: Int, keys: BoundingBox) {
+  window = BoundingBox { x: 0.0, y: 0.0, width: F64(width), height: F64(height) }
+  boxes = tab.bounding_boxes(css(".line, .current, .coach, .speech, .keys, .key"))
+  [line, current, coach, speech, keys_now, ..] = boxes else panic("a part of the desk is missing")
+  expect boxes.filter(box => not is_inside(box, window)) == []
+  expect is_inside(current, line) and is_inside(speech, coach)
+  expect not line.overlaps(coach) and not coach.overlaps(keys_now)
+  expect keys_now == keys
+}
+
+fn tap_cell(tab: BrowserTab, dots: Str) {
+  for dot in dots.chars { tab.tap("Dot {dot}") }
+  tab.tap(css(".bar"))
+}
+
+test "a long note is written to its end with no scrolling, and the keys stay where they are" {
+  set_time_limit(240s)
+  (width, height) = each((390, 664), (1366, 650))
+  tab = begin(school_note, width, height)
+  keys = place_of_keys(tab)
+  cells = cells_of(school_note)
+  for at, dots in cells {
+    // The capital sign is left out once, at "G" and at the "D" of "Dad".
+    is_forgotten = at == 0 or at == cells.size - 4
+    for given in if is_forgotten { [cells[at + 1], dots][..] } else { [dots][..] } {
+      expect_in_view(tab, width, height, keys)
+      if width == 390 { tap_cell(tab, given) } else { chord_dots(tab, given) }
+      if given != dots { expect coach_says(tab)[0] == "Forgotten capital sign" }
+    }
+  }
+
+  expect tab.is_visible("Print the pattern")
+}
+
+// The first has the largest cells. The second has words that are wider than a phone, and whose
+// characters all grow as their signs are written.
+const odd_notes: List<Text> = [
+  "q",
+  "1a1a1a1a1a1a1a 2b2b2b2b2b2b2b 3c3c3c3c3c3c3c q and then enough to fill it all up",
+]
+
+test "in any window that's large enough, neither a hint nor a mistake hides or moves anything" {
+  set_time_limit(240s)
+  (width, height) = each((390, 664), (560, 664), (820, 664), (1366, 650), (1920, 1080))
+  note = each(odd_notes)
+  tab = begin(note, width, height)
+  if tab.is_checked("One key at a time") { tab.click("One key at a time") }
+  keys = place_of_keys(tab)
+  for dots in cells_of(note.cut('q').0) {
+    tab.press("enter")
+    expect_in_view(tab, width, height, keys)
+    chord_dots(tab, dots)
+  }
+
+  // The last two are a late finger, which has the longest explanation.
+  for wrong in ["fdjkl", "fdsjkl", "l", "f", "dsjk"] {
+    chord(tab, wrong, pause: 100ms)
+    expect_in_view(tab, width, height, keys)
+  }
+
+  expect coach_says(tab)[0] == "Late finger"
+}
+
+test "a note's rows start at one left edge" {
+  (width, height) = each((390, 664), (1366, 650))
+  characters = begin(school_note, width, height).bounding_boxes(css(".character"))
+  var rows = 0
+  for at, box in characters {
+    if at > 0 and box.y == characters[at - 1].y { continue }
+    expect box.x == characters[0].x
+    rows += 1
+  }
+
+  expect rows > 2
 }
