@@ -8,10 +8,6 @@ It's written in Stet, whose pages are experimental. It has only been tried in Ch
     stet test           # needs Node 22.15 or later, and Chromium
     stet release        # writes the site to site/dist
 
-## Open questions for the owner
-
-- **Should a long note show a row at a time on a phone?** At 80 characters, its first row and the keys don't fit on the screen together.
-
 ## Using it
 
 - **Write.** Rest your fingers on S D F and J K L, which are dots 3 2 1 and 4 5 6. Press a cell's keys together, and let go. Enter shows a hint, and Escape abandons a chord. A button that you've tabbed to keeps Enter and the space bar, until you press a dot's key or click anywhere.
@@ -20,6 +16,7 @@ It's written in Stet, whose pages are experimental. It has only been tried in Ch
 - **Read.** Type what the highlighted cells say.
 - **Cells and progress** has the whole chart and your mix-ups, and starts a review of them.
 - **Your note** coaches you through words of your own, and then draws them as a pattern for a brailler, or mirrored for a slate. It offers suggestions only while you've typed nothing of your own.
+- **While you chord a note,** the current character, the coach and the keys are on the screen together, in any window from 390 by 664 or 1366 by 650 up, and the keys never move. The paper shows as many rows as fit, from one left edge, follows the current character, and counts the characters that you've written. In a short window, the screen's heading makes way for the rows.
 
 ## The rules that it keeps
 

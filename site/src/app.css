@@ -5,6 +5,11 @@ h1 { font-size: 1.35rem }
 h1 span { font-weight: 400; color: var(--pencil) }
 .logo { --cell-width: 1.6rem; color: var(--amber); background: var(--machine); border-radius: 6px }
 
+/* The desk takes what's left of the window, so the keys have one place whatever is on the paper. */
+.fitted { display: flex; flex-direction: column; height: 100svh; padding-bottom: 0.25rem }
+.fitted main { flex: 1 }
+.fitted main, .fitted .screen { display: grid }
+
 .course { display: grid; grid-template-columns: 14.5rem minmax(0, 1fr); gap: 0.6rem 2.2rem }
 
 @media (max-width: 1100px) {

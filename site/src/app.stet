@@ -28,6 +28,7 @@ claim before Attempt.write(_, stroke) {
 view Page() {
   <div
     class="app"
+    class.fitted={screens.is_chording_note}
     on.keydown={input.key_down(event)}
     on.keyup={input.key_up(event)}
     on.pointerup={if not event.touch { input.return_to_desk() }}
@@ -47,7 +48,7 @@ view Page() {
       </tabs.Tabs>
     </header>
     <main>
-      <tabs.Panel id="screens">
+      <tabs.Panel id="screens" class="screen">
         match screens.current {
           :practice => <div class="course"><LessonList/><Practice/></div>
           :progress => <Report/>

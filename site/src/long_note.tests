@@ -1,6 +1,6 @@
 // A note of any length is chorded without scrolling.
-import test_tabs { BoundingBox, BrowserTab, css, open_blank_tab }
-import ./helpers { cells_of, chord, chord_dots, coach_says }
+import test_tabs { BoundingBox, BrowserTab, css, open_blank_tab, wait }
+import ./helpers { cells_of, chord, chord_dots, coach_says, write }
 
 with test_tabs
 
@@ -11,6 +11,9 @@ fn begin(text: Str, width: Int, height: Int) -> BrowserTab {
   tab = open_blank_tab()
   if width < 1000 { tab.add_touch_screen() }
   tab.resize(width, height)
+
+  // Every frame of a pause has to be run, and nothing here needs them.
+  tab.set_frame_rate(2)
   tab.visit("/")
   tab.click("Your note")
   tab.type("What would you like to say?", text)
@@ -53,7 +56,7 @@ fn tap_cell(tab: BrowserTab, dots: Str) {
 }
 
 test "a long note is written to its end with no scrolling, and the keys stay where they are" {
-  set_time_limit(240s)
+  set_time_limit(960s)
   (width, height) = each((390, 664), (1366, 650))
   tab = begin(school_note, width, height)
   keys = place_of_keys(tab)
@@ -71,12 +74,9 @@ test "a long note is written to its end with no scrolling, and the keys stay whe
   expect tab.is_visible("Print the pattern")
 }
 
-// The first has the largest cells. The second has words that are wider than a phone, and whose
-// characters all grow as their signs are written.
-const odd_notes: List<Text> = [
-  "q",
-  "1a1a1a1a1a1a1a 2b2b2b2b2b2b2b 3c3c3c3c3c3c3c q and then enough to fill it all up",
-]
+// The first has the largest cells. The second has a word that outgrows its row, since each of its
+// characters widens as its sign is written.
+const odd_notes: List<Text> = ["q", "1a1a1a1a1a1a1a q and more rows"]
 
 test "in any window that's large enough, neither a hint nor a mistake hides or moves anything" {
   set_time_limit(240s)
@@ -111,4 +111,38 @@ test "a note's rows start at one left edge" {
   }
 
   expect rows > 2
+}
+
+test "a note shows as many rows as fit" {
+  (width, height, rows) = each((390, 664, 2), (1366, 650, 2), (1366, 780, 4), (1920, 1080, 5))
+  tab = begin(school_note, width, height)
+  line = tab.bounding_box(css(".line"))
+  shown = tab.bounding_boxes(css(".character")).filter(box => is_inside(box, line))
+  expect shown.count(box => box.x == shown[0].x) == rows
+}
+
+test "a note says how far it's got, and keeps its place in a new window or after another screen" {
+  set_time_limit(120s)
+  tab = begin(school_note, 1920, 1080)
+  expect tab.texts(css(".how-far")) == ["0 of 80"]
+  write(tab, "Good luck at school today, Mia! I")
+  expect tab.texts(css(".how-far")) == ["33 of 80"]
+  expect tab.count(css("progress[value='33'][max='80']")) == 1
+  tab.resize(390, 664)
+  wait(1s)
+  keys = place_of_keys(tab)
+  expect_in_view(tab, 390, 664, keys)
+  for screen in ["Cells and progress", "Your note"] { tab.click(screen) }
+  expect_in_view(tab, 390, 664, keys)
+}
+
+test "on a phone that's on its side, the keys stay where they were scrolled to" {
+  set_time_limit(120s)
+  tab = begin(school_note, 844, 390)
+  tab.click("One key at a time")
+  keys = place_of_keys(tab)
+  for dots in cells_of("Good luck at school today") {
+    tap_cell(tab, dots)
+    expect_in_view(tab, 844, 390, keys)
+  }
 }

@@ -12,10 +12,12 @@ pub table Screen | title: Str {
 
 pub var current = Screen.practice
 
+pub live is_chording_note = @current == :note and notepad.stage == :chording
+
 // What the keyboard is being used for, if anything.
 pub live activity: Direction? = match @current {
   :practice if not drill.round.is_over() => drill.round.direction
-  :note if notepad.stage == :chording => Direction.writing
+  :note if @is_chording_note => Direction.writing
   else => none
 }
 

@@ -5,3 +5,6 @@
   padding-block: 0.9rem;
   border-radius: 6px 6px 0 0;
 }
+
+.fitted, .fitted .sheet { flex: 1; display: flex; flex-direction: column }
+.fitted .sheet { padding-block: 0.4rem 0.6rem }

@@ -4,24 +4,36 @@ import ../rules/lesson { Direction, Lesson }
 import ../state/input
 import ./brailler { Brailler }
 import ./coach { Coach }
-import ./line { LineView }
+import ./line { FittedLine, LineView }
 import ./print_keys { PrintKeys }
 
-// The children go at the top of the paper.
+// The children go at the top of the paper. A fitted desk takes its height from the page, and not
+// from its line.
 pub view Desk(
   attempt: Attempt,
   lesson: Lesson,
   direction: Direction,
   is_guided: Bool = false,
   has_passed_over_enter: Bool = false,
+  is_fitted: Bool = false,
   children: view(),
 ) {
   is_shown = is_guided or attempt.is_shown
 
-  <section id="desk" aria-label="Desk" tabindex="-1" on.keydown={input.key_down(event)}>
+  <section
+    id="desk"
+    class.fitted={is_fitted}
+    aria-label="Desk"
+    tabindex="-1"
+    on.keydown={input.key_down(event)}
+  >
     <div class="sheet">
       children()
-      <LineView attempt={attempt} direction={direction} is_guided={is_guided}/>
+      if is_fitted {
+        <FittedLine attempt={attempt} direction={direction} is_guided={is_guided}/>
+      } else {
+        <LineView attempt={attempt} direction={direction} is_guided={is_guided}/>
+      }
       <Coach
         attempt={attempt}
         direction={direction}

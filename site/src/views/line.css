@@ -1,5 +1,6 @@
 .line {
-  --cell-width: clamp(1.5rem, (82cqw - 2.5rem) / var(--cells), 4.6rem);
+  --roomy-width: clamp(1.5rem, (82cqw - 2.5rem) / var(--cells), 4.6rem);
+  --cell-width: var(--roomy-width);
   display: flex;
   flex-wrap: wrap;
   place-content: center;
@@ -8,7 +9,26 @@
 }
 
 /* A long line takes two rows. */
-.long { --cell-width: clamp(1.4rem, 4.4cqw, 2.3rem) }
+.long { --roomy-width: clamp(1.4rem, 4.4cqw, 2.3rem) }
+
+.room { flex: 1; display: grid; align-items: center; min-height: 3.6rem; container-type: size }
+
+/* A character is 2.36 times as high as a cell is wide, and its underline goes in the gap below. */
+.room .line {
+  --cell-width: min(var(--roomy-width), (100cqh - 5px) / 2.36);
+  --row-height: calc(var(--cell-width) * 2.36 + 4px);
+  place-content: start;
+  row-gap: 0;
+  min-height: 0;
+  max-height: round(down, 100cqh, var(--row-height));
+  overflow-y: auto;
+  scrollbar-width: thin;
+
+  /* The current row goes to the top, so that the rows to come are in sight. */
+  scroll-padding-bottom: calc(100% - var(--row-height));
+}
+
+.room .character { margin-bottom: 4px }
 
 .word { display: flex; flex-wrap: wrap }
 .cells { display: flex; gap: calc(var(--cell-width) * 0.12) }

@@ -19,6 +19,21 @@ pub view LineView(attempt: Attempt, direction: Direction, is_guided: Bool = fals
   </div>
 }
 
+// Shows as many of a line's rows as there's room for, and scrolls to keep up with the learner.
+pub view FittedLine(attempt: Attempt, direction: Direction, is_guided: Bool) {
+  // A sign or a hint widens a character, and can send its word to the next row.
+  task follow {
+    restart on attempt
+
+    loop {
+      Window.scroll_into_view("current-character")
+      await Window.wait_for(["resize"])
+    }
+  }
+
+  <div class="room"><LineView attempt={attempt} direction={direction} is_guided={is_guided}/></div>
+}
+
 // A line wraps only between these. Each has a word and the space after it.
 fn word_spans(glyphs: [Glyph]) -> List<(Int, Int)> {
   var spans = List<(Int, Int)>(), start = 0
@@ -40,6 +55,7 @@ view Character(attempt: Attempt, at: Int, direction: Direction, is_guided: Bool)
   knows_print = is_done or direction == :writing
 
   <div
+    id={if is_current { "current-character" }}
     class="character"
     class.current={is_current}
     class.done={is_done}

@@ -7,7 +7,7 @@ import ./note_card { NoteCard }
 const ideas: List<Text> = ["I love you. Dad", "Look under your pillow!", "Only 3 more sleeps."]
 
 pub view OwnNote() {
-  <div class="note">
+  <div class="note" class.chording={screens.is_chording_note}>
     <hgroup>
       <h2>"A note in your own words"</h2>
       <p>
@@ -43,10 +43,16 @@ view Draft() {
 }
 
 view Chording() {
-  <Desk attempt={notepad.attempt} lesson={:messages} direction={:writing}>
-    <div class="row">
+  (done, total) = (notepad.attempt.done.size, notepad.attempt.glyphs.size)
+
+  <Desk attempt={notepad.attempt} lesson={:messages} direction={:writing} is_fitted={true}>
+    <div class="margin">
       <button class="small ghost" on.click={notepad.redraft()}>"Change the words"</button>
-      <button class="small ghost end" on.click={notepad.finish()}>"Skip to the pattern"</button>
+      <p class="how-far eyebrow">
+        <progress aria-label="Characters written" value={done} max={total}></progress>
+        "{done} of {total}"
+      </p>
+      <button class="small ghost" on.click={notepad.finish()}>"Skip to the pattern"</button>
     </div>
   </Desk>
 }
