@@ -45,7 +45,7 @@ pub fn cells_of(text: Str) -> List<Text> {
     if byte.is_digit() and not in_number { cells.push("3456") }
     if in_number and text[i] is 'a'..='j' { cells.push("56") }
     if byte == ' ' { cells.push("") } else { cells.push(patterns[place]) }
-    in_number = byte.is_digit()
+    in_number = byte.is_digit() or (in_number and byte is '.' | ',')
   }
 
   cells
@@ -65,8 +65,8 @@ pub fn read_line(tab: BrowserTab) -> Text {
       continue
     }
 
-    in_number = in_number and place < 10
-    print = (if in_number { digits } else { characters })[place..place + 1]
+    print = (if in_number and place < 10 { digits } else { characters })[place..place + 1]
+    in_number = in_number and (place < 10 or print is "." | ",")
     if is_capital { text.add(print.upper_ascii()) } else { text.add(print) }
     is_capital = false
   }

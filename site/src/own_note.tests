@@ -1,5 +1,5 @@
 import test_tabs { BrowserTab, css, open_tab, role }
-import ./helpers { children, chord, coach_says, done_count, drawn, write }
+import ./helpers { children, chord, chord_dots, coach_says, done_count, drawn, write }
 
 with test_tabs
 
@@ -119,4 +119,17 @@ test "the space bar writes a space after a look at the chart" {
   expect coach_says(tab) == ["Press the space bar."]
   tab.press("space")
   expect done_count(tab) == 2
+}
+
+test "the coach blames a second number sign on a period only if it follows one" {
+  (text, reason) = each(
+    ("1.5", "A period doesn't end a number, so the first number sign still holds."),
+    ("15", "There's no call for the number sign here."),
+  )
+  tab = begin(text)
+  write(tab, text[..text.size - 1])
+  chord_dots(tab, "3456")
+  expect coach_says(tab) == ["A sign too many", "{reason} For “5”, press dots 1-5."]
+  chord_dots(tab, "15")
+  expect tab.is_visible("Print the pattern")
 }

@@ -1,5 +1,8 @@
-import test_tabs { css, open_tab }
+import json
+import test_tabs { css, open_blank_tab, open_tab }
 import ./helpers { choose_lesson, chord, printed, read_line, slip_at, type_keys, write }
+import ./rules/helpers as rules
+import ./rules/progress { MixUp, Progress }
 
 with test_tabs
 
@@ -54,6 +57,29 @@ test "someone who knows braille gets full marks in the later lessons" {
   tab.click("Now try reading")
   for _ in 0..lines { type_keys(tab, read_line(tab)) }
   expect tab.texts(css(".score")) == ["100%"]
+}
+
+test "1,000 and 1.5 come up in the punctuation lesson, and are right with one number sign" {
+  set_time_limit(120s)
+
+  // Only the lines that have numbers can help with this mix-up, so they're dealt first.
+  mix_ups: List<MixUp> = [MixUp { slip: rules.slip("3", "c"), times: 1, owed: 9 }]
+  tab = open_blank_tab()
+  tab.store(:local, "six-keys.progress", json.encode(Progress { mix_ups }))
+  tab.visit("/")
+  is_reading = each(false, true)
+  if is_reading { tab.click("Read") }
+  choose_lesson(tab, "Punctuation")
+  var lines = List<Text>()
+  for _ in 0..4 {
+    line = if is_reading { read_line(tab) } else { printed(tab) }
+    if is_reading { type_keys(tab, line) } else { write(tab, line) }
+    lines.push(line)
+  }
+
+  expect lines[1..].sorted() == ["1,000 hugs!", "At 8:15.", "Only 1.5 miles."]
+  tab.click("Cells and progress")
+  expect tab.count(css("tbody tr")) == 1
 }
 
 test "a mirrored letter brings a word with both letters, and the page says why" {

@@ -1,11 +1,12 @@
 // What the coach says about a mistake.
-import ./braille { Glyph }
+import ./braille { Glyph, Sign }
 import ./cell { Cell, blank }
 import ./mistake { Slip }
 import ./symbol { Symbol }
 import ./wording { cell_name, dot_list, symbol_name }
 
-pub fn for_writing(slip: Slip, glyph: Glyph) -> Text {
+// `previous` is the character before the glyph, if it has one.
+pub fn for_writing(slip: Slip, glyph: Glyph, previous: Symbol?) -> Text {
   in_number = glyph.symbol is :digit(_)
   (wanted, given) = (cell_name(slip.wanted, in_number), cell_name(slip.given, in_number))
   missing = dot_list(slip.wanted.minus(slip.given))
@@ -18,8 +19,17 @@ pub fn for_writing(slip: Slip, glyph: Glyph) -> Text {
       misread = cell_name(slip.given, in_number: slip.kind == :no_letter_sign)
       "Without {wanted}, that reads as {misread} and not {symbol_name(glyph.symbol)}. Write {dot_list(slip.wanted)} first."
     }
-    :needless_sign =>
-      "There's no call for {given} here. For {wanted}, press {dot_list(slip.wanted)}."
+    :needless_sign => {
+      // A digit that has no sign of its own is carrying on a number.
+      is_restarted = in_number and glyph.sign is none and slip.given == Sign.number.cell()
+      reason: Text = if is_restarted and previous is some(:mark(mark)) {
+        "A {mark.title} doesn't end a number, so the first number sign still holds."
+      } else {
+        "There's no call for {given} here."
+      }
+
+      "{reason} For {wanted}, press {dot_list(slip.wanted)}."
+    }
     :spacing => about_spacing(slip)
     else => "You wrote {given} in place of {wanted}. {about_shapes(slip)}"
   }

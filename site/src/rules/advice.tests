@@ -19,5 +19,30 @@ test on_misreading {
 test "a late finger's advice names the dot that was late" {
   d = glyphs("d")[0]
   late = mistake.in_writing(d, dots(145), dots(14)).joined_by(dots(5)) else panic("not joined")
-  expect for_writing(late, d).starts_with("You had the right dots, but dot 5 landed after")
+  expect for_writing(late, d, none).starts_with("You had the right dots, but dot 5 landed after")
+}
+
+// The coach's first sentence, if a sign is chorded in place of the text's last cell.
+fn on_extra_sign(text: Str, sign: Int) -> Text {
+  line = glyphs(text)
+  glyph = line[line.size - 1]
+  slip = mistake.in_writing(glyph, glyph.symbol.cell(), dots(sign))
+  for_writing(slip, glyph, line[line.size - 2].symbol).cut('.').0
+}
+
+test on_extra_sign {
+  "1.5", 3456  => "A period doesn't end a number, so the first number sign still holds"
+  "1,0", 3456  => "A comma doesn't end a number, so the first number sign still holds"
+  "1,00", 3456 => "There's no call for the number sign here"
+  "1.5", 6     => "There's no call for the capital sign here"
+  "a.5", 3456  => "There's no call for the number sign here"
+  "8:1", 3456  => "There's no call for the number sign here"
+  "1.m", 3456  => "There's no call for the number sign here"
+}
+
+test "a second number sign is a sign too many, whichever digit is due" {
+  for digit in 0..=9 {
+    glyph = glyphs("1.{digit}")[2]
+    expect mistake.in_writing(glyph, glyph.symbol.cell(), dots(3456)).kind == :needless_sign
+  }
 }

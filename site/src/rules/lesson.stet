@@ -35,7 +35,7 @@ pub table tip(lesson: Lesson) -> Str {
   :u_to_z      => "Add dots 3 and 6 to the first five letters for u, v, x, y and z. The odd one out is w, which mirrors r."
   :capitals    => "There are no capital shapes. Each capital letter has the capital sign, dot 6, in a cell just before it."
   :numbers     => "After the number sign, dots 3-4-5-6, the letters a to j are the digits 1 to 0. One sign covers a whole number."
-  :punctuation => "Each mark is a letter moved down, so mind the rows. The warm-up puts every mark after the letter it comes from. A colon ends a number, so 8:15 takes two number signs."
+  :punctuation => "Each mark is a letter moved down, so mind the rows. The warm-up puts every mark after the letter it comes from. A period or a comma inside a number doesn't end it, so 1.5 and 1,000 take one number sign. A colon ends a number, so 8:15 takes two."
   :messages    => "A space, a colon or a hyphen ends a number. So does the letter sign, dots 5-6, which a to j need just after a digit."
 }
 

@@ -1,4 +1,5 @@
 import ./cell { blank }
+import ./helpers { dots }
 import ./symbol { Symbol, digits, marks, small_letters }
 
 fn taught_in(symbol: Symbol) -> Lesson {
@@ -28,6 +29,22 @@ test "no lesson asks for what hasn't been taught" {
 test "the lesson that sets 8:15 says that its colon ends the number" {
   expect texts.of(:punctuation).has("At 8:15.")
   expect tip(:punctuation).contains("A colon ends a number")
+}
+
+test "the punctuation lesson sets 1,000 and 1.5 with one number sign, and says why" {
+  expect tip(:punctuation).contains("A period or a comma inside a number doesn't end it")
+  lines: List<(Text, List<Int>)> = [
+    ("1,000 hugs!", [3456, 1, 2, 245, 245, 245, 0, 125, 136, 1245, 234, 235]),
+    (
+      "Only 1.5 miles.",
+      [6, 135, 1345, 123, 13456, 0, 3456, 1, 256, 15, 0, 134, 24, 123, 15, 234, 256],
+    ),
+    ("At 8:15.", [6, 1, 2345, 0, 3456, 125, 25, 3456, 1, 15, 256]),
+  ]
+
+  for (text, cells) in lines {
+    expect cells_in(Lesson.punctuation.lines().filter(line => line.text == text)) == cells.map(dots)
+  }
 }
 
 test "where a word goes on past a number, a tip has said by then what that does to the signs" {

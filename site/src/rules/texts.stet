@@ -36,7 +36,8 @@ const numbers = """
 
 const punctuation = """
   Hi! | Yes. | Why? | Wow! | Ready? | Well done! | Oh, good. | It's fun. | Who, me? | Let's go! |
-  Bye-bye. | Hi, Dad. | Half each? | Don't peek! | A yo-yo? | Hint: red. | At 8:15. | Find it!
+  Bye-bye. | Hi, Dad. | Half each? | Don't peek! | A yo-yo? | Hint: red. | At 8:15. | Find it! |
+  1,000 hugs! | Only 1.5 miles.
   """
 
 const messages = """

@@ -23,7 +23,7 @@ pub view Coach(
   <div class="coach" class.correcting={attempt.latest_slip is not none}>
     <div class="speech" role="status">
       if attempt.latest_slip is some(slip) {
-        <Correction slip={slip} glyph={glyph} answer={attempt.latest_answer}/>
+        <Correction slip={slip} glyph={glyph} previous={attempt.done.last()?.glyph.symbol} answer={attempt.latest_answer}/>
       } else if has_passed_over_enter {
         <p>"Press Enter again for a hint."</p>
       } else if direction == :writing {
@@ -45,14 +45,14 @@ pub view Coach(
   </div>
 }
 
-view Correction(slip: Slip, glyph: Glyph, answer: Symbol?) {
+view Correction(slip: Slip, glyph: Glyph, previous: Symbol?, answer: Symbol?) {
   <Comparison slip={slip}/>
   <hgroup>
     <h3>{slip.kind.title}</h3>
     <p>
       match answer {
         some(symbol) => "{advice.for_reading(slip, glyph, symbol)}"
-        none => "{advice.for_writing(slip, glyph)}"
+        none => "{advice.for_writing(slip, glyph, previous)}"
       }
     </p>
   </hgroup>
