@@ -52,7 +52,7 @@ The rest is only tested: that lessons use only what's been taught, counting up a
 - A line waits for the right answer, and only the first mistake at each cell is counted. A space before anything of a line has been written or read is ignored.
 - All lessons are open. A pass takes 85% of a round's characters right at the first try, with no hint. Warm-ups and your own notes aren't counted. Reloading starts a new round.
 - A mistake is saved only when its character is finished. It isn't listed until then, and reloading or changing lessons first drops it.
-- If saved progress can't be read, the page starts afresh, and says so in a notice that stays until you dismiss it or erase your progress. The notice comes back at each load until new progress has been saved. That save keeps the old text under "six-keys.progress.unread". A save that was edited by hand gets no further checks.
+- If saved progress can't be read, the page starts afresh, and says so in a notice that stays until you dismiss it or erase your progress. The notice comes back at each load until new progress has been saved, or you erase it. Either keeps the old text under "six-keys.progress.unread". A save that was edited by hand gets no further checks.
 - A mix-up is shared by writing and reading, and clears when its cell is right three times in a row. A digit counts as the letter whose cell it uses.
 - A sign is judged apart from its letter. It's right if it's written before any hint, or if it's read as what it makes: any capital after a capital sign, and any digit after a number sign.
 - A note is refused if it needs rules that aren't taught, such as capitals in a row, accents, or punctuation other than a hyphen before a word. It has at most 80 characters, and a word has to fit a slate's 28 cells.
@@ -61,4 +61,4 @@ The rest is only tested: that lessons use only what's been taught, counting up a
 
 site/src/rules has plain types and functions, site/src/state has the vars and handlers, and site/src/views has the markup and its styles. The page tests are in site/src.
 
-The page uses Stet's look, icons, tabs, dialog, toasts, tooltips and data table. It leaves widgets/shortcuts, which acts when a key goes down, while a chord ends when its keys come up. It leaves extra/diff_view, which compares text and not dots.
+The page uses Stet's look, icons, tabs, dialog, toasts, tooltips and data table. It leaves widgets/shortcuts, which acts when a key goes down, while a chord ends when its keys come up. It leaves extra/diff_view, which compares text and not dots. The notice of unreadable progress is the look's alert, since a toast that stayed would lie over the keys.

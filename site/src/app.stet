@@ -14,6 +14,7 @@ import ./views/lesson_list { LessonList }
 import ./views/own_note { OwnNote }
 import ./views/practice { Practice }
 import ./views/report { Report }
+import ./views/unread_notice { UnreadNotice }
 
 const config = site.Config { base: "./" }
 
@@ -47,6 +48,7 @@ view Page() {
         view label(screen) { {screen.title} }
       </tabs.Tabs>
     </header>
+    <UnreadNotice/>
     <main>
       <tabs.Panel id="screens" class="screen">
         match screens.current {

@@ -146,3 +146,18 @@ test "on a phone that's on its side, the keys stay where they were scrolled to" 
     expect_in_view(tab, 844, 390, keys)
   }
 }
+
+test "the notice of unread progress leaves room for a note, and its going moves no key" {
+  set_time_limit(120s)
+  (width, height) = each((390, 664), (560, 664), (1366, 650))
+  tab = begin(school_note, width, height)
+  if tab.is_checked("One key at a time") { tab.click("One key at a time") }
+  keys = place_of_keys(tab)
+  tab.store(:local, "six-keys.progress", "\{oops")
+  write(tab, "Good luck at s")
+  for piece in ["f", "j"] { chord(tab, piece, pause: 100ms) }
+  expect coach_says(tab)[0] == "Late finger"
+  expect_in_view(tab, width, height, keys)
+  tab.click("Dismiss")
+  expect_in_view(tab, width, height, keys)
+}

@@ -14,6 +14,15 @@ live bookmark = storage.slot("six-keys.bookmark", Bookmark {})
 live saved = storage.slot("six-keys.progress", Progress {})
 pub live progress = @saved.value
 
+// The next save makes the slot readable again, but the warning stays until it's dismissed.
+pub var warns_of_unread_progress = false
+
+task warn_of_unread_progress {
+  run while @saved.is_unreadable
+
+  @warns_of_unread_progress = true
+}
+
 pub var round = Round(@bookmark.value.lesson, @bookmark.value.direction, @progress, roll())
 
 // The drawn Shift key lasts for one answer, and never into another round.
@@ -39,7 +48,14 @@ fn begin(take next: Round) {
   @is_shifted = false
 }
 
-pub fn erase_progress() { @saved.set(Progress {}) }
+pub fn dismiss_warning() { @warns_of_unread_progress = false }
+
+pub fn erase_progress() {
+  // A slot sets unreadable text aside only for a value that differs from its default.
+  if @saved.is_unreadable { @saved.set(Progress { furthest: :messages }) }
+  @saved.set(Progress {})
+  dismiss_warning()
+}
 
 pub fn write(stroke: Stroke) {
   if stroke.cell == blank and @round.attempt.ignores_space() { return }
