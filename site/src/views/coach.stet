@@ -23,7 +23,12 @@ pub view Coach(
   <div class="coach" class.correcting={attempt.latest_slip is not none}>
     <div class="speech" role="status">
       if attempt.latest_slip is some(slip) {
-        <Correction slip={slip} glyph={glyph} previous={attempt.done.last()?.glyph.symbol} answer={attempt.latest_answer}/>
+        <Correction
+          slip={slip}
+          glyph={glyph}
+          previous={attempt.done.last()?.glyph.symbol}
+          answer={attempt.latest_answer}
+        />
       } else if has_passed_over_enter {
         <p>"Press Enter again for a hint."</p>
       } else if direction == :writing {
