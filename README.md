@@ -39,9 +39,17 @@ The proofs are of the functions in site/src/rules, apart from two in app.stet th
 - Proved: Recording a mistake, other than spacing, opens a mix-up. If any line that's still on offer has the cell that was needed in an open mix-up, the line that's dealt has such a cell. The reason that's given is always an open mix-up, and a line with both of its cells is preferred.
 - Only tested: Which cells count as right and when a mix-up clears, that the commonest comes first, which lessons a review draws on, and that the page records each character and deals from the latest progress.
 
+**One Enter after each finished line never changes your score, your tallies or your mix-ups.** (round.stet, attempt.stet)
+- Proved: Once any line of a round is finished, the next Enter is passed over. It shows no hint, leaves the results up, and changes nothing else in the round. A second Enter acts, and so does one at the start of a round, or after a chord, an answer or a hint on the new line.
+- Only tested: That the page gives the round each Enter once, however long it's held, and saves nothing for it. That an ignored space never reaches the round, and that Enter acts at once in a note.
+
+**A character whose hint was shown never counts as right at the first try.** (attempt.stet)
+- Proved: After a hint, the character ends as not right at the first try, with its own cell missed, whether it's written or read.
+- Only tested: That outside a warm-up the page draws a hint only when the attempt has one, and that the score and the tallies are counted from how each character ended.
+
 It's also proved that a score passes exactly when it's at least 85%, that adding a score never takes a pass away, that a row for a slate is the same row backward with each cell mirrored, and that the page calls its function to erase progress only after you've said yes.
 
-The rest is only tested: that lessons use only what's been taught, counting up a score and when it's saved, what follows a round, saving, checking and wrapping a note, and all that the page draws and says.
+The rest is only tested: that lessons use only what's been taught, counting up a score and when it's saved, what follows a round, saving, the notice of unreadable progress, checking and wrapping a note, fitting it to the window, and all that the page draws and says.
 
 ## Decisions where the brief is silent
 

@@ -83,6 +83,7 @@ pub fn Attempt.wanted(self) -> Cell? {
 
 pub fn Attempt.show(edit self) {
   claim @is_shown
+  claim @is_finished() or not @is_untouched()
 
   if @current() is some(glyph) {
     if glyph.sign is some(sign) and not @has_sign { @miss(sign.cell()) }
@@ -118,11 +119,21 @@ spec fn Attempt.follows(self, before: Attempt, finished: Outcome?) -> Bool {
   }
 }
 
+// A character whose hint was shown is never right at the first try, and its cell is missed.
+spec fn Attempt.pays_for_hint(self, finished: Outcome?) -> Bool {
+  if @is_shown and finished is some(outcome) {
+    not outcome.is_clean() and outcome.missed.has(outcome.glyph.symbol.cell())
+  } else {
+    true
+  }
+}
+
 // Returns the character's outcome if this stroke finishes it.
 pub fn Attempt.write(edit self, stroke: Stroke) -> Outcome? {
   spec due_glyph = (old @glyphs).get(old @done.size)
   spec due_cell = (old self).wanted()
-  claim @follows(old self, result)
+  claim @follows(old self, result) and (old self).pays_for_hint(result)
+  claim @is_finished() or not @is_untouched()
 
   // A character is finished by its own cell, and only once any sign that it needs is written.
   claim if due_glyph is some(due) {
@@ -171,7 +182,8 @@ pub fn Attempt.write(edit self, stroke: Stroke) -> Outcome? {
 // Returns the character's outcome if this is what it says.
 pub fn Attempt.answer(edit self, symbol: Symbol) -> Outcome? {
   claim (result is not none) == ((old @glyphs).get(old @done.size)?.symbol == symbol)
-  claim @follows(old self, result)
+  claim @follows(old self, result) and (old self).pays_for_hint(result)
+  claim @is_finished() or not @is_untouched()
   claim @has_sign == (result is none and old @has_sign)
   claim if result is none and (old self).current() is some(due) {
     @has_slipped() and @latest_slip is some(slip) and slip.describes_answer(due, symbol)

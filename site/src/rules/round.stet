@@ -59,6 +59,8 @@ pub fn Round.new(lesson: Lesson, direction: Direction, progress: Progress, roll:
     result.is_dealt_from(lesson.lines(), progress)
   }
 
+  claim not result.will_pass_over_enter()
+
   var round = Round { lesson, direction, length: lesson.length, unused: lesson.lines() }
   if progress.has_passed(lesson, direction) {
     round.deal(progress, roll)
@@ -73,6 +75,7 @@ pub fn Round.new(lesson: Lesson, direction: Direction, progress: Progress, roll:
 // A review draws on every lesson up to the furthest that's been practiced.
 pub fn Round.review(direction: Direction, progress: Progress, roll: Size) -> Round {
   claim result.is_dealt_from(progress.furthest.lines_so_far(), progress)
+  claim not result.will_pass_over_enter()
 
   lesson = progress.furthest
   unused = lesson.lines_so_far()
@@ -90,6 +93,9 @@ pub fn Round.advance(edit self, progress: Progress, roll: Size) {
   } else {
     @is_over() or @is_dealt_from(old @unused, progress)
   }
+
+  // Whichever line it was, the Enter that follows it is passed over.
+  claim if (old @attempt).is_finished() and not (old self).is_over() { @will_pass_over_enter() }
 
   if @is_over() or not @attempt.is_finished() { return }
   @previous = @attempt.done
@@ -110,6 +116,17 @@ pub fn Round.has_passed_over_enter(self) -> Bool {
 // Enter shows a hint, unless it's the first since a line was finished. Returns true if it's time to
 // go on from the results.
 pub fn Round.press_enter(edit self) -> Bool {
+  // One that's passed over shows nothing, changes nothing that's scored, and leaves the results up.
+  claim if (old self).will_pass_over_enter() {
+    not result and identical(self, Round { ..old self, line_end: :after_enter })
+  } else {
+    result == @is_over() and (result or @attempt.is_shown)
+  }
+
+  // No more than one is passed over, and none once the next line is under way.
+  claim not @will_pass_over_enter()
+  claim if not @is_over() and not (old @attempt).is_untouched() { @attempt.is_shown }
+
   if @will_pass_over_enter() {
     @line_end = :after_enter
     return false
