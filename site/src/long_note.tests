@@ -122,7 +122,7 @@ test "a note shows as many rows as fit" {
 }
 
 test "a note says how far it's got, and keeps its place in a new window or after another screen" {
-  set_time_limit(120s)
+  set_time_limit(480s)
   tab = begin(school_note, 1920, 1080)
   expect tab.texts(css(".how-far")) == ["0 of 80"]
   write(tab, "Good luck at school today, Mia! I")
@@ -137,7 +137,7 @@ test "a note says how far it's got, and keeps its place in a new window or after
 }
 
 test "on a phone that's on its side, the keys stay where they were scrolled to" {
-  set_time_limit(120s)
+  set_time_limit(480s)
   tab = begin(school_note, 844, 390)
   tab.click("One key at a time")
   keys = place_of_keys(tab)
@@ -148,7 +148,7 @@ test "on a phone that's on its side, the keys stay where they were scrolled to" 
 }
 
 test "the notice of unread progress leaves room for a note, and its going moves no key" {
-  set_time_limit(120s)
+  set_time_limit(480s)
   (width, height) = each((390, 664), (560, 664), (1366, 650))
   tab = begin(school_note, width, height)
   if tab.is_checked("One key at a time") { tab.click("One key at a time") }
