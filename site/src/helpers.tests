@@ -1,5 +1,5 @@
 // Steps and questions that the page tests share.
-import test_tabs { BrowserTab, css, wait }
+import test_tabs { BoundingBox, BrowserTab, css, open_blank_tab, wait }
 
 // The dots that a drawing shows as raised, as in "145", going by where its circles are.
 pub fn drawn(tab: BrowserTab, selector: Str) -> Text {
@@ -110,4 +110,29 @@ pub fn slip_at(tab: BrowserTab, letter: u8, wrong_keys: Str) {
   write(tab, word[..at])
   chord(tab, wrong_keys)
   write(tab, word[at..])
+}
+
+// A narrow window has a touch screen.
+pub fn open_sized(width: Int, height: Int) -> BrowserTab {
+  tab = open_blank_tab()
+  if width < 1000 { tab.add_touch_screen() }
+  tab.resize(width, height)
+
+  // Every frame of a pause has to be run, and nothing here needs them.
+  tab.set_frame_rate(2)
+  tab.visit("/")
+  tab
+}
+
+// Layout works in fractions of a pixel, and scrolling in whole ones.
+pub fn is_inside(inner: BoundingBox, outer: BoundingBox) -> Bool {
+  inner.x > outer.x - 1.0
+    and inner.y > outer.y - 1.0
+    and inner.x + inner.width < outer.x + outer.width + 1.0
+    and inner.y + inner.height < outer.y + outer.height + 1.0
+}
+
+pub fn tap_cell(tab: BrowserTab, dots: Str) {
+  for dot in dots.chars { tab.tap("Dot {dot}") }
+  tab.tap(css(".bar"))
 }

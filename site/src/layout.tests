@@ -1,4 +1,7 @@
 import test_tabs { css, open_blank_tab, open_tab }
+import ./helpers {
+  cells_of, choose_lesson, chord, coach_says, is_inside, open_sized, printed, tap_cell, write,
+}
 
 with test_tabs
 
@@ -31,4 +34,39 @@ test "clicking and typing at random breaks nothing" {
   tab = open_tab("/")
   tab.run_random_steps(80)
   expect tab.texts(css("h1")) == ["Six Keys for Braille"]
+}
+
+test "on a phone, a lesson's keys stay put through a round" {
+  set_time_limit(960s)
+  (lesson, lines) = each(("Letters a to e", 7), ("Short messages", 4))
+  tab = open_sized(390, 664)
+  choose_lesson(tab, lesson)
+
+  // Reaching a key scrolls the page, once.
+  tab.tap("Space")
+  keys = tab.bounding_box(css(".keys"))
+  for _ in 0..lines {
+    boxes = tab.bounding_boxes(css(".line, .word, .keys"))
+    expect boxes.last() == keys and boxes[1..boxes.size - 1].all(word => is_inside(word, boxes[0]))
+    for dots in cells_of(printed(tab)) { tap_cell(tab, dots) }
+  }
+
+  expect tab.count(css("#desk")) == 0
+}
+
+test "on a phone, no explanation moves a lesson's keys" {
+  set_time_limit(240s)
+  tab = open_sized(each(360, 390), 664)
+  choose_lesson(tab, "Letters p to t")
+  tab.click("One key at a time")
+  write(tab, "p")
+  keys = tab.bounding_box(css(".keys"))
+
+  // The last two are a late finger, which has the longest explanation.
+  for wrong in ["fdjkl", "fdsjkl", "l", "f", "dsjk"] {
+    chord(tab, wrong, pause: 100ms)
+    expect tab.bounding_box(css(".keys")) == keys
+  }
+
+  expect coach_says(tab)[0] == "Late finger"
 }

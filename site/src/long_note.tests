@@ -1,6 +1,6 @@
 // A note of any length is chorded without scrolling.
-import test_tabs { BoundingBox, BrowserTab, css, open_blank_tab, wait }
-import ./helpers { cells_of, chord, chord_dots, coach_says, write }
+import test_tabs { BoundingBox, BrowserTab, css, wait }
+import ./helpers { cells_of, chord, chord_dots, coach_says, is_inside, open_sized, tap_cell, write }
 
 with test_tabs
 
@@ -8,13 +8,7 @@ const school_note =
   "Good luck at school today, Mia! I will pick you up at 3:15. I love you lots. Dad"
 
 fn begin(text: Str, width: Int, height: Int) -> BrowserTab {
-  tab = open_blank_tab()
-  if width < 1000 { tab.add_touch_screen() }
-  tab.resize(width, height)
-
-  // Every frame of a pause has to be run, and nothing here needs them.
-  tab.set_frame_rate(2)
-  tab.visit("/")
+  tab = open_sized(width, height)
   tab.click("Your note")
   tab.type("What would you like to say?", text)
   tab.click("Braille it")
@@ -26,14 +20,6 @@ test "the keys are on the screen at the start of a long note" {
   tab = begin(school_note, width, height)
   expect tab.bounding_boxes(css(".current, .key"))
     .all(box => box.y >= 0.0 and box.y + box.height <= F64(height))
-}
-
-// Layout works in fractions of a pixel, and scrolling in whole ones.
-fn is_inside(inner: BoundingBox, outer: BoundingBox) -> Bool {
-  inner.x > outer.x - 1.0
-    and inner.y > outer.y - 1.0
-    and inner.x + inner.width < outer.x + outer.width + 1.0
-    and inner.y + inner.height < outer.y + outer.height + 1.0
 }
 
 // A key sinks while it's down, so this goes by what holds the keys.
@@ -48,11 +34,6 @@ fn expect_in_view(tab: BrowserTab, width: Int, height: Int, keys: BoundingBox) {
   expect is_inside(current, line) and is_inside(speech, coach)
   expect not line.overlaps(coach) and not coach.overlaps(keys_now)
   expect keys_now == keys
-}
-
-fn tap_cell(tab: BrowserTab, dots: Str) {
-  for dot in dots.chars { tab.tap("Dot {dot}") }
-  tab.tap(css(".bar"))
 }
 
 test "a long note is written to its end with no scrolling, and the keys stay where they are" {

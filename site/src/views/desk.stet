@@ -32,7 +32,12 @@ pub view Desk(
       if is_fitted {
         <FittedLine attempt={attempt} direction={direction} is_guided={is_guided}/>
       } else {
-        <LineView attempt={attempt} direction={direction} is_guided={is_guided}/>
+        <LineView
+          attempt={attempt}
+          direction={direction}
+          is_guided={is_guided}
+          is_tall={lesson.includes(:messages)}
+        />
       }
       <Coach
         attempt={attempt}

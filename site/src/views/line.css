@@ -1,25 +1,32 @@
+/* The height doesn't follow the line, so the keys stay put. A character is 2.36 times as high as a
+   cell is wide. */
 .line {
-  --roomy-width: clamp(1.5rem, (82cqw - 2.5rem) / var(--cells), 4.6rem);
-  --cell-width: var(--roomy-width);
+  --height: clamp(8rem, 24cqw, 11.5rem);
+  --roomy-width: clamp(min(1.5rem, 6.6cqw), (82cqw - 2.5rem) / var(--cells), 4.6rem);
+  --cell-width: min(var(--roomy-width), var(--height) / 2.36);
   display: flex;
   flex-wrap: wrap;
   place-content: center;
   row-gap: 0.25rem;
-  min-height: clamp(8rem, 24cqw, 11.5rem);
+  height: var(--height);
 }
 
 /* A long line takes two rows. */
-.long { --roomy-width: clamp(1.4rem, 4.4cqw, 2.3rem) }
+.long { --roomy-width: clamp(min(1.4rem, 6.2cqw), 4.4cqw, 2.3rem) }
+
+/* On a phone, a message can take three. */
+@container (max-width: 520px) {
+  .tall { --height: 10.5rem }
+}
 
 .room { flex: 1; display: grid; align-items: center; min-height: 3.6rem; container-type: size }
 
-/* A character is 2.36 times as high as a cell is wide, and its underline goes in the gap below. */
 .room .line {
   --cell-width: min(var(--roomy-width), (100cqh - 5px) / 2.36);
   --row-height: calc(var(--cell-width) * 2.36 + 4px);
   place-content: start;
   row-gap: 0;
-  min-height: 0;
+  height: auto;
   max-height: round(down, 100cqh, var(--row-height));
   overflow-y: auto;
   scrollbar-width: thin;
@@ -28,6 +35,7 @@
   scroll-padding-bottom: calc(100% - var(--row-height));
 }
 
+/* A character's underline goes in the gap below it. */
 .room .character { margin-bottom: 4px }
 
 .word { display: flex; flex-wrap: wrap }

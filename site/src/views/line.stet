@@ -5,10 +5,16 @@ import ../rules/cell { blank }
 import ../rules/lesson { Direction }
 import ./drawn_cell { DrawnCell }
 
-pub view LineView(attempt: Attempt, direction: Direction, is_guided: Bool = false) {
+// A tall one has room for any message, however short its own line is.
+pub view LineView(
+  attempt: Attempt,
+  direction: Direction,
+  is_guided: Bool = false,
+  is_tall: Bool = false,
+) {
   size = attempt.glyphs.sum(glyph => glyph.cells().size)
 
-  <div class="line" style.--cells={size} class.long={size > 17}>
+  <div class="line" style.--cells={size} class.long={size > 17} class.tall={is_tall}>
     for (start, end) in word_spans(attempt.glyphs) key start {
       <div class="word">
         for at in start..end {
