@@ -1,6 +1,7 @@
 import ./braille { Glyph, translate }
 import ./cell { Cell, blank }
 import ./mistake { Slip }
+import ./sheet { Entry }
 import ./symbol { parse }
 
 // The cell with these dots, named as braille teachers do: dots(145) is d.
@@ -14,4 +15,13 @@ pub fn glyphs(text: Str) -> List<Glyph> { translate(parse(text) else panic("can'
 pub fn slip(wanted: Str, given: Str) -> Slip {
   glyph = glyphs(wanted)[0]
   mistake.in_writing(glyph, glyph.cells()[0], glyphs(given)[0].symbol.cell())
+}
+
+// Entries by their dots, with _ for a blank cell and / for a row's end, as in "6 1 _ 12 /".
+pub fn entries(script: Str) -> List<Entry> {
+  script.words().list().map(word => match word {
+    "/" => Entry.row_end
+    "_" => Entry.cell(blank)
+    else => Entry.cell(dots(word.to_int() else panic("not dots")))
+  })
 }
