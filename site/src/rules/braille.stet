@@ -12,6 +12,8 @@ pub table Sign | pattern: Char | title: Str {
 
 pub fn Sign.cell(self) -> Cell { Cell.from_unicode(@pattern) }
 
+pub fn Sign.from_cell(cell: Cell) -> Sign? { Sign.all.first_where(sign => sign.cell() == cell) }
+
 // One print character as it's brailled: its own cell, after a sign if it needs one.
 pub data Glyph { sign: Sign?, symbol: Symbol }
 
@@ -29,7 +31,7 @@ fn sign_before(symbol: Symbol, in_number: Bool) -> Sign? {
 }
 
 // A number runs on through periods and commas, as in 1,000.50.
-table in_number_after(symbol: Symbol, in_number: Bool) -> Bool {
+pub table in_number_after(symbol: Symbol, in_number: Bool) -> Bool {
   :digit(_)                       | _    => true
   :mark(:period) or :mark(:comma) | true => true
   _                               | _    => false

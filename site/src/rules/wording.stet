@@ -28,7 +28,7 @@ pub fn cell_name(cell: Cell, in_number: Bool = false) -> Text {
   if in_number and Digit.from_cell(cell) is some(digit) { return symbol_name(:digit(digit)) }
   if Letter.from_cell(cell) is some(letter) { return symbol_name(:small(letter)) }
   if Mark.from_cell(cell) is some(mark) { return symbol_name(:mark(mark)) }
-  if Sign.all.first_where(it => it.cell() == cell) is some(sign) { return "the {sign.title}" }
+  if Sign.from_cell(cell) is some(sign) { return "the {sign.title}" }
   dot_list(cell)
 }
 

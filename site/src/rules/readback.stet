@@ -1,0 +1,84 @@
+// Reads any cells back into print, by the lessons' rules for signs.
+import ./braille { Glyph, Sign, in_number_after }
+import ./cell { Cell, blank }
+import ./note { is_loose }
+import ./sheet { Entry }
+import ./symbol { Digit, Letter, Mark, Symbol }
+
+// Why a cell is unread. A sign is waiting if it's at the very end.
+pub type Reason = untaught | stray_sign(Sign) | waiting_sign(Sign) | loose_mark(Mark)
+
+pub type Piece = character(Glyph) | unread(Cell, Reason) | row_end
+
+pub fn Piece.entries(self) -> List<Entry> {
+  match self {
+    :character(glyph) => glyph.cells().map(cell => Entry.cell(cell))
+    :unread(cell, _) => [Entry.cell(cell)]
+    :row_end => [Entry.row_end]
+  }
+}
+
+pub fn Piece.print(self) -> Text {
+  match self {
+    :character(glyph) => glyph.symbol.print()
+    :unread(cell, _) => "{cell.unicode()}"
+    :row_end => "\n"
+  }
+}
+
+// What the piece acts as for those after it.
+fn Piece.symbol(self) -> Symbol? {
+  match self {
+    :character(glyph) => glyph.symbol
+    :unread(_, _) => none
+    :row_end => Symbol.space
+  }
+}
+
+pub fn plain_text(pieces: [Piece]) -> Text { pieces.map(piece => piece.print()).join("") }
+
+// `previous` is the symbol before these entries, or none after an unread cell.
+pub fn read_back(
+  entries: [Entry],
+  previous: Symbol? = Symbol.space,
+  in_number: Bool = false,
+) -> List<Piece> {
+  first = entries.first() else return []
+  piece = match first {
+    :cell(cell) => read_cell(cell, entries.get(1), previous, in_number)
+    :row_end => Piece.row_end
+  }
+
+  goes_on = piece.symbol() is some(symbol) and in_number_after(symbol, in_number)
+  [piece] + read_back(entries[piece.entries().size..], piece.symbol(), goes_on)
+}
+
+fn read_cell(cell: Cell, next: Entry?, previous: Symbol?, in_number: Bool) -> Piece {
+  if Sign.from_cell(cell) is some(sign) {
+    following = next else return :unread(cell, :waiting_sign(sign))
+    symbol = under_sign(sign, following.as_cell()) else return :unread(cell, :stray_sign(sign))
+    return :character(Glyph { sign, symbol })
+  }
+
+  symbol = unsigned(cell, in_number) else return :unread(cell, :untaught)
+  if symbol is :mark(mark) and previous is some(before) and is_loose(before, symbol) {
+    return :unread(cell, :loose_mark(mark))
+  }
+
+  :character(Glyph { sign: none, symbol })
+}
+
+fn under_sign(sign: Sign, cell: Cell) -> Symbol? {
+  match sign {
+    :capital => Symbol.capital(try Letter.from_cell(cell))
+    :number => Symbol.digit(try Digit.from_cell(cell))
+    :letter => Symbol.small(try Letter.from_cell(cell))
+  }
+}
+
+fn unsigned(cell: Cell, in_number: Bool) -> Symbol? {
+  if cell == blank { return Symbol.space }
+  if in_number and Digit.from_cell(cell) is some(digit) { return Symbol.digit(digit) }
+  if Letter.from_cell(cell) is some(letter) { return Symbol.small(letter) }
+  Symbol.mark(try Mark.from_cell(cell))
+}
