@@ -21,6 +21,12 @@ h1 span { font-weight: 400; color: var(--pencil) }
   .course { grid-template-columns: minmax(0, 1fr) }
 }
 
+/* The four tabs share one row on a phone. */
+@media (max-width: 480px) {
+  header :global([role=tablist]) { flex: 1 0 100%; justify-content: space-between; gap: 0.4rem }
+  header :global([role=tab]) { font-size: min(0.9rem, 3.75vw) }
+}
+
 @media print {
   header { display: none }
 }

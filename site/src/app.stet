@@ -13,6 +13,7 @@ import ./views/drawn_cell { DrawnCell }
 import ./views/lesson_list { LessonList }
 import ./views/own_note { OwnNote }
 import ./views/practice { Practice }
+import ./views/read_back { ReadBack }
 import ./views/report { Report }
 import ./views/unread_notice { UnreadNotice }
 
@@ -29,7 +30,7 @@ claim before Attempt.write(_, stroke) {
 view Page() {
   <div
     class="app"
-    class.fitted={screens.is_chording_note}
+    class.fitted={screens.is_chording_note or screens.is_on_sheet}
     on.keydown={input.key_down(event)}
     on.keyup={input.key_up(event)}
     on.pointerup={if not event.touch { input.return_to_desk() }}
@@ -55,6 +56,7 @@ view Page() {
           :practice => <div class="course"><LessonList/><Practice/></div>
           :progress => <Report/>
           :note => <OwnNote/>
+          :read_back => <ReadBack/>
         }
       </tabs.Panel>
     </main>

@@ -33,8 +33,10 @@ const patterns: List<Text> = [
 // Chords a cell that's given by its dots, as in "145". A space has none.
 pub fn chord_dots(tab: BrowserTab, dots: Str) {
   if dots == "" { return tab.press("space") }
-  chord(tab, dots.bytes.map(dot => "{Char("fdsjkl"[dot - '1'])}").join(""))
+  chord(tab, keys_for(dots))
 }
+
+fn keys_for(dots: Str) -> Text { dots.bytes.map(dot => "{Char("fdsjkl"[dot - '1'])}").join("") }
 
 // The text's cells as someone who knows braille would write them, signs and all.
 pub fn cells_of(text: Str) -> List<Text> {
@@ -136,3 +138,32 @@ pub fn tap_cell(tab: BrowserTab, dots: Str) {
   for dot in dots.chars { tab.tap("Dot {dot}") }
   tab.tap(css(".bar"))
 }
+
+// Writes on a sheet: cells by their dots, with _ for the space bar and / for Enter.
+pub fn write_cells(tab: BrowserTab, script: Str) {
+  for word in script.words() {
+    match word {
+      "_" => tab.press("space")
+      "/" => tab.press("enter")
+      else => chord(tab, keys_for(word), pause: 0s)
+    }
+  }
+}
+
+// What's drawn on a sheet, in the same form, with | for the cursor.
+pub fn sheet_cells(tab: BrowserTab) -> Text {
+  var found = List<Text>()
+  words = children(tab, ".rows").flat_map(row => children(tab, row))
+  for character in words.flat_map(word => children(tab, word)) {
+    for place in children(tab, "{character} .cells") {
+      if tab.count(css("{place}#cursor")) == 1 { found.push("|") }
+      if tab.count(css("{place} .row-end")) == 1 { found.push("/") }
+      label = if tab.count(css("{place} .cell")) == 1 { drawn(tab, place) } else { continue }
+      if label == "" { found.push("_") } else { found.push(label) }
+    }
+  }
+
+  found.join(" ")
+}
+
+pub fn sheet_text(tab: BrowserTab) -> Text { tab.texts(css(".plain-text")).join("") }

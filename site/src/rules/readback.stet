@@ -27,7 +27,7 @@ pub fn Piece.print(self) -> Text {
 }
 
 // What the piece acts as for those after it.
-fn Piece.symbol(self) -> Symbol? {
+pub fn Piece.symbol(self) -> Symbol? {
   match self {
     :character(glyph) => glyph.symbol
     :unread(_, _) => none
@@ -36,6 +36,17 @@ fn Piece.symbol(self) -> Symbol? {
 }
 
 pub fn plain_text(pieces: [Piece]) -> Text { pieces.map(piece => piece.print()).join("") }
+
+// The pieces that are wholly before the cursor.
+pub fn before_cursor(pieces: [Piece], cursor: Int) -> [Piece] {
+  var end = 0
+  for at, piece in pieces {
+    end += piece.entries().size
+    if end > cursor { return pieces[..at] }
+  }
+
+  pieces
+}
 
 // `previous` is the symbol before these entries, or none after an unread cell.
 pub fn read_back(

@@ -18,8 +18,6 @@ pub fn Entry.as_cell(self) -> Cell {
 // The cursor counts the entries that are before it.
 pub type Sheet { pub readonly entries: List<Entry> = [], pub readonly cursor: Int = 0 }
   claim 0 <= @cursor <= @entries.size <= 300
-  // Moving about changes no cell.
-  claim every pub method except [write, backspace] { @entries == old @entries }
 
 pub Sheet is Json
 
@@ -31,7 +29,20 @@ pub fn Sheet.new() -> Sheet {
 
 pub fn Sheet.is_full(self) -> Bool { @entries.size == capacity }
 
-pub fn Sheet.write(edit self, entry: Entry) {
+pub type Move = left | right | up | down | to(Int)
+pub type Command = write(Entry) | backspace | move(Move)
+
+pub fn Sheet.apply(edit self, command: Command) {
+  claim if command is :move(_) { @entries == old @entries }
+
+  match command {
+    :write(entry) => @write(entry)
+    :backspace => @backspace()
+    :move(move) => @move_cursor(move)
+  }
+}
+
+fn Sheet.write(edit self, entry: Entry) {
   spec before = old @entries
   spec at = old @cursor
   claim if before.size == 300 {
@@ -45,7 +56,7 @@ pub fn Sheet.write(edit self, entry: Entry) {
   @cursor += 1
 }
 
-pub fn Sheet.backspace(edit self) {
+fn Sheet.backspace(edit self) {
   spec before = old @entries
   spec at = old @cursor
   claim if at == 0 {
@@ -59,10 +70,8 @@ pub fn Sheet.backspace(edit self) {
   _ = @entries.remove(@cursor)
 }
 
-pub type Move = left | right | up | down | to(Int)
-
 // The cursor stops at either end of the sheet, and at the end of a row that's too short for it.
-pub fn Sheet.move_cursor(edit self, move: Move) {
+fn Sheet.move_cursor(edit self, move: Move) {
   (start, end) = @row_at(@cursor)
   column = @cursor - start
   target = match move {

@@ -1,9 +1,12 @@
 // Decides what each key means, and sends finished chords where they belong.
 import ../rules/attempt { Stroke }
+import ../rules/cell { blank }
 import ../rules/chord { Holder, Key }
 import ../rules/lesson { Direction }
+import ../rules/sheet { Command }
 import ../rules/symbol { Symbol }
 import ./drill
+import ./free_sheet
 import ./keys
 import ./notepad
 import ./screens { focus_desk }
@@ -21,9 +24,12 @@ pub fn key_down(event: KeyEvent) {
   direction = screens.activity else return
 
   // A control that has the focus keeps the keys that work it.
-  if event.key is " " | "Enter" and not event.target_is_self { return }
+  is_for_control = event.key is " " | "Enter" or event.key.starts_with("Arrow")
+  if is_for_control and not event.target_is_self { return }
 
-  if event.key == "Enter" {
+  if screens.is_on_sheet and command_of(event.key) is some(pressed) {
+    use_key(event, () => command(pressed), repeats: event.key != "Enter")
+  } else if event.key == "Enter" {
     press_enter(event)
   } else if direction == :writing {
     key = keys.key_at(event.code) else return
@@ -31,6 +37,21 @@ pub fn key_down(event: KeyEvent) {
   } else if Symbol.from_print(event.key) is some(symbol) {
     use_key(event, () => drill.answer(symbol))
   }
+}
+
+table command_of(key: Str) -> Command? {
+  "Enter" => Command.write(:row_end)
+  "Backspace" => Command.backspace
+  "ArrowLeft" => Command.move(:left)
+  "ArrowRight" => Command.move(:right)
+  "ArrowUp" => Command.move(:up)
+  "ArrowDown" => Command.move(:down)
+  else => none
+}
+
+// A chord that's under way lands where it was begun, so nothing else happens on a sheet until then.
+pub fn command(given: Command) {
+  if keys.chord.dots == blank { free_sheet.apply(given) }
 }
 
 // The results send their Enter here too.
@@ -49,10 +70,10 @@ pub fn show_hint() {
   focus_desk()
 }
 
-// Keeps a key from the browser, and acts on it unless it's only repeating because it's held down.
-fn use_key(event: KeyEvent, act: fn()) {
+// Keeps a key from the browser, and acts on it. One that's held down acts once, unless it `repeats`.
+fn use_key(event: KeyEvent, act: fn(), repeats: Bool = false) {
   event.prevent_default()
-  if not event.repeat { act() }
+  if repeats or not event.repeat { act() }
   focus_desk()
 }
 
@@ -104,5 +125,11 @@ fn release(holder: Holder, now_ms: F64) {
 fn write(stroke: Stroke) {
   // The desk may have been put away while the keys were down.
   if screens.activity != Direction.writing { return }
-  if screens.current == :note { notepad.write(stroke) } else { drill.write(stroke) }
+  if screens.is_on_sheet {
+    command(:write(:cell(stroke.cell)))
+  } else if screens.current == :note {
+    notepad.write(stroke)
+  } else {
+    drill.write(stroke)
+  }
 }

@@ -8,16 +8,19 @@ pub table Screen | title: Str {
   practice       | "Practice"
   progress       | "Cells and progress"
   note           | "Your note"
+  read_back      | "Read it back"
 }
 
 pub var current = Screen.practice
 
 pub live is_chording_note = @current == :note and notepad.stage == :chording
+pub live is_on_sheet = @current == :read_back
 
 // What the keyboard is being used for, if anything.
 pub live activity: Direction? = match @current {
   :practice if not drill.round.is_over() => drill.round.direction
   :note if @is_chording_note => Direction.writing
+  _ if @is_on_sheet => Direction.writing
   else => none
 }
 

@@ -1,11 +1,14 @@
 // The paper in the machine, which is where every line is written or read.
 import ../rules/attempt { Attempt }
 import ../rules/lesson { Direction, Lesson }
+import ../rules/readback { before_cursor, read_back }
+import ../rules/sheet { Sheet }
 import ../state/input
 import ./brailler { Brailler }
 import ./coach { Coach }
 import ./line { FittedLine, LineView }
 import ./print_keys { PrintKeys }
+import ./sheet_rows { PlainText, SheetRows }
 
 // The children go at the top of the paper. A fitted desk takes its height from the page, and not
 // from its line.
@@ -50,5 +53,19 @@ pub view Desk(
       :writing => <Brailler guide={if is_shown { attempt.wanted() } else { none }}/>
       :reading => <PrintKeys lesson={lesson}/>
     }
+  </section>
+}
+
+// The desk with a sheet in it, which takes any cells.
+pub view SheetDesk(sheet: Sheet) {
+  live pieces = read_back(sheet.entries)
+  passed = before_cursor(@pieces, sheet.cursor)
+
+  <section id="desk" class="fitted" aria-label="Desk" tabindex="-1" on.keydown={input.key_down(event)}>
+    <div class="sheet">
+      <SheetRows pieces={@pieces} cursor={sheet.cursor}/>
+      <PlainText pieces={@pieces} before_cursor={passed.size}/>
+    </div>
+    <Brailler guide={none}/>
   </section>
 }

@@ -1,0 +1,59 @@
+.room { flex: 3; min-height: 3.8rem; container-type: size }
+
+/* A character is 2.36 times as high as a cell is wide. Only whole rows show. */
+.rows {
+  --cell-width: min(clamp(1.4rem, 4.4cqw, 2.1rem), 100cqh / 2.36);
+  --row-height: calc(var(--cell-width) * 2.36);
+  display: flex;
+  flex-direction: column;
+  height: round(down, 100cqh + 0.5px, var(--row-height));
+  padding-left: 2px;
+  overflow-y: auto;
+  scrollbar-width: thin;
+  cursor: text;
+  user-select: none;
+  -webkit-user-select: none;
+}
+
+.written, .word { display: flex; flex: none; flex-wrap: wrap; align-content: start; max-width: 100% }
+.written:last-child { flex-grow: 1 }
+.character { position: relative; height: var(--row-height) }
+.cells { display: flex }
+
+.print {
+  display: grid;
+  place-content: center;
+  height: calc(var(--cell-width) * 0.8);
+  font: calc(var(--cell-width) * 0.58) / 1 var(--font-heading);
+}
+
+.place {
+  position: relative;
+  display: grid;
+  place-items: center;
+  width: calc(var(--cell-width) * 1.12);
+  height: calc(var(--cell-width) * 1.56);
+  scroll-margin-top: calc(var(--cell-width) * 0.8);
+}
+
+.place :global(.cell) { border-radius: 14% / 9%; background: color-mix(in srgb, var(--faint) 24%, transparent) }
+.row-end { color: var(--pencil); font-size: calc(var(--cell-width) * 0.6) }
+#cursor::before { content: ""; position: absolute; inset: 0 auto 0 -1.5px; width: 3px; border-radius: 2px; background: var(--guide) }
+
+.unread { --tone: var(--wrong); color: var(--tone) }
+.waiting { --tone: var(--guide) }
+.unread .place :global(.cell) { background: color-mix(in srgb, var(--tone) 14%, transparent) }
+
+.plain-text {
+  flex: 1 0 2.6em;
+  contain: size;
+  margin-top: 0.3rem;
+  border-top: 1px solid var(--faint);
+  overflow-y: auto;
+  scrollbar-width: thin;
+  font: clamp(1rem, 3cqw, 1.25rem) / 1.3 var(--font-heading);
+  white-space: pre-wrap;
+  overflow-wrap: anywhere;
+}
+
+.plain-text span { scroll-margin-block: 0.1em }
