@@ -1,6 +1,6 @@
 // The free sheet, on Read it back.
 import test_tabs { BrowserTab, css, open_tab }
-import ./helpers { done_count, printed, sheet_cells, sheet_text, write, write_cells }
+import ./helpers { coach_says, done_count, printed, sheet_cells, sheet_text, write, write_cells }
 
 with test_tabs
 
@@ -20,6 +20,7 @@ test "two rows are read back, outlast a reload, and leave the progress alone" {
   tab.click("Read it back")
   write_cells(tab, "6")
   expect tab.count(css(".waiting [aria-label=Waiting]")) == 1 and sheet_text(tab) == "⠠"
+  expect coach_says(tab) == ["Waiting: dot 6", "The capital sign is waiting for a letter."]
   rest = "125 24 _ 6 145 1 145 235 / 24 _ 1 134 _ 3456 1245 256"
   write_cells(tab, rest)
   for _ in 0..2 {
@@ -102,4 +103,68 @@ test "the sheet works when the browser has no room to save it" {
   tab.set_storage_full(true)
   write_cells(tab, "12 14")
   expect sheet_text(tab) == "abc"
+}
+
+fn clear(tab: BrowserTab) {
+  for target in ["Clear", "Clear it"] { tab.click(target) }
+}
+
+test "numbers are read by the lessons' rules, each on a cleared sheet" {
+  tab = open_sheet()
+  for (script, text) in [
+    ("3456 1 256 15", "1.5"),
+    ("3456 1 256 3456 15", "1.5"),
+    ("3456 1245 56 1 134", "7am"),
+    ("3456 1245 1 134", "71m"),
+    ("3456 125 25 1 15", "8:ae"),
+    ("3456 1 / 12", "1 b"),
+  ] {
+    clear(tab)
+    write_cells(tab, script)
+    expect sheet_text(tab) == text and tab.count(css(".unread")) == 0
+  }
+
+  expect tab.texts(css(".written")) == ["1", "b"]
+}
+
+test "an unread cell is marked, and the coach explains it only when the cursor is just after it" {
+  untaught = "The lessons don't teach this cell. It may be a contraction or another symbol."
+  loose = "This is the question mark only straight after a word. Here it can mean something else."
+  (script, text, place, dots, reason) = each(
+    ("2346 _ 14 1 2345", "⠮ cat", 1, "dots 2-3-4-6", untaught),
+    ("3456 13", "⠼k", 1, "dots 3-4-5-6", "The number sign has to be just before one of a to j."),
+    ("1 6 _ 12", "a⠠ b", 2, "dot 6", "The capital sign has to be just before a letter."),
+    ("236 125 24 236", "⠦hi?", 1, "dots 2-3-6", loose),
+    ("3456 1 12346 12", "1⠯b", 3, "dots 1-2-3-4-6", untaught),
+    ("2346 6 1", "⠮A", 1, "dots 2-3-4-6", untaught),
+  )
+  tab = open_sheet(script)
+  expect sheet_text(tab) == text and tab.count(css(".unread")) == 1
+  expect tab.attribute(css(".unread .cell"), "aria-label") == dots
+  expect tab.count(css(".unread [aria-label=Unread]")) == 1
+  for cursor in reverse 0..=script.words().list().size {
+    if cursor == place {
+      expect coach_says(tab) == ["Unread: {dots}", reason]
+    } else {
+      expect tab.count(css(".coach h3")) == 0
+    }
+
+    tab.press("left")
+  }
+}
+
+test "Clear asks first, and a key that's down when it asks writes nothing" {
+  tab = open_sheet("1 / 12")
+  tab.key_down("f")
+  tab.click("Clear")
+  tab.key_up("f")
+  write_cells(tab, "14")
+  expect tab.is_visible("Clear the sheet?")
+  tab.click("Cancel")
+  write_cells(tab, "_")
+  expect sheet_cells(tab) == "1 / 12 _ |"
+  clear(tab)
+  tab.reload()
+  tab.click("Read it back")
+  expect sheet_cells(tab) == "|" and tab.texts(css(".margin p"))[0] == "0 of 300"
 }

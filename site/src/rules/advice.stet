@@ -2,6 +2,7 @@
 import ./braille { Glyph, Sign }
 import ./cell { Cell, blank }
 import ./mistake { Slip }
+import ./readback { Reason }
 import ./symbol { Symbol }
 import ./wording { cell_name, dot_list, symbol_name }
 
@@ -49,6 +50,18 @@ pub fn for_reading(slip: Slip, glyph: Glyph, answer: Symbol) -> Text {
 
   "This is {symbol_name(glyph.symbol)}, not {symbol_name(answer)}. {reason}"
 }
+
+pub fn for_unread(reason: Reason) -> Text {
+  match reason {
+    :untaught => "The lessons don't teach this cell. It may be a contraction or another symbol."
+    :stray_sign(sign) => "The {sign.title} has to be just before {goes_with(sign)}."
+    :waiting_sign(sign) => "The {sign.title} is waiting for {goes_with(sign)}."
+    :loose_mark(mark) =>
+      "This is the {mark.title} only straight after a word. Here it can mean something else."
+  }
+}
+
+fn goes_with(sign: Sign) -> Str { if sign == :number { "one of a to j" } else { "a letter" } }
 
 fn about_spacing(slip: Slip) -> Text {
   if slip.wanted == blank {

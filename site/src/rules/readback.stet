@@ -48,6 +48,13 @@ pub fn before_cursor(pieces: [Piece], cursor: Int) -> [Piece] {
   pieces
 }
 
+// The cell just before the cursor, if it's unread.
+pub fn unread_at(pieces: [Piece], cursor: Int) -> (Cell, Reason)? {
+  passed = before_cursor(pieces, cursor)
+  :unread(cell, reason) = try passed.last() else return none
+  if passed.sum(piece => piece.entries().size) == cursor { (cell, reason) } else { none }
+}
+
 // `previous` is the symbol before these entries, or none after an unread cell.
 pub fn read_back(
   entries: [Entry],

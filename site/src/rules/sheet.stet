@@ -30,7 +30,7 @@ pub fn Sheet.new() -> Sheet {
 pub fn Sheet.is_full(self) -> Bool { @entries.size == capacity }
 
 pub type Move = left | right | up | down | to(Int)
-pub type Command = write(Entry) | backspace | move(Move)
+pub type Command = write(Entry) | backspace | move(Move) | clear
 
 pub fn Sheet.apply(edit self, command: Command) {
   claim if command is :move(_) { @entries == old @entries }
@@ -39,6 +39,7 @@ pub fn Sheet.apply(edit self, command: Command) {
     :write(entry) => @write(entry)
     :backspace => @backspace()
     :move(move) => @move_cursor(move)
+    :clear => self = Sheet()
   }
 }
 

@@ -1,4 +1,5 @@
 // Decides what each key means, and sends finished chords where they belong.
+import widgets/dialog
 import ../rules/attempt { Stroke }
 import ../rules/cell { blank }
 import ../rules/chord { Holder, Key }
@@ -52,6 +53,18 @@ table command_of(key: Str) -> Command? {
 // A chord that's under way lands where it was begun, so nothing else happens on a sheet until then.
 pub fn command(given: Command) {
   if keys.chord.dots == blank { free_sheet.apply(given) }
+}
+
+pub action ask_to_clear() {
+  skip if running
+
+  keys.cancel()
+  detail = "Every cell on it will be taken out."
+  if await dialog.confirm("Clear the sheet?", detail: detail, accept: "Clear it", is_destructive: true) {
+    command(:clear)
+  }
+
+  focus_desk()
 }
 
 // The results send their Enter here too.

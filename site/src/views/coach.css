@@ -28,3 +28,5 @@ p { color: var(--pencil); font-size: 0.95rem }
   h3 { font-size: 0.95rem }
   p { font-size: 0.85rem; line-height: 1.3 }
 }
+
+.brief { min-height: 4.4rem; margin-top: 0.3rem; padding-block: 0.2rem }

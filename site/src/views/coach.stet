@@ -5,6 +5,7 @@ import ../rules/braille { Glyph }
 import ../rules/cell { Cell, blank }
 import ../rules/lesson { Direction }
 import ../rules/mistake { Slip }
+import ../rules/readback { Reason }
 import ../rules/symbol { Symbol }
 import ../rules/wording { cell_name, dot_list, symbol_name }
 import ../state/input
@@ -73,14 +74,34 @@ view WritingHelp(glyph: Glyph, wanted: Cell, is_shown: Bool) {
       </h3>
     }
     <p>
-      if wanted == blank {
-        "Press the space bar."
-      } else if keys.takes_taps {
-        "Latch each dot's key down, and then press Release, which is the space bar."
-      } else {
-        <span class="home-row">"Rest your fingers on S D F and J K L. "</span>
-        "Press a cell's keys together, and let them all go to write it."
-      }
+      if wanted == blank { "Press the space bar." } else { <HowToChord/> }
     </p>
   </hgroup>
+}
+
+view HowToChord() {
+  if keys.takes_taps {
+    "Latch each dot's key down, and then press Release, which is the space bar."
+  } else {
+    <span class="home-row">"Rest your fingers on S D F and J K L. "</span>
+    "Press a cell's keys together, and let them all go to write it."
+  }
+}
+
+// Under a sheet, the coach explains the cell just before the cursor, if that one is unread.
+pub view SheetCoach(unread: (Cell, Reason)?, is_full: Bool) {
+  is_waiting = unread is some((_, :waiting_sign(_)))
+
+  <div class="coach brief" class.correcting={unread is not none and not is_waiting}>
+    <hgroup role="status">
+      if unread is some((cell, reason)) {
+        <h3>"{if is_waiting { "Waiting" } else { "Unread" }}: {dot_list(cell)}"</h3>
+        <p>{advice.for_unread(reason)}</p>
+      } else if is_full {
+        <p>"Take out a cell to make room for another."</p>
+      } else {
+        <p><HowToChord/></p>
+      }
+    </hgroup>
+  </div>
 }

@@ -8,3 +8,6 @@
 
 .fitted, .fitted .sheet { flex: 1; display: flex; flex-direction: column }
 .fitted .sheet { padding-block: 0.4rem 0.6rem }
+
+.margin { display: flex; align-items: center; column-gap: 0.5rem }
+.full { flex: 1; color: var(--wrong); font-size: 0.85rem; font-weight: 600; line-height: 1.1 }

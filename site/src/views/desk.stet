@@ -1,11 +1,11 @@
 // The paper in the machine, which is where every line is written or read.
 import ../rules/attempt { Attempt }
 import ../rules/lesson { Direction, Lesson }
-import ../rules/readback { before_cursor, read_back }
-import ../rules/sheet { Sheet }
+import ../rules/readback { before_cursor, read_back, unread_at }
+import ../rules/sheet { Sheet, capacity }
 import ../state/input
 import ./brailler { Brailler }
-import ./coach { Coach }
+import ./coach { Coach, SheetCoach }
 import ./line { FittedLine, LineView }
 import ./print_keys { PrintKeys }
 import ./sheet_rows { PlainText, SheetRows }
@@ -63,8 +63,14 @@ pub view SheetDesk(sheet: Sheet) {
 
   <section id="desk" class="fitted" aria-label="Desk" tabindex="-1" on.keydown={input.key_down(event)}>
     <div class="sheet">
+      <div class="margin">
+        <p class="eyebrow">"{sheet.entries.size} of {capacity}"</p>
+        <p class="full" role="status">if sheet.is_full() { "The sheet is full." }</p>
+        <button class="small ghost" on.click={input.ask_to_clear()}>"Clear"</button>
+      </div>
       <SheetRows pieces={@pieces} cursor={sheet.cursor}/>
       <PlainText pieces={@pieces} before_cursor={passed.size}/>
+      <SheetCoach unread={unread_at(@pieces, sheet.cursor)} is_full={sheet.is_full()}/>
     </div>
     <Brailler guide={none}/>
   </section>
