@@ -1,5 +1,8 @@
 // Steps and questions that the page tests share.
+import json
 import test_tabs { BoundingBox, BrowserTab, css, open_blank_tab, wait }
+import ./rules/helpers as rules { entries }
+import ./rules/sheet { Sheet }
 
 // The dots that a drawing shows as raised, as in "145", going by where its circles are.
 pub fn drawn(tab: BrowserTab, selector: Str) -> Text {
@@ -36,7 +39,9 @@ pub fn chord_dots(tab: BrowserTab, dots: Str) {
   chord(tab, keys_for(dots))
 }
 
-fn keys_for(dots: Str) -> Text { dots.bytes.map(dot => "{Char("fdsjkl"[dot - '1'])}").join("") }
+fn keys_for(dots: Str) -> Text {
+  dots.bytes.map(dot => "{Char("fdsjkl"[dot - '1'])}").join("")
+}
 
 // The text's cells as someone who knows braille would write them, signs and all.
 pub fn cells_of(text: Str) -> List<Text> {
@@ -167,3 +172,20 @@ pub fn sheet_cells(tab: BrowserTab) -> Text {
 }
 
 pub fn sheet_text(tab: BrowserTab) -> Text { tab.texts(css(".plain-text")).join("") }
+
+// Saves a free sheet, as another tab would, with its cursor at the end.
+pub fn store_sheet(tab: BrowserTab, script: Str) {
+  var sheet = Sheet()
+  for entry in entries(script) { sheet.apply(:write(entry)) }
+  tab.store(:local, "six-keys.sheet", json.encode(sheet))
+}
+
+// The cursor, the coach and every drawn key are wholly on the screen, with none over another.
+pub fn expect_sheet_in_view(tab: BrowserTab, width: Int, height: Int) {
+  window = BoundingBox { x: 0.0, y: 0.0, width: F64(width), height: F64(height) }
+  boxes = tab.bounding_boxes(css(".rows, #cursor, .machine, .key, .sheet > *"))
+  expect boxes.filter(box => not is_inside(box, window)) == []
+  expect is_inside(tab.bounding_box(css("#cursor")), tab.bounding_box(css(".rows")))
+  parts = tab.bounding_boxes(css(".sheet > *, .machine"))
+  for at in 1..parts.size { expect parts[at - 1].y + parts[at - 1].height < parts[at].y + 1.0 }
+}

@@ -23,6 +23,7 @@ test "every screen fits a phone, where the keys start out latching" {
     "Look under your pillow!",
     "Braille it",
     "Skip to the pattern",
+    "Read it back",
   ] {
     tab.click(target)
     expect not tab.overflows_horizontally(css("html"))

@@ -61,7 +61,9 @@ pub fn for_unread(reason: Reason) -> Text {
   }
 }
 
-fn goes_with(sign: Sign) -> Str { if sign == :number { "one of a to j" } else { "a letter" } }
+fn goes_with(sign: Sign) -> Str {
+  if sign == :number { "one of a to j" } else { "a letter" }
+}
 
 fn about_spacing(slip: Slip) -> Text {
   if slip.wanted == blank {

@@ -52,7 +52,9 @@ table clash(previous: Symbol, symbol: Symbol) -> Problem? {
 }
 
 // Whether the symbol is punctuation that a note would refuse there.
-pub fn is_loose(previous: Symbol, symbol: Symbol) -> Bool { clash(previous, symbol) == Problem.loose_mark }
+pub fn is_loose(previous: Symbol, symbol: Symbol) -> Bool {
+  clash(previous, symbol) == Problem.loose_mark
+}
 
 // A cell of the pattern, with its print to keep one's place by. A sign has no print.
 pub data Spot { cell: Cell = blank, print: Text = "" }

@@ -41,13 +41,13 @@ pub fn key_down(event: KeyEvent) {
 }
 
 table command_of(key: Str) -> Command? {
-  "Enter" => Command.write(:row_end)
-  "Backspace" => Command.backspace
-  "ArrowLeft" => Command.move(:left)
+  "Enter"      => Command.write(:row_end)
+  "Backspace"  => Command.backspace
+  "ArrowLeft"  => Command.move(:left)
   "ArrowRight" => Command.move(:right)
-  "ArrowUp" => Command.move(:up)
-  "ArrowDown" => Command.move(:down)
-  else => none
+  "ArrowUp"    => Command.move(:up)
+  "ArrowDown"  => Command.move(:down)
+  else         => none
 }
 
 // A chord that's under way lands where it was begun, so nothing else happens on a sheet until then.
@@ -60,7 +60,12 @@ pub action ask_to_clear() {
 
   keys.cancel()
   detail = "Every cell on it will be taken out."
-  if await dialog.confirm("Clear the sheet?", detail: detail, accept: "Clear it", is_destructive: true) {
+  if await dialog.confirm(
+    "Clear the sheet?",
+    detail: detail,
+    accept: "Clear it",
+    is_destructive: true,
+  ) {
     command(:clear)
   }
 
@@ -83,7 +88,8 @@ pub fn show_hint() {
   focus_desk()
 }
 
-// Keeps a key from the browser, and acts on it. One that's held down acts once, unless it `repeats`.
+// Keeps a key from the browser, and acts on it. One that's held down acts once, unless it
+// `repeats`.
 fn use_key(event: KeyEvent, act: fn(), repeats: Bool = false) {
   event.prevent_default()
   if repeats or not event.repeat { act() }

@@ -21,7 +21,10 @@
 .preview { --cell-width: 2.6rem; --faint: #fff3; color: var(--amber); background: #0004; border-radius: 8px }
 .bar { width: 100%; height: 2.6rem; border-radius: 1.3rem; font-size: 0.9rem; font-weight: 600 }
 .bar.ready { background: var(--amber) }
-label { margin: 0.9rem auto 0; width: fit-content; color: #dcebe9; font-size: 0.85rem; --primary: #c98a10 }
+.foot { display: flex; justify-content: center; align-items: center; gap: 1.4cqw; max-width: 38rem; margin: 0.9rem auto 0 }
+.command { display: grid; place-items: center; flex: 0 1 2.75rem; height: 2.2rem; border-radius: 0.8rem; touch-action: manipulation }
+.command:active { background: var(--amber) }
+label { flex: none; margin: 0 auto; color: #dcebe9; font-size: 0.85rem; --primary: #c98a10 }
 
 @media (pointer: coarse) {
   .dot span { display: none }

@@ -1,7 +1,7 @@
 // The paper in the machine, which is where every line is written or read.
 import ../rules/attempt { Attempt }
 import ../rules/lesson { Direction, Lesson }
-import ../rules/readback { before_cursor, read_back, unread_at }
+import ../rules/readback { read_back, unread_at }
 import ../rules/sheet { Sheet, capacity }
 import ../state/input
 import ./brailler { Brailler }
@@ -59,19 +59,26 @@ pub view Desk(
 // The desk with a sheet in it, which takes any cells.
 pub view SheetDesk(sheet: Sheet) {
   live pieces = read_back(sheet.entries)
-  passed = before_cursor(@pieces, sheet.cursor)
 
-  <section id="desk" class="fitted" aria-label="Desk" tabindex="-1" on.keydown={input.key_down(event)}>
+  <section
+    id="desk"
+    class="fitted"
+    aria-label="Desk"
+    tabindex="-1"
+    on.keydown={input.key_down(event)}
+  >
     <div class="sheet">
       <div class="margin">
         <p class="eyebrow">"{sheet.entries.size} of {capacity}"</p>
-        <p class="full" role="status">if sheet.is_full() { "The sheet is full." }</p>
+        <p class="full" role="status">
+          if sheet.is_full() { "The sheet is full." }
+        </p>
         <button class="small ghost" on.click={input.ask_to_clear()}>"Clear"</button>
       </div>
       <SheetRows pieces={@pieces} cursor={sheet.cursor}/>
-      <PlainText pieces={@pieces} before_cursor={passed.size}/>
+      <PlainText pieces={@pieces} cursor={sheet.cursor}/>
       <SheetCoach unread={unread_at(@pieces, sheet.cursor)} is_full={sheet.is_full()}/>
     </div>
-    <Brailler guide={none}/>
+    <Brailler guide={none} is_for_sheet={true}/>
   </section>
 }

@@ -1,8 +1,8 @@
-.room { flex: 3; min-height: 3.8rem; container-type: size }
+.room { flex: 6; min-height: 3.4rem; container-type: size }
 
-/* A character is 2.36 times as high as a cell is wide. Only whole rows show. */
+/* A character is 2.36 times as high as a cell is wide. Only whole rows show, and two if they can. */
 .rows {
-  --cell-width: min(clamp(1.4rem, 4.4cqw, 2.1rem), 100cqh / 2.36);
+  --cell-width: clamp(1.4rem, min(4.4cqw, 100cqh / 4.72), 2.1rem);
   --row-height: calc(var(--cell-width) * 2.36);
   display: flex;
   flex-direction: column;
@@ -48,12 +48,10 @@
   flex: 1 0 2.6em;
   contain: size;
   margin-top: 0.3rem;
-  border-top: 1px solid var(--faint);
+  box-shadow: 0 -1px 0 var(--faint);
   overflow-y: auto;
   scrollbar-width: thin;
   font: clamp(1rem, 3cqw, 1.25rem) / 1.3 var(--font-heading);
   white-space: pre-wrap;
   overflow-wrap: anywhere;
 }
-
-.plain-text span { scroll-margin-block: 0.1em }

@@ -1,6 +1,6 @@
 // A sheet's cells with their print above them, and the same print as plain text.
 import icons { Icon }
-import ../rules/readback { Piece, plain_text }
+import ../rules/readback { Piece, before_cursor, plain_text }
 import ../rules/sheet { Entry }
 import ../state/input
 import ./drawn_cell { DrawnCell }
@@ -59,10 +59,12 @@ view Character(placed: Placed, cursor: Int) {
     <span class="print">
       match piece {
         some(:character(glyph)) => "{glyph.symbol.print()}"
-        some(:unread(_, _)) =>
-          <span role="img" aria-label={if is_waiting { "Waiting" } else { "Unread" }}>
-            <Icon name={if is_waiting { icons.hourglass } else { icons.triangle_alert }}/>
-          </span>
+        some(:unread(_, _)) => <span
+          role="img"
+          aria-label={if is_waiting { "Waiting" } else { "Unread" }}
+        >
+          <Icon name={if is_waiting { icons.hourglass } else { icons.triangle_alert }}/>
+        </span>
         else => {}
       }
     </span>
@@ -92,24 +94,28 @@ view Place(at: Int, entry: Entry?, cursor: Int) {
   >
     match entry {
       some(:cell(cell)) => <DrawnCell cell={cell}/>
-      some(:row_end) =>
-        <span class="row-end" role="img" aria-label="Row end"><Icon name={icons.corner_down_left}/></span>
+      some(:row_end) => <span class="row-end" role="img" aria-label="Row end">
+        <Icon name={icons.corner_down_left}/>
+      </span>
       none => {}
     }
   </div>
 }
 
-// A long text scrolls, to show the part that the cursor is in.
-pub view PlainText(pieces: [Piece], before_cursor: Int) {
+// A long text scrolls, to show the last character before the cursor.
+pub view PlainText(pieces: [Piece], cursor: Int) {
   task follow {
-    restart on pieces, before_cursor
+    restart on pieces, cursor
 
     Window.scroll_into_view("place-in-text")
   }
 
+  start = before_cursor(pieces, cursor).find_last_where(it => it.symbol() != some(:space)) else 0
+  end = min(start + 1, pieces.size)
+
   <p class="plain-text" role="group" aria-label="What it says">
-    "{plain_text(pieces[..before_cursor])}"
-    <span id="place-in-text"></span>
-    "{plain_text(pieces[before_cursor..])}"
+    "{plain_text(pieces[..start])}"
+    <span id="place-in-text">"{plain_text(pieces[start..end])}"</span>
+    "{plain_text(pieces[end..])}"
   </p>
 }

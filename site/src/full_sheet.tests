@@ -1,0 +1,76 @@
+// A sheet under fingers and the mouse, and in small windows.
+import test_tabs { css }
+import ./helpers {
+  chord_dots, expect_sheet_in_view, is_inside, open_sized, sheet_cells, sheet_text, store_sheet,
+  tap_cell,
+}
+
+with test_tabs
+
+test "a sheet is written and edited by touch, but not while a dot is latched" {
+  set_time_limit(240s)
+  tab = open_sized(390, 664)
+  tab.click("Read it back")
+  for dots in ["1", "", "12"] { tap_cell(tab, dots) }
+  for key in ["Enter", "Left", "Left", "Backspace", "Right"] { tab.tap(key) }
+  expect sheet_cells(tab) == "1 12 | /"
+  first = css(".cell[aria-label='dot 1']:not(.preview)")
+  for target in ["Dot 3", "Enter", "Backspace", "Left", "Right", first] { tab.tap(target) }
+  expect sheet_cells(tab) == "1 12 | /"
+  for target in ["Release", first] { tab.tap(target) }
+  expect sheet_cells(tab) == "1 | 12 3 /"
+}
+
+test "a click puts the cursor beside a cell, at the end of a row, or at the end of the sheet" {
+  set_time_limit(240s)
+  tab = open_sized(1366, 900)
+  store_sheet(tab, "6 1 / 12")
+  tab.click("Read it back")
+  sign = css(".rows [aria-label='dot 6']")
+  for (target, x, y, cells) in [
+    (sign, 3.0, 20.0, "| 6 1 / 12"),
+    (sign, 20.0, 20.0, "6 | 1 / 12"),
+    (css(".written:last-child"), 10.0, 150.0, "6 1 / 12 |"),
+    (css(".written:first-child"), 500.0, 40.0, "6 1 | / 12"),
+  ] {
+    tab.point_at(target, x, y)
+    tab.pointer_down()
+    tab.pointer_up()
+    expect sheet_cells(tab) == cells
+  }
+
+  tab.press("space")
+  expect sheet_cells(tab) == "6 1 _ | / 12"
+}
+
+// One is words, one has no place to wrap, and one is mostly row ends.
+const fillings: List<Text> = ["6 125 24 _ 2346 ", "1 12 14 145 15 ", "1 / / / / "]
+
+test "a full sheet says so, and has its cursor and its keys on the screen at either end" {
+  set_time_limit(480s)
+  (width, height) = each((390, 664), (1366, 650))
+  filling = each(fillings)
+  tab = open_sized(width, height)
+  store_sheet(tab, filling.repeat(60))
+  tab.click("Read it back")
+  keys = tab.bounding_box(css(".keys"))
+  text = sheet_text(tab)
+  if width == 390 { tap_cell(tab, "13") } else { chord_dots(tab, "13") }
+  tab.press("enter")
+  expect sheet_text(tab) == text
+  expect tab.texts(css(".margin p")) == ["300 of 300", "The sheet is full."]
+  expect_sheet_in_view(tab, width, height)
+  expect is_inside(tab.bounding_box(css("#place-in-text")), tab.bounding_box(css(".plain-text")))
+
+  tab.press("backspace")
+  expect not tab.is_visible("The sheet is full.")
+  tab.click(css(".written:first-child .word:first-child .character:first-child .place:first-child"))
+  tab.press("left")
+  expect_sheet_in_view(tab, width, height)
+  if width == 390 { tap_cell(tab, "13") } else { chord_dots(tab, "13") }
+  expect sheet_text(tab).starts_with("k{text[..1]}") and tab.is_visible("The sheet is full.")
+  expect tab.bounding_box(css(".keys")) == keys
+
+  for answer in ["Clear", "Cancel"] { tab.click(answer) }
+  expect tab.texts(css(".margin p"))[0] == "300 of 300"
+}
