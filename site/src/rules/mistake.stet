@@ -150,7 +150,7 @@ proof fn turn_is_flip_and_shift(a: Cell, b: Cell) {
   claim is_turned(a, b) == (a.flipped() == b or is_shifted(a.flipped(), b)) by bits
 }
 
-table forgetting(sign: Sign) -> Kind {
+pub table forgetting(sign: Sign) -> Kind {
   :capital => :no_capital_sign
   :number  => :no_number_sign
   :letter  => :no_letter_sign
