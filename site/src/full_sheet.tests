@@ -58,12 +58,12 @@ test "a full sheet says so, and has its cursor and its keys on the screen at eit
   if width == 390 { tap_cell(tab, "13") } else { chord_dots(tab, "13") }
   tab.press("enter")
   expect sheet_text(tab) == text
-  expect tab.texts(css(".margin p")) == ["300 of 300", "The sheet is full."]
+  expect tab.texts(css(".count p")) == ["The sheet is full."]
   expect_sheet_in_view(tab, width, height)
   expect is_inside(tab.bounding_box(css("#place-in-text")), tab.bounding_box(css(".plain-text")))
 
   tab.press("backspace")
-  expect not tab.is_visible("The sheet is full.")
+  expect not tab.is_visible("The sheet is full.") and tab.is_visible("299 of 300")
   tab.click(css(".written:first-child .word:first-child .character:first-child .place:first-child"))
   tab.press("left")
   expect_sheet_in_view(tab, width, height)
@@ -72,5 +72,5 @@ test "a full sheet says so, and has its cursor and its keys on the screen at eit
   expect tab.bounding_box(css(".keys")) == keys
 
   for answer in ["Clear", "Cancel"] { tab.click(answer) }
-  expect tab.texts(css(".margin p"))[0] == "300 of 300"
+  expect tab.count(css(".place .cell, .row-end")) == 300
 }

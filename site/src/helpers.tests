@@ -187,5 +187,7 @@ pub fn expect_sheet_in_view(tab: BrowserTab, width: Int, height: Int) {
   expect boxes.filter(box => not is_inside(box, window)) == []
   expect is_inside(tab.bounding_box(css("#cursor")), tab.bounding_box(css(".rows")))
   parts = tab.bounding_boxes(css(".sheet > *, .machine"))
-  for at in 1..parts.size { expect parts[at - 1].y + parts[at - 1].height < parts[at].y + 1.0 }
+  for at in 1..parts.size {
+    expect parts[at - 1].y + parts[at - 1].height < parts[at].y + 1.0
+  }
 }

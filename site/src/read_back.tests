@@ -166,5 +166,5 @@ test "Clear asks first, and a key that's down when it asks writes nothing" {
   clear(tab)
   tab.reload()
   tab.click("Read it back")
-  expect sheet_cells(tab) == "|" and tab.texts(css(".margin p"))[0] == "0 of 300"
+  expect sheet_cells(tab) == "|" and tab.is_visible("0 of 300")
 }

@@ -1,6 +1,7 @@
 // What the coach says about a mistake.
 import ./braille { Glyph, Sign }
 import ./cell { Cell, blank }
+import ./difference { Difference }
 import ./mistake { Slip }
 import ./readback { Reason }
 import ./symbol { Symbol }
@@ -63,6 +64,29 @@ pub fn for_unread(reason: Reason) -> Text {
 
 fn goes_with(sign: Sign) -> Str {
   if sign == :number { "one of a to j" } else { "a letter" }
+}
+
+// What to do about a difference between a copy and its note.
+pub fn for_copy(difference: Difference) -> Text {
+  width = difference.end - difference.start
+  match difference.fix {
+    :change(slip, glyph) =>
+      "Change {as_written(slip.given, width)} to {as_needed(slip.wanted, glyph)}."
+    :put_in(cell, glyph) => "Put in {as_needed(cell, glyph)}."
+    :take_out(cell) => "Take out {as_written(cell, width)}."
+  }
+}
+
+// A wrong cell goes by its dots, since what it reads as depends on the cells before it.
+fn as_written(cell: Cell, width: Int) -> Text {
+  if cell != blank { return "the cell with {dot_list(cell)}" }
+  if width == 1 { "the space" } else { "the whole space ({width} cells)" }
+}
+
+fn as_needed(cell: Cell, glyph: Glyph) -> Text {
+  if cell == blank { return "a space" }
+  name = "{cell_name(cell, glyph.symbol is :digit(_))} ({dot_list(cell)})"
+  if cell == glyph.symbol.cell() { name } else { "{name} for {symbol_name(glyph.symbol)}" }
 }
 
 fn about_spacing(slip: Slip) -> Text {

@@ -37,6 +37,9 @@ pub fn Piece.symbol(self) -> Symbol? {
 
 pub fn plain_text(pieces: [Piece]) -> Text { pieces.map(piece => piece.print()).join("") }
 
+// The same with one space between words, and none at either end.
+pub fn words_of(pieces: [Piece]) -> Text { plain_text(pieces).words().list().join(" ") }
+
 // The pieces that are wholly before the cursor.
 pub fn before_cursor(pieces: [Piece], cursor: Int) -> [Piece] {
   var end = 0

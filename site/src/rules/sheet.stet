@@ -27,6 +27,8 @@ pub fn Sheet.new() -> Sheet {
   Sheet {}
 }
 
+pub fn Sheet.cells(self) -> List<Cell> { @entries.map(entry => entry.as_cell()) }
+
 pub fn Sheet.is_full(self) -> Bool { @entries.size == capacity }
 
 pub type Move = left | right | up | down | to(Int)

@@ -52,7 +52,8 @@ table command_of(key: Str) -> Command? {
 
 // A chord that's under way lands where it was begun, so nothing else happens on a sheet until then.
 pub fn command(given: Command) {
-  if keys.chord.dots == blank { free_sheet.apply(given) }
+  if keys.chord.dots != blank { return }
+  if screens.current == :note { notepad.apply_to_copy(given) } else { free_sheet.apply(given) }
 }
 
 pub action ask_to_clear() {

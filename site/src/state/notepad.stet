@@ -3,8 +3,10 @@ import storage
 import ../rules/attempt { Attempt, Stroke }
 import ../rules/cell { blank }
 import ../rules/note { Problem, prepare }
+import ../rules/note_copy { NoteCopy }
+import ../rules/sheet { Command }
 
-pub type Stage = drafting | chording | finished
+pub type Stage = drafting | chording | finished | checking
 
 live saved_draft = storage.slot("six-keys.note", Text(""))
 pub live draft = @saved_draft.value
@@ -12,6 +14,7 @@ pub live draft = @saved_draft.value
 pub var stage = Stage.drafting
 pub var problem: Problem? = none
 pub var attempt = Attempt([])
+pub var embossed = NoteCopy([])
 
 pub fn set_draft(text: Str) {
   @saved_draft.set(text)
@@ -39,3 +42,12 @@ pub fn show_hint() { @attempt.show() }
 pub fn finish() { @stage = :finished }
 
 pub fn redraft() { @stage = :drafting }
+
+pub fn begin_copy() {
+  @embossed = NoteCopy(@attempt.glyphs)
+  @stage = :checking
+}
+
+pub fn apply_to_copy(command: Command) { @embossed.apply(command) }
+
+pub fn check_copy() { @embossed.check() }

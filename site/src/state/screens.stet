@@ -14,7 +14,7 @@ pub table Screen | title: Str {
 pub var current = Screen.practice
 
 pub live is_chording_note = @current == :note and notepad.stage == :chording
-pub live is_on_sheet = @current == :read_back
+pub live is_on_sheet = @current == :read_back or (@current == :note and notepad.stage == :checking)
 
 // What the keyboard is being used for, if anything.
 pub live activity: Direction? = match @current {
@@ -57,6 +57,12 @@ pub fn turn(direction: Direction) {
 pub fn begin_note() {
   keys.cancel()
   notepad.begin()
+  focus_desk()
+}
+
+pub fn begin_copy() {
+  keys.cancel()
+  notepad.begin_copy()
   focus_desk()
 }
 

@@ -9,5 +9,8 @@
 .fitted, .fitted .sheet { flex: 1; display: flex; flex-direction: column }
 .fitted .sheet { padding-block: 0.4rem 0.6rem }
 
-.margin { display: flex; align-items: center; column-gap: 0.5rem }
-.full { flex: 1; color: var(--wrong); font-size: 0.85rem; font-weight: 600; line-height: 1.1 }
+.count { display: flex; align-items: center }
+.count button { margin-left: auto }
+.full { color: var(--wrong); font-size: 0.85rem; font-weight: 600; line-height: 1.1 }
+.judgment { flex: 8; display: flex; flex-direction: column; min-height: 6.4rem }
+.judgment:has(:global(.coach)) { flex-grow: 24 }

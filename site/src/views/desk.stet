@@ -1,7 +1,8 @@
 // The paper in the machine, which is where every line is written or read.
 import ../rules/attempt { Attempt }
+import ../rules/difference { Difference }
 import ../rules/lesson { Direction, Lesson }
-import ../rules/readback { read_back, unread_at }
+import ../rules/readback { read_back, unread_at, words_of }
 import ../rules/sheet { Sheet, capacity }
 import ../state/input
 import ./brailler { Brailler }
@@ -9,6 +10,7 @@ import ./coach { Coach, SheetCoach }
 import ./line { FittedLine, LineView }
 import ./print_keys { PrintKeys }
 import ./sheet_rows { PlainText, SheetRows }
+import ./verdict { Verdict }
 
 // The children go at the top of the paper. A fitted desk takes its height from the page, and not
 // from its line.
@@ -56,9 +58,11 @@ pub view Desk(
   </section>
 }
 
-// The desk with a sheet in it, which takes any cells.
-pub view SheetDesk(sheet: Sheet) {
+// The desk with a sheet in it, which takes any cells. The children go at the top of the paper. A
+// copy that's been checked has a verdict, which takes the place of the plain text.
+pub view SheetDesk(sheet: Sheet, verdict: List<Difference>? = none, children: view()) {
   live pieces = read_back(sheet.entries)
+  unread = unread_at(@pieces, sheet.cursor)
 
   <section
     id="desk"
@@ -68,17 +72,29 @@ pub view SheetDesk(sheet: Sheet) {
     on.keydown={input.key_down(event)}
   >
     <div class="sheet">
-      <div class="margin">
-        <p class="eyebrow">"{sheet.entries.size} of {capacity}"</p>
-        <p class="full" role="status">
-          if sheet.is_full() { "The sheet is full." }
-        </p>
-        <button class="small ghost" on.click={input.ask_to_clear()}>"Clear"</button>
-      </div>
-      <SheetRows pieces={@pieces} cursor={sheet.cursor}/>
-      <PlainText pieces={@pieces} cursor={sheet.cursor}/>
-      <SheetCoach unread={unread_at(@pieces, sheet.cursor)} is_full={sheet.is_full()}/>
+      children()
+      <SheetRows pieces={@pieces} cursor={sheet.cursor} differences={verdict}/>
+      if verdict is some(differences) {
+        <div class="judgment">
+          <Verdict differences={differences} as_read={words_of(@pieces)}/>
+          if unread is not none { <SheetCoach unread={unread} is_full={sheet.is_full()}/> }
+        </div>
+      } else {
+        <PlainText pieces={@pieces} cursor={sheet.cursor}/>
+        <SheetCoach unread={unread} is_full={sheet.is_full()}/>
+      }
     </div>
     <Brailler guide={none} is_for_sheet={true}/>
   </section>
+}
+
+// How full a sheet is, and the button that clears it.
+pub view SheetCount(sheet: Sheet) {
+  <div class="count">
+    <p class="full" role="status">
+      if sheet.is_full() { "The sheet is full." }
+    </p>
+    if not sheet.is_full() { <p class="eyebrow">"{sheet.entries.size} of {capacity}"</p> }
+    <button class="small ghost" on.click={input.ask_to_clear()}>"Clear"</button>
+  </div>
 }

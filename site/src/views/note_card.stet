@@ -3,6 +3,7 @@ import widgets/toasts
 import ../rules/braille { Glyph }
 import ../rules/note
 import ../state/notepad
+import ../state/screens
 import ./drawn_cell { DrawnCell }
 
 table Side | title: Str       | advice: Str {
@@ -47,6 +48,7 @@ pub view NoteCard(glyphs: List<Glyph>) {
     <footer class="row">
       <button class="primary" on.click={Window.print()}>"Print the pattern"</button>
       <button on.click={copy_braille(glyphs)}>"Copy the braille"</button>
+      <button on.click={screens.begin_copy()}>"Check my copy"</button>
       <button class="ghost end" on.click={notepad.redraft()}>"Write another"</button>
     </footer>
   </section>

@@ -1,23 +1,28 @@
 // The screen where the learner drafts a note, chords it, and gets it ready to emboss.
 import ../state/screens
 import ../state/notepad
-import ./desk { Desk }
+import ./desk { Desk, SheetCount, SheetDesk }
 import ./note_card { NoteCard }
 
 const ideas: List<Text> = ["I love you. Dad", "Look under your pillow!", "Only 3 more sleeps."]
 
 pub view OwnNote() {
-  <div class="note" class.chording={screens.is_chording_note}>
+  <div class="note" class.at-desk={notepad.stage is :chording | :checking}>
     <hgroup>
       <h2>"A note in your own words"</h2>
       <p>
-        "Chord it here with the coach beside you, and get a pattern to copy on a brailler or a slate."
+        if notepad.stage == :checking {
+          "Chord the cells that are on your paper, mistakes and all, and then press Check."
+        } else {
+          "Chord it here with the coach beside you, and get a pattern to copy on a brailler or a slate."
+        }
       </p>
     </hgroup>
     match notepad.stage {
       :drafting => <Draft/>
       :chording => <Chording/>
       :finished => <NoteCard glyphs={notepad.attempt.glyphs}/>
+      :checking => <Checking/>
     }
   </div>
 }
@@ -55,4 +60,30 @@ view Chording() {
       <button class="small ghost" on.click={notepad.finish()}>"Skip to the pattern"</button>
     </div>
   </Desk>
+}
+
+view Checking() {
+  embossed = notepad.embossed
+
+  <SheetDesk sheet={embossed.sheet} verdict={embossed.verdict}>
+    <div class="tools">
+      <button class="small ghost" aria-label="Back to the pattern" on.click={notepad.finish()}>
+        "Back"
+      </button>
+      <SheetCount sheet={embossed.sheet}/>
+      <button
+        class="small primary"
+        on.click={
+          notepad.check_copy()
+          screens.focus_desk()
+        }
+      >
+        "Check"
+      </button>
+    </div>
+    <p class="meant">
+      <span class="eyebrow">"Your note: "</span>
+      <span>{embossed.glyphs.map(glyph => glyph.symbol.print()).join("")}</span>
+    </p>
+  </SheetDesk>
 }

@@ -1,12 +1,16 @@
-.room { flex: 6; min-height: 3.4rem; container-type: size }
+.room { position: relative; flex: 6; min-height: 3.4rem; container-type: size }
 
 /* A character is 2.36 times as high as a cell is wide. Only whole rows show, and two if they can. */
 .rows {
   --cell-width: clamp(1.4rem, min(4.4cqw, 100cqh / 4.72), 2.1rem);
   --row-height: calc(var(--cell-width) * 2.36);
+  position: absolute;
+  inset: 0 0 auto;
   display: flex;
   flex-direction: column;
-  height: round(down, 100cqh + 0.5px, var(--row-height));
+
+  /* Chromium gives 0 for 100cqh here when the room is at its least. */
+  height: round(down, 100% + 0.5px, var(--row-height));
   padding-left: 2px;
   overflow-y: auto;
   scrollbar-width: thin;
@@ -44,8 +48,24 @@
 .waiting { --tone: var(--guide) }
 .unread .place :global(.cell) { background: color-mix(in srgb, var(--tone) 14%, transparent) }
 
+.differs, .gap { border-radius: 14% / 9%; outline: 2px solid var(--wrong); outline-offset: -2px }
+
+.gap {
+  display: grid;
+  place-items: center;
+  align-self: end;
+  min-width: var(--cell-width);
+  height: calc(var(--cell-width) * 1.56);
+  padding-inline: 3px;
+  outline-style: dashed;
+}
+
+.tag { padding: 1px 3px; border-radius: 1em; background: var(--wrong); color: var(--paper); font-size: 0.62rem; line-height: 1; white-space: nowrap }
+.differs .tag { position: absolute; top: -0.8em; right: -0.4em; z-index: 1 }
+
 .plain-text {
-  flex: 1 0 2.6em;
+  flex: 2;
+  min-height: 1.3em;
   contain: size;
   margin-top: 0.3rem;
   box-shadow: 0 -1px 0 var(--faint);

@@ -1,5 +1,6 @@
 // A sheet's cells with their print above them, and the same print as plain text.
 import icons { Icon }
+import ../rules/difference { Difference }
 import ../rules/readback { Piece, before_cursor, plain_text }
 import ../rules/sheet { Entry }
 import ../state/input
@@ -24,9 +25,10 @@ fn lay_out(pieces: [Piece]) -> List<List<List<Placed>>> {
   rows
 }
 
-pub view SheetRows(pieces: [Piece], cursor: Int) {
+pub view SheetRows(pieces: [Piece], cursor: Int, differences: List<Difference>?) {
   task follow {
-    restart on pieces, cursor
+    // A verdict takes room from the rows.
+    restart on pieces, cursor, differences
 
     loop {
       Window.scroll_into_view("cursor")
@@ -42,7 +44,9 @@ pub view SheetRows(pieces: [Piece], cursor: Int) {
         <div class="written" role="presentation" on.click={input.command(:move(:to(end)))}>
           for j, word in row key j {
             <div class="word">
-              for placed in word { <Character placed={placed} cursor={cursor}/> }
+              for placed in word {
+                <Character placed={placed} cursor={cursor} differences={differences else []}/>
+              }
             </div>
           }
         </div>
@@ -51,10 +55,11 @@ pub view SheetRows(pieces: [Piece], cursor: Int) {
   </div>
 }
 
-view Character(placed: Placed, cursor: Int) {
+view Character(placed: Placed, cursor: Int, differences: [Difference]) {
   piece = placed.piece
   is_waiting = piece is some(:unread(_, :waiting_sign(_)))
 
+  <Gap at={placed.at} differences={differences}/>
   <div class="character" class.unread={piece is some(:unread(_, _))} class.waiting={is_waiting}>
     <span class="print">
       match piece {
@@ -71,20 +76,25 @@ view Character(placed: Placed, cursor: Int) {
     <div class="cells">
       if piece is some(written) {
         for i, entry in written.entries() key i {
-          <Place at={placed.at + i} entry={entry} cursor={cursor}/>
+          if i > 0 { <Gap at={placed.at + i} differences={differences}/> }
+          <Place at={placed.at + i} entry={entry} cursor={cursor} differences={differences}/>
         }
       } else {
-        <Place at={placed.at} entry={none} cursor={cursor}/>
+        <Place at={placed.at} entry={none} cursor={cursor} differences={differences}/>
       }
     </div>
   </div>
 }
 
-// The cursor is drawn at the left edge of the place that comes after it.
-view Place(at: Int, entry: Entry?, cursor: Int) {
+// The cursor is drawn at the left edge of the place that comes after it. A difference is marked
+// with its number in the list.
+view Place(at: Int, entry: Entry?, cursor: Int, differences: [Difference]) {
+  wrong = differences.find_where(it => it.start <= at < it.end)
+
   <div
     id={if at == cursor { "cursor" }}
     class="place"
+    class.differs={wrong is not none}
     role="presentation"
     on.click={
       event.stop_propagation()
@@ -99,6 +109,26 @@ view Place(at: Int, entry: Entry?, cursor: Int) {
       </span>
       none => {}
     }
+    if wrong is some(number) { <b class="tag">"{number + 1}"</b> }
+  </div>
+}
+
+// Where cells are missing, one gap is drawn for them all.
+view Gap(at: Int, differences: [Difference]) {
+  first = differences.find_where(it => it.start == at == it.end) else return
+  last = first + differences.count(it => it.start == at == it.end) - 1
+
+  <div
+    class="gap"
+    role="presentation"
+    on.click={
+      event.stop_propagation()
+      input.command(:move(:to(at)))
+    }
+  >
+    <b class="tag">
+      if first == last { "{first + 1}" } else { "{first + 1}–{last + 1}" }
+    </b>
   </div>
 }
 
