@@ -70,7 +70,7 @@ The rest is only tested: that lessons use only what's been taught, counting up a
 - On a phone, a lesson's keys may take one scroll to reach. They then stay put through the round.
 - On a sheet, the capital sign and the letter sign go with any letter, and the number sign with a to j, whether or not they were needed. Punctuation other than a hyphen is unread at the start, and just after a space, a row's end or a hyphen. After an unread cell it's read, since that may be a contracted word.
 - Up and Down go by the rows that Enter ended, and past the first or the last to that end of the sheet. A click puts the cursor after a cell, or before it from the cell's left third. The arrows and Backspace repeat while they're held.
-- **Where several lists of changes are as short,** the page works back from the end, and at each cell takes the first of these that still gives a shortest list: leave it, change it, put one in after it, take it out.
+- **Where several lists of changes are as short,** the page works back from the end, and at each cell takes the first of these that still gives a shortest list: leave it, change it, put one in after it, take it out. Once it has put a cell in, it goes on putting them in there for as long as it can.
 - A space isn't listed if the other changes leave it beside another or at an end, where it doesn't count. So a stray word costs only its own cells.
 - A copy starts empty each time that it's opened, and a reload drops it. Moving the cursor isn't an edit, and nor is a key that changes nothing.
 

@@ -52,8 +52,15 @@ fn Step.total(self, fewest: [List<Int>]) -> Int {
   fewest[@to.end][@to.size] + (if @is_free { 0 } else { 1 })
 }
 
-// Of steps that are as good, this takes the first. It's none when only blank cells are left.
-fn best_step(cells: [Cell], note: [Cell], fewest: [List<Int>], place: Place) -> Step? {
+// Of steps that are as good, this goes on filling a gap, or else takes a free one, or else the
+// first. It's none when only blank cells are left.
+fn best_step(
+  cells: [Cell],
+  note: [Cell],
+  fewest: [List<Int>],
+  place: Place,
+  is_in_gap: Bool = false,
+) -> Step? {
   (end, size) = (place.end, place.size)
   put_in = Step { to: Place { end, size: size - 1 } }
   start = start_of_last(cells[..end]) else return if size > 0 { put_in } else { none }
@@ -65,7 +72,9 @@ fn best_step(cells: [Cell], note: [Cell], fewest: [List<Int>], place: Place) -> 
   if size == 0 { return take_out }
 
   pair = Step { to: Place { end: start, size: size - 1 }, is_free: given == note[size - 1] }
-  [pair, put_in, take_out].min_by(step => (step.total(fewest), not step.is_free))
+  [pair, put_in, take_out].min_by(
+    step => (step.total(fewest), not (is_in_gap and step == put_in), not step.is_free)
+  )
 }
 
 // Where the last cell begins, if a run of blank ones is one space and those at the start are none.
@@ -81,10 +90,11 @@ fn trace_back(
   fewest: [List<Int>],
   end: Int,
   size: Int,
+  is_in_gap: Bool = false,
 ) -> List<Difference> {
-  step = best_step(cells, note, fewest, Place { end, size }) else return []
+  step = best_step(cells, note, fewest, Place { end, size }, is_in_gap) else return []
   (start, at) = (step.to.end, step.to.size)
-  earlier = trace_back(cells, note, owners, fewest, start, at)
+  earlier = trace_back(cells, note, owners, fewest, start, at, is_in_gap: start == end)
   if step.is_free { return earlier }
 
   fix: Fix = if at == size {

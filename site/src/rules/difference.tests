@@ -48,6 +48,11 @@ test "from the end, a tie goes to leaving a cell, then changing it, putting one 
   expect listed(note, script) == list
 }
 
+test "cells that were left out together are put in together" {
+  list = differences(cells("6 12 15 _ 125 135 134 15"), glyphs("Be home at 5."))
+  expect list.map(it => it.start) == List.filled(7, 8)
+}
+
 // The model works on text, with a character for each cell.
 fn spelled(written: [Cell]) -> Text {
   written.map(cell => if cell == blank { Text(" ") } else { "{cell.unicode()}" }).join("")
