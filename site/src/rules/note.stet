@@ -2,7 +2,8 @@
 import ./braille { Glyph }
 import ./cell { Cell, blank }
 import ./lesson { Line }
-import ./symbol { Symbol }
+import ./reader
+import ./symbol { Symbol, spells }
 
 const longest_note = 80
 
@@ -26,6 +27,10 @@ pub fn Problem.message(self) -> Text {
 
 // Text that would take rules beyond the lessons is refused, so that it's never brailled wrongly.
 pub fn prepare(typed: Str) -> Line {
+  claim if succeeds {
+    reader.is_punctuated(result.glyphs.map(glyph => glyph.symbol), false)
+  }
+
   // Phones curl apostrophes as they're typed.
   straightened = typed.replace("’", "'")
   text = straightened.words().list().join(" ")
@@ -33,10 +38,15 @@ pub fn prepare(typed: Str) -> Line {
   if text.char_count() > longest_note { fail Problem.too_long }
 
   var previous = Symbol.space
+  spec var seen = List<Symbol>()
   for char in text.chars {
+    invariant spells(text, seen, _rest)
+    invariant reader.is_punctuated(seen, false) and previous == (seen.last() else Symbol.space)
+
     symbol = Symbol.from_print("{char}") else fail Problem.unknown(char)
     if clash(previous, symbol) is some(problem) { fail problem }
     previous = symbol
+    spec seen = seen + [symbol]
   }
 
   line = Line(text)

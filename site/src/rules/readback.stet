@@ -1,7 +1,8 @@
 // Reads any cells back into print, by the lessons' rules for signs.
 import ./braille { Glyph, Sign, in_number_after }
 import ./cell { Cell, blank }
-import ./note { is_loose }
+import ./note { is_loose, prepare }
+import ./reader
 import ./sheet { Entry }
 import ./symbol { Digit, Letter, Mark, Symbol }
 
@@ -64,6 +65,16 @@ pub fn read_back(
   previous: Symbol? = Symbol.space,
   in_number: Bool = false,
 ) -> List<Piece> {
+  // Every cell is in one piece, in order, and so is either read or marked unread.
+  claim result.flat_map(piece => piece.entries()) == entries
+
+  // It's read exactly where a reader would read it, and as the same symbol.
+  claim result.map(piece => piece.symbol()) == reader.reading(
+    entries.map(entry => entry.as_cell()),
+    reader.takes_punctuation(previous),
+    in_number,
+  )
+
   first = entries.first() else return []
   piece = match first {
     :cell(cell) => read_cell(cell, entries.get(1), previous, in_number)
@@ -72,6 +83,20 @@ pub fn read_back(
 
   goes_on = piece.symbol() is some(symbol) and in_number_after(symbol, in_number)
   [piece] + read_back(entries[piece.entries().size..], piece.symbol(), goes_on)
+}
+
+// The cells of any note that the page accepts read back as exactly that note.
+pub proof fn notes_read_back(typed: Str, entries: [Entry]) {
+  claim if prepare(typed) returns line and read_back(entries) returns pieces {
+    if entries.map(entry => entry.as_cell()) == line.glyphs.flat_map(glyph => glyph.cells()) {
+      pieces.map(piece => piece.symbol()) == line.glyphs.map(glyph => some(glyph.symbol))
+    }
+  }
+
+  if prepare(typed) returns line {
+    cells = line.glyphs.flat_map(glyph => glyph.cells())
+    reader.leaves_none_unread(cells, line.glyphs.map(glyph => glyph.symbol), false, false)
+  }
 }
 
 fn read_cell(cell: Cell, next: Entry?, previous: Symbol?, in_number: Bool) -> Piece {

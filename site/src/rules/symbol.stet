@@ -84,10 +84,25 @@ pub fn Symbol.from_print(print: Str) -> Symbol? {
   all_symbols.first_where(symbol => symbol.print() == print)
 }
 
+// Whether the text has a character for each of these symbols, and then the rest.
+pub spec fn spells(text: Str, symbols: [Symbol], rest: Str) -> Bool {
+  chars = text.chars.list()
+  chars.size >= symbols.size
+    and chars[symbols.size..] == rest.chars.list()
+    and every i, symbol in symbols { Symbol.from_print("{chars[i]}") == symbol }
+}
+
 // This is none if the text has a character that the lessons don't cover.
 pub fn parse(text: Str) -> List<Symbol>? {
+  claim if result is some(symbols) { spells(text, symbols, "") }
+
   var symbols = List<Symbol>()
-  for char in text.chars { symbols.push(try Symbol.from_print("{char}")) }
+  for char in text.chars {
+    invariant spells(text, symbols, _rest)
+
+    symbols.push(try Symbol.from_print("{char}"))
+  }
+
   symbols
 }
 
