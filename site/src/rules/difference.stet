@@ -21,12 +21,73 @@ pub fn Fix.title(self) -> Str {
   }
 }
 
+// Whether the cells are the first `size` of the note's, spaces apart. Each has to be the note's
+// next, or else a blank one that's at an end or after a space.
+pub spec fn is_copy(cells: [Cell], note: [Cell], size: Int) -> Bool {
+  last = cells.last() else return size == 0
+  before = cells[..cells.size - 1]
+  (1 <= size <= note.size and last == note[size - 1] and is_copy(before, note, size - 1))
+    or (last == blank and may_add_space(note, size) and is_copy(before, note, size))
+}
+
+spec fn may_add_space(note: [Cell], size: Int) -> Bool {
+  size == 0 or size == note.size or note.get(size - 1) == blank
+}
+
+// The cells once just the listed changes are made.
+spec fn mended(cells: [Cell], list: [Difference]) -> [Cell] {
+  require is_list_for(cells, list)
+
+  last = list.last() else return cells
+  needed = match last.fix {
+    :change(slip, _) => [slip.wanted]
+    :put_in(cell, _) => [cell]
+    :take_out(_) => []
+  }
+
+  mended(cells[..last.start], list[..list.size - 1]) + needed + cells[last.end..]
+}
+
+// The differences are in order, and each is true of the cells that it marks.
+spec fn is_list_for(cells: [Cell], list: [Difference]) -> Bool {
+  last = list.last() else return true
+  0 <= last.start <= last.end <= cells.size
+    and is_list_for(cells[..last.start], list[..list.size - 1])
+    and match last.fix {
+      :change(slip, glyph) => is_one(cells[last.start..last.end], slip.given)
+        and slip.describes_chord(glyph, slip.wanted, slip.given)
+      :put_in(_, _) => last.start == last.end
+      :take_out(cell) => is_one(cells[last.start..last.end], cell)
+    }
+}
+
+spec fn is_one(marked: [Cell], cell: Cell) -> Bool {
+  (marked.size == 1 or (marked.size > 1 and cell == blank)) and every it in marked { it == cell }
+}
+
+pub spec fn makes_right(list: [Difference], cells: [Cell], glyphs: [Glyph]) -> Bool {
+  note = glyphs.flat_map(glyph => glyph.cells())
+  is_list_for(cells, list) and is_copy(mended(cells, list), note, note.size)
+}
+
 // The list is in order, and is empty if the copy is right.
 pub fn differences(cells: [Cell], glyphs: [Glyph]) -> List<Difference> {
+  claim makes_right(result, cells, glyphs)
+
+  // A copy with a wrong, missing or extra dot anywhere is never called right.
+  claim if result.is_empty() {
+    cells.filter(cell => cell != blank)
+      == glyphs.flat_map(glyph => glyph.cells()).filter(cell => cell != blank)
+  }
+
   note = glyphs.flat_map(glyph => glyph.cells())
   owners = glyphs.flat_map(glyph => glyph.cells().map(_ => glyph))
   end = if cells.find_last_where(cell => cell != blank) is some(last) { last + 1 } else { 0 }
-  trace_back(cells, note, owners, count_fewest(cells, note), end, note.size)
+  list = trace_back(cells, note, owners, count_fewest(cells, note), end, note.size)
+  proof leaves_alone(cells, list, end, cells.size)
+  proof adds_spaces(mended(cells[..end], list), cells[end..], note, note.size)
+  proof has_the_same_dots(mended(cells, list), note, note.size)
+  list
 }
 
 // How many of the copy's cells and how many of the note's are still to be compared.
@@ -92,10 +153,23 @@ fn trace_back(
   size: Int,
   is_in_gap: Bool = false,
 ) -> List<Difference> {
-  step = best_step(cells, note, fewest, Place { end, size }, is_in_gap) else return []
+  proved require 0 <= end <= cells.size and 0 <= size <= note.size
+  claim is_list_for(cells[..end], result) and is_copy(mended(cells[..end], result), note, size)
+
+  step = best_step(cells, note, fewest, Place { end, size }, is_in_gap) else {
+    proof adds_spaces([], cells[..end], note, 0)
+    return []
+  }
+
   (start, at) = (step.to.end, step.to.size)
   earlier = trace_back(cells, note, owners, fewest, start, at, is_in_gap: start == end)
-  if step.is_free { return earlier }
+  if step.is_free {
+    spec done = mended(cells[..start], earlier)
+    proof leaves_alone(cells, earlier, start, end)
+    prove is_copy(done + [cells[start]], note, size)
+    proof adds_spaces(done + [cells[start]], cells[start + 1..end], note, size)
+    return earlier
+  }
 
   fix: Fix = if at == size {
     :take_out(cells[start])
@@ -106,4 +180,23 @@ fn trace_back(
   }
 
   earlier + [Difference { start, end, fix }]
+}
+
+proof fn leaves_alone(cells: [Cell], list: [Difference], start: Int, end: Int) {
+  require 0 <= start <= end <= cells.size and is_list_for(cells[..start], list)
+  claim is_list_for(cells[..end], list)
+  claim mended(cells[..end], list) == mended(cells[..start], list) + cells[start..end]
+}
+
+proof fn adds_spaces(cells: [Cell], spaces: [Cell], note: [Cell], size: Int) {
+  require is_copy(cells, note, size) and every cell in spaces { cell == blank }
+  require spaces.is_empty() or may_add_space(note, size)
+  claim is_copy(cells + spaces, note, size)
+
+  if not spaces.is_empty() { adds_spaces(cells, spaces[..spaces.size - 1], note, size) }
+}
+
+proof fn has_the_same_dots(cells: [Cell], note: [Cell], size: Int) {
+  require 0 <= size <= note.size and is_copy(cells, note, size)
+  claim cells.filter(cell => cell != blank) == note[..size].filter(cell => cell != blank)
 }
