@@ -6,6 +6,7 @@ import widgets/tooltips
 import ./rules/attempt { Attempt }
 import ./rules/cell { Cell }
 import ./rules/chord { Chord }
+import ./rules/sheet { Sheet }
 import ./state/drill
 import ./state/input
 import ./state/screens { Screen }
@@ -26,6 +27,18 @@ claim before drill.erase_progress() { dialog.confirm returned true }
 claim before Attempt.write(_, stroke) {
   any Chord.release(_, _) returned some(cell) { cell == stroke.cell }
 }
+
+// So is every cell on a sheet, which is cleared only after the learner has agreed to it.
+claim before Sheet.apply(_, command) {
+  match command {
+    :write(:cell(written)) => any Chord.release(_, _) returned some(cell) { cell == written }
+    :clear => dialog.confirm returned true
+    else => true
+  }
+}
+
+// A chord reaches a lesson, where it's scored, only while the lessons are showing.
+claim before drill.write(_) { screens.current == :practice }
 
 view Page() {
   <div
