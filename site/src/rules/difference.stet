@@ -84,7 +84,6 @@ pub fn differences(cells: [Cell], glyphs: [Glyph]) -> List<Difference> {
   owners = glyphs.flat_map(glyph => glyph.cells().map(_ => glyph))
   end = if cells.find_last_where(cell => cell != blank) is some(last) { last + 1 } else { 0 }
   list = trace_back(cells, note, owners, count_fewest(cells, note), end, note.size)
-  proof leaves_alone(cells, list, end, cells.size)
   proof adds_spaces(mended(cells[..end], list), cells[end..], note, note.size)
   proof has_the_same_dots(mended(cells, list), note, note.size)
   list
@@ -165,8 +164,6 @@ fn trace_back(
   earlier = trace_back(cells, note, owners, fewest, start, at, is_in_gap: start == end)
   if step.is_free {
     spec done = mended(cells[..start], earlier)
-    proof leaves_alone(cells, earlier, start, end)
-    prove is_copy(done + [cells[start]], note, size)
     proof adds_spaces(done + [cells[start]], cells[start + 1..end], note, size)
     return earlier
   }
@@ -180,12 +177,6 @@ fn trace_back(
   }
 
   earlier + [Difference { start, end, fix }]
-}
-
-proof fn leaves_alone(cells: [Cell], list: [Difference], start: Int, end: Int) {
-  require 0 <= start <= end <= cells.size and is_list_for(cells[..start], list)
-  claim is_list_for(cells[..end], list)
-  claim mended(cells[..end], list) == mended(cells[..start], list) + cells[start..end]
 }
 
 proof fn adds_spaces(cells: [Cell], spaces: [Cell], note: [Cell], size: Int) {
