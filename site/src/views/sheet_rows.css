@@ -1,15 +1,19 @@
-.room { position: relative; flex: 6; min-height: 3.4rem; container-type: size }
-
-/* A character is 2.36 times as high as a cell is wide. Only whole rows show, and two if they can. */
-.rows {
-  --cell-width: clamp(1.4rem, min(4.4cqw, 100cqh / 4.72), 2.1rem);
+/* A character is 2.36 times as high as a cell is wide. Sizing the cells by a container
+   would have Chromium restyle them all at every chord. */
+.room {
+  --cell-width: clamp(1.4rem, min(4.2vw, 3.9svh), 2.1rem);
   --row-height: calc(var(--cell-width) * 2.36);
+  position: relative;
+  flex: 6;
+  min-height: var(--row-height);
+}
+
+/* Only whole rows show. */
+.rows {
   position: absolute;
   inset: 0 0 auto;
   display: flex;
   flex-direction: column;
-
-  /* Chromium gives 0 for 100cqh here when the room is at its least. */
   height: round(down, 100% + 0.5px, var(--row-height));
   padding-left: 2px;
   overflow-y: auto;
