@@ -35,7 +35,16 @@ pub type Move = left | right | up | down | to(Int)
 pub type Command = write(Entry) | backspace | move(Move) | clear
 
 pub fn Sheet.apply(edit self, command: Command) {
-  claim if command is :move(_) { @entries == old @entries }
+  spec before = old @entries
+  spec at = old @cursor
+  claim match command {
+    :write(entry) if before.size < 300 =>
+      @entries == before[..at] + [entry] + before[at..] and @cursor == at + 1
+    :backspace if at > 0 => @entries == before[..at - 1] + before[at..] and @cursor == at - 1
+    :move(_) => @entries == before
+    :clear => @entries.is_empty()
+    else => identical(self, old self)
+  }
 
   match command {
     :write(entry) => @write(entry)
@@ -46,28 +55,12 @@ pub fn Sheet.apply(edit self, command: Command) {
 }
 
 fn Sheet.write(edit self, entry: Entry) {
-  spec before = old @entries
-  spec at = old @cursor
-  claim if before.size == 300 {
-    identical(self, old self)
-  } else {
-    @entries == before[..at] + [entry] + before[at..] and @cursor == at + 1
-  }
-
   if @is_full() { return }
   @entries.insert(@cursor, entry)
   @cursor += 1
 }
 
 fn Sheet.backspace(edit self) {
-  spec before = old @entries
-  spec at = old @cursor
-  claim if at == 0 {
-    identical(self, old self)
-  } else {
-    @entries == before[..at - 1] + before[at..] and @cursor == at - 1
-  }
-
   if @cursor == 0 { return }
   @cursor -= 1
   _ = @entries.remove(@cursor)
