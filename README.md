@@ -19,11 +19,11 @@ It's written in Stet, whose pages are experimental. It has only been tried in Ch
 - **While you chord a note,** the current character, the coach and the keys are on the screen together, in any window from 390 by 664 or 1366 by 650 up, and the keys never move. The paper shows as many rows as fit, from one left edge, follows the current character, and counts the characters that you've written. In a short window, the screen's heading makes way for the rows.
 - **Read it back** is a sheet for any cells that you like, and shows what they say. Nothing is corrected. The space bar writes a blank cell, Enter ends a row, the arrow keys or a click move the cursor, and Backspace takes out what's before it. There are drawn keys for Enter, Backspace, left and right. While a dot is down or latched, those keys and clicks do nothing. The sheet holds 300 cells, row ends included, and is kept in the browser. The cursor and the keys stay on the screen together, as in a note.
 - **Contractions and other symbols aren't read.** A cell is *unread* if the lessons don't teach it, if it's a sign that isn't just before a cell that it can go with, or if it's punctuation where a note would refuse it. It's marked, stands in the text as its braille character, and ends a number. Put the cursor just after it, and the coach says why. A sign at the very end is shown as waiting. A contraction that uses a letter's cell, such as b for "but", is read as that letter.
-- **Check my copy,** under a note's pattern, opens an empty sheet of the same kind. Enter the cells from your paper, and press *Check*. Any run of blank cells and row ends is one space, and those at either end don't count. If the copy isn't right, the page shows what she'd read, and marks and lists the fewest cells to change, put in or take out. Any edit takes that down until you check again.
+- **Check my copy,** under a note's pattern, opens an empty sheet of the same kind. Enter the cells from your paper, and press *Check*. Any run of blank cells and row ends is one space, and those at either end don't count. If the copy isn't right, the page shows what she'd read, and marks and lists the fewest cells to change, put in or take out. Pressing one in the list takes the cursor there. Any edit takes the verdict down until you check again.
 
 ## The rules that it keeps
 
-The proofs are of the functions in site/src/rules, apart from two in app.stet that cover every handler. They're about calls that return, and those two rest on Stet's experimental model of a page.
+The proofs are of the functions in site/src/rules, apart from four in app.stet that cover every handler. They're about calls that return, and those four rest on Stet's experimental model of a page.
 
 **A chord becomes one cell only when all its keys are released.** (chord.stet, app.stet)
 - Proved: The last release always gives the cell. It has every dot that was pressed and not unlatched, and none is left for the next chord. Every cell that the page writes is one that such a release gave.
@@ -50,9 +50,23 @@ The proofs are of the functions in site/src/rules, apart from two in app.stet th
 - Proved: After a hint, the character ends as not right at the first try, with its own cell missed, whether it's written or read.
 - Only tested: That outside a warm-up the page draws a hint only when the attempt has one, and that the score and the tallies are counted from how each character ended.
 
+**Every cell on a sheet is either read or marked unread, and a note's cells read back as that note.** (readback.stet, reader.stet, note.stet)
+- Proved: The reading has every cell and row end once, in order. Each is read exactly where the model reader reads it, and as the same symbol, and is otherwise unread. The cells of any note that the page accepts read back as just that note's symbols, with a blank cell or a row's end for each space.
+- Only tested: The reason that's given for an unread cell, when the coach gives it, and turning the symbols into text. The model reader uses the page's table of letters, so the tests compare the text with a second reader that has its own.
+
+**A copy is called right only when its cells are the note's, spaces apart. Otherwise, making just the listed changes makes it right.** (difference.stet, note_copy.stet)
+- Proved: Both, for the cells as they stand on the sheet. The list is in order, each change is about the cells that it marks, and a changed cell is named as the coach names it in a lesson. Any edit takes the verdict down, and no other command does.
+- Only tested: That no shorter list would do, and so that a right copy is always called right. That's against a search of every shorter list, for short notes. Also the rule for ties, the names of missing and extra cells, the words and marks that show each change, and that the copy is checked against the note on the pattern.
+
+**Nothing that you write on a sheet changes your scores, tallies or mix-ups.** (app.stet)
+- Proved: A chord reaches a lesson only while Practice is showing.
+- Only tested: That Enter on a sheet shows no hint in a lesson, that the saved progress stays as it was, and that a copy leaves the free sheet alone.
+
+On a sheet, it's proved that there are never more than 300 cells, that a cell goes in at the cursor unless the sheet is full, that Backspace takes out just what's before the cursor, that moving the cursor changes no cell, and that *Clear* acts only after you've said yes. Where the cursor goes, and that a dot that's down holds off the other keys, are only tested.
+
 It's also proved that a score passes exactly when it's at least 85%, that adding a score never takes a pass away, that a row for a slate is the same row backward with each cell mirrored, and that the page calls its function to erase progress only after you've said yes.
 
-The rest is only tested: that lessons use only what's been taught, counting up a score and when it's saved, what follows a round, saving, the notice of unreadable progress, checking and wrapping a note, fitting it to the window, and all that the page draws and says.
+The rest is only tested: that lessons use only what's been taught, counting up a score and when it's saved, what follows a round, saving, the notice of unreadable progress, checking and wrapping a note, fitting it or a sheet to the window, that a lesson's keys stay put, and all that the page draws and says.
 
 ## Decisions where the brief is silent
 
@@ -72,10 +86,11 @@ The rest is only tested: that lessons use only what's been taught, counting up a
 - Up and Down go by the rows that Enter ended, and past the first or the last to that end of the sheet. A click puts the cursor after a cell, or before it from the cell's left third. The arrows and Backspace repeat while they're held.
 - **Where several lists of changes are as short,** the page works back from the end, and at each cell takes the first of these that still gives a shortest list: leave it, change it, put one in after it, take it out. Once it has put a cell in, it goes on putting them in there for as long as it can.
 - A space isn't listed if the other changes leave it beside another or at an end, where it doesn't count. So a stray word costs only its own cells.
+- The free sheet and its cursor are shared by the browser's tabs, and erasing your progress leaves them. If the saved sheet can't be read, it starts empty, with no notice.
 - A copy starts empty each time that it's opened, and a reload drops it. Moving the cursor isn't an edit, and nor is a key that changes nothing.
 
 ## The code
 
 site/src/rules has plain types and functions, site/src/state has the vars and handlers, and site/src/views has the markup and its styles. The page tests are in site/src.
 
-The page uses Stet's look, icons, tabs, dialog, toasts, tooltips and data table. It leaves widgets/shortcuts, which acts when a key goes down, while a chord ends when its keys come up. It leaves extra/diff_view, which compares text and not dots. The notice of unreadable progress is the look's alert, since a toast that stayed would lie over the keys.
+The page uses Stet's look, icons, tabs, dialog, toasts, tooltips and data table. It leaves widgets/shortcuts, which acts when a key goes down, while a chord ends when its keys come up. It leaves extra/diff_view, which compares text and not dots, and the diff library, which has no changed item and no spaces that don't count. The notice of unreadable progress is the look's alert, since a toast that stayed would lie over the keys.
