@@ -16,8 +16,10 @@ It's written in Stet, whose pages are experimental. It has only been tried in Ch
 - **Read.** Type what the highlighted cells say.
 - **Cells and progress** has the whole chart and your mix-ups, and starts a review of them.
 - **Your note** coaches you through words of your own, and then draws them as a pattern for a brailler, or mirrored for a slate. It offers suggestions only while you've typed nothing of your own.
+- **A word in capitals,** of two letters or more, takes the capital sign twice before its first letter, and none before the rest. Each such word takes its own pair, however many follow one another. A single capital, as in "I" or "Mia", keeps its one sign. The pair is two chords and two cells of a row, and leaving out either is a *Forgotten capital sign*. It's in the chart, and in no lesson.
 - **While you chord a note,** the current character, the coach and the keys are on the screen together, in any window from 390 by 664 or 1366 by 650 up, and the keys never move. The paper shows as many rows as fit, from one left edge, follows the current character, and counts the characters that you've written. In a short window, the screen's heading makes way for the rows.
 - **Read it back** is a sheet for any cells that you like, and shows what they say. Nothing is corrected. The space bar writes a blank cell, Enter ends a row, the arrow keys or a click move the cursor, and Backspace takes out what's before it. There are drawn keys for Enter, Backspace, left and right. While a dot is down or latched, those keys and clicks do nothing. The sheet holds 300 cells, row ends included, and is kept in the browser. The cursor and the keys stay on the screen together, as in a note.
+- **Two capital signs on a sheet,** just before a letter, make capitals of the letters from there up to the first cell that isn't a letter, or the row's end. They're obeyed even if they weren't needed. Two at the very end are both shown as waiting, and of three or more, only the last two are a pair.
 - **Contractions and other symbols aren't read.** A cell is *unread* if the lessons don't teach it, if it's a sign that isn't just before a cell that it can go with, or if it's punctuation where a note would refuse it. It's marked, stands in the text as its braille character, and ends a number. Put the cursor just after it, and the coach says why. A sign at the very end is shown as waiting. A contraction that uses a letter's cell, such as b for "but", is read as that letter.
 - **Check my copy,** under a note's pattern, opens an empty sheet of the same kind. Enter the cells from your paper, and press *Check*. Any run of blank cells and row ends is one space, and those at either end don't count. If the copy isn't right, the page shows what she'd read, and marks and lists the fewest cells to change, put in or take out. Pressing one in the list takes the cursor there. Any edit takes the verdict down until you check again.
 
@@ -80,7 +82,9 @@ The rest is only tested: that lessons use only what's been taught, counting up a
 - If saved progress can't be read, the page starts afresh, and says so in a notice that stays until you dismiss it or erase your progress. The notice comes back at each load until new progress has been saved, or you erase it. Either keeps the old text under "six-keys.progress.unread". A save that was edited by hand gets no further checks.
 - A mix-up is shared by writing and reading, and clears when its cell is right three times in a row. A digit counts as the letter whose cell it uses.
 - A sign is judged apart from its letter. It's right if it's written before any hint, or if it's read as what it makes: any capital after a capital sign, and any digit after a number sign.
-- A note is refused if it needs rules that aren't taught, such as capitals in a row, accents, or punctuation other than a hyphen before a word. It has at most 80 characters, and a word has to fit a slate's 28 cells.
+- A note is refused if it needs rules that the page doesn't have, such as accents, or punctuation other than a hyphen before a word. It has at most 80 characters, and a word has to fit a slate's 28 cells.
+- **For capitals, a word is a run of letters,** since any other cell ends the pair's effect. So "DON'T" has the pair before D and one sign before T, "BYE-BYE" has two pairs, and "I'M" and "U.S." have one sign for each letter. "TV's", "MP3" and "7AM" each have one pair.
+- A run of letters that has both capitals in a row and a small letter is refused. The page has no sign to end the capitals in "TVs", and a note has no rule for starting them partway, as in "iOS".
 - On a phone, a lesson's keys may take one scroll to reach. They then stay put through the round.
 - On a sheet, the capital sign and the letter sign go with any letter, and the number sign with a to j, whether or not they were needed. Punctuation other than a hyphen is unread at the start, and just after a space, a row's end or a hyphen. After an unread cell it's read, since that may be a contracted word.
 - Up and Down go by the rows that Enter ended, and past the first or the last to that end of the sheet. A click puts the cursor after a cell, or before it from the cell's left third. The arrows and Backspace repeat while they're held.
