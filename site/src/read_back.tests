@@ -168,3 +168,37 @@ test "Clear asks first, and a key that's down when it asks writes nothing" {
   tab.click("Read it back")
   expect sheet_cells(tab) == "|" and tab.is_visible("0 of 300")
 }
+
+test "two capital signs make a word of capitals, each on a cleared sheet" {
+  tab = open_sheet()
+  for (script, text) in [
+    ("6 6 1346 135 1346 135 _ 145 1 145", "XOXO dad"),
+    ("6 6 24", "I"),
+    ("6 135 6 13", "OK"),
+    ("6 24 _ 6 6 123 135 1236 15 _ 6 6 13456 135 136", "I LOVE YOU"),
+    ("6 6 125 24 / 134 135 134", "HI mom"),
+  ] {
+    clear(tab)
+    write_cells(tab, script)
+    expect sheet_cells(tab) == "{script} |"
+    expect sheet_text(tab) == text and tab.count(css(".unread")) == 0
+  }
+
+  expect tab.texts(css(".written")) == ["H I", "m o m"]
+}
+
+test "two capital signs both wait at the end, and a third is unread" {
+  tab = open_sheet("6 6")
+  expect tab.count(css(".waiting [aria-label=Waiting]")) == 2
+  write_cells(tab, "_ 1")
+  expect sheet_text(tab) == "⠠⠠ a" and tab.count(css(".unread [aria-label=Unread]")) == 2
+
+  clear(tab)
+  write_cells(tab, "6 6 6 125 24")
+  expect sheet_text(tab) == "⠠HI" and tab.count(css(".unread")) == 1
+  tab.press("up")
+  for text in ["HI", "Hi"] {
+    for key in ["right", "backspace"] { tab.press(key) }
+    expect sheet_text(tab) == text and tab.count(css(".unread")) == 0
+  }
+}

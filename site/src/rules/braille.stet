@@ -3,58 +3,72 @@ import ./cell { Cell }
 import ./reader
 import ./symbol { Digit, Symbol }
 
-// The standard calls the letter sign the grade 1 indicator.
-pub table Sign | pattern: Char | title: Str {
-  capital      | '⠠'           | "capital sign"
-  number       | '⠼'           | "number sign"
-  letter       | '⠰'           | "letter sign"
+// A sign is one cell, written `times` times. The standard calls the letter sign the grade 1
+// indicator, and the pair the capitalized word indicator.
+pub table Sign | pattern: Char | times: Int | title: Str {
+  capital      | '⠠'           | 1          | "capital sign"
+  number       | '⠼'           | 1          | "number sign"
+  letter       | '⠰'           | 1          | "letter sign"
+  capital_pair | '⠠'           | 2          | "two capital signs"
 }
+
+pub const single_signs: List<Sign> = Sign.all.filter(sign => sign.times == 1)
 
 pub fn Sign.cell(self) -> Cell { Cell.from_unicode(@pattern) }
 
-pub fn Sign.from_cell(cell: Cell) -> Sign? { Sign.all.first_where(sign => sign.cell() == cell) }
+pub fn Sign.from_cell(cell: Cell) -> Sign? { single_signs.first_where(sign => sign.cell() == cell) }
 
 // One print character as it's brailled: its own cell, after a sign if it needs one.
 pub data Glyph { sign: Sign?, symbol: Symbol }
 
 pub fn Glyph.cells(self) -> List<Cell> {
-  if @sign is some(sign) { [sign.cell(), @symbol.cell()] } else { [@symbol.cell()] }
+  match @sign {
+    none => [@symbol.cell()]
+    some(sign) if sign.times == 1 => [sign.cell(), @symbol.cell()]
+    some(sign) => [sign.cell(), sign.cell(), @symbol.cell()]
+  }
 }
 
-fn sign_before(symbol: Symbol, in_number: Bool) -> Sign? {
+// What an earlier sign still does to a letter's cell.
+pub type Mode = plain | in_number | in_capitals
+
+fn sign_before(symbol: Symbol, mode: Mode) -> Sign? {
   match symbol {
     :capital(_) => Sign.capital
-    :digit(_) if not in_number => Sign.number
-    :small(_) if in_number and Digit.from_cell(symbol.cell()) is not none => Sign.letter
+    :digit(_) if mode != :in_number => Sign.number
+    :small(_) if mode == :in_number and Digit.from_cell(symbol.cell()) is not none => Sign.letter
     else => none
   }
 }
 
-// A number runs on through periods and commas, as in 1,000.50.
-pub table in_number_after(symbol: Symbol, in_number: Bool) -> Bool {
-  :digit(_)                       | _    => true
-  :mark(:period) or :mark(:comma) | true => true
-  _                               | _    => false
+// A number runs on through periods and commas, as in 1,000.50. Capitals run on only through letters
+// that have no sign of their own.
+pub table mode_after(sign: Sign?, symbol: Symbol, mode: Mode) -> Mode {
+  _                   | :digit(_)                       | _            => :in_number
+  _                   | :mark(:period) or :mark(:comma) | :in_number   => :in_number
+  some(:capital_pair) | _                               | _            => :in_capitals
+  none                | :capital(_)                     | :in_capitals => :in_capitals
+  _                   | _                               | _            => :plain
 }
 
 // Someone who has only the cells reads just the symbols that were meant, and needs every sign.
 pub spec fn is_signed(glyphs: [Glyph]) -> Bool {
   opaque
 
-  reader.reads(glyphs.flat_map(glyph => glyph.cells()), glyphs.map(glyph => glyph.symbol), false)
+  reader.reads(glyphs.flat_map(glyph => glyph.cells()), glyphs.map(glyph => glyph.symbol), :plain)
 }
 
-pub fn translate(symbols: [Symbol], in_number: Bool = false) -> List<Glyph> {
+pub fn translate(symbols: [Symbol], mode: Mode = :plain) -> List<Glyph> {
   claim result.size == symbols.size
   claim every i, glyph in result { glyph.symbol == symbols[i] }
 
   // Someone who has only the cells reads just what was meant.
-  claim reader.reads(result.flat_map(glyph => glyph.cells()), symbols, in_number)
+  claim reader.reads(result.flat_map(glyph => glyph.cells()), symbols, mode)
 
   // Whatever the reader's model says, no capital or first digit can be taken for a small letter.
   claim every i, glyph in result {
     may_run_on = if i == 0 {
-      in_number
+      mode == :in_number
     } else {
       symbols[i - 1] is :digit(_) | :mark(:period | :comma)
     }
@@ -67,17 +81,17 @@ pub fn translate(symbols: [Symbol], in_number: Bool = false) -> List<Glyph> {
   }
 
   symbol = symbols.first() else return []
-  glyph = Glyph { sign: sign_before(symbol, in_number), symbol }
-  rest = translate(symbols[1..], in_number_after(symbol, in_number))
-  proof glyph_reads_back(symbol, in_number)
+  glyph = Glyph { sign: sign_before(symbol, mode), symbol }
+  rest = translate(symbols[1..], mode_after(glyph.sign, symbol, mode))
+  proof glyph_reads_back(symbol, mode)
   [glyph] + rest
 }
 
-proof fn glyph_reads_back(symbol: Symbol, in_number: Bool) {
-  claim match sign_before(symbol, in_number) {
+proof fn glyph_reads_back(symbol: Symbol, mode: Mode) {
+  claim match sign_before(symbol, mode) {
     some(sign) => reader.is_sign(sign.cell())
       and reader.after_sign(sign.cell(), symbol.cell()) == symbol
-      and reader.alone(symbol.cell(), in_number) != symbol
-    none => not reader.is_sign(symbol.cell()) and reader.alone(symbol.cell(), in_number) == symbol
+      and reader.alone(symbol.cell(), mode) != symbol
+    none => not reader.is_sign(symbol.cell()) and reader.alone(symbol.cell(), mode) == symbol
   }
 }

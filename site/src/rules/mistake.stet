@@ -151,9 +151,9 @@ proof fn turn_is_flip_and_shift(a: Cell, b: Cell) {
 }
 
 pub table forgetting(sign: Sign) -> Kind {
-  :capital => :no_capital_sign
-  :number  => :no_number_sign
-  :letter  => :no_letter_sign
+  :capital or :capital_pair => :no_capital_sign
+  :number                   => :no_number_sign
+  :letter                   => :no_letter_sign
 }
 
 // What went wrong when `given` was chorded in place of `wanted`, which is one of the glyph's cells.

@@ -1,12 +1,12 @@
-// Reads any cells back into print, by the lessons' rules for signs.
-import ./braille { Glyph, Sign, in_number_after }
+// Reads any cells back into print, by the page's rules for signs.
+import ./braille { Glyph, Mode, Sign, mode_after }
 import ./cell { Cell, blank }
 import ./note { is_loose, prepare }
 import ./reader
 import ./sheet { Entry }
 import ./symbol { Digit, Letter, Mark, Symbol }
 
-// Why a cell is unread. A sign is waiting if it's at the very end.
+// Why a cell is unread. A sign is waiting if it's at the very end, alone or in a pair.
 pub type Reason = untaught | stray_sign(Sign) | waiting_sign(Sign) | loose_mark(Mark)
 
 pub type Piece = character(Glyph) | unread(Cell, Reason) | row_end
@@ -63,7 +63,7 @@ pub fn unread_at(pieces: [Piece], cursor: Int) -> (Cell, Reason)? {
 pub fn read_back(
   entries: [Entry],
   previous: Symbol? = Symbol.space,
-  in_number: Bool = false,
+  mode: Mode = :plain,
 ) -> List<Piece> {
   // Every cell is in one piece, in order, and so is either read or marked unread.
   claim result.flat_map(piece => piece.entries()) == entries
@@ -72,17 +72,22 @@ pub fn read_back(
   claim result.map(piece => piece.symbol()) == reader.reading(
     entries.map(entry => entry.as_cell()),
     reader.takes_punctuation(previous),
-    in_number,
+    mode,
   )
 
   first = entries.first() else return []
   piece = match first {
-    :cell(cell) => read_cell(cell, entries.get(1), previous, in_number)
+    :cell(cell) => read_cell(cell, entries[1..], previous, mode)
     :row_end => Piece.row_end
   }
 
-  goes_on = piece.symbol() is some(symbol) and in_number_after(symbol, in_number)
-  [piece] + read_back(entries[piece.entries().size..], piece.symbol(), goes_on)
+  next = if piece is :character(glyph) {
+    mode_after(glyph.sign, glyph.symbol, mode)
+  } else {
+    Mode.plain
+  }
+
+  [piece] + read_back(entries[piece.entries().size..], piece.symbol(), next)
 }
 
 // The cells of any note that the page accepts read back as exactly that note.
@@ -95,18 +100,20 @@ pub proof fn notes_read_back(typed: Str, entries: [Entry]) {
 
   if prepare(typed) returns line {
     cells = line.glyphs.flat_map(glyph => glyph.cells())
-    reader.leaves_none_unread(cells, line.glyphs.map(glyph => glyph.symbol), false, false)
+    reader.leaves_none_unread(cells, line.glyphs.map(glyph => glyph.symbol), false, :plain)
   }
 }
 
-fn read_cell(cell: Cell, next: Entry?, previous: Symbol?, in_number: Bool) -> Piece {
-  if Sign.from_cell(cell) is some(sign) {
-    following = next else return :unread(cell, :waiting_sign(sign))
-    symbol = under_sign(sign, following.as_cell()) else return :unread(cell, :stray_sign(sign))
+fn read_cell(cell: Cell, rest: [Entry], previous: Symbol?, mode: Mode) -> Piece {
+  if Sign.from_cell(cell) is some(single) {
+    is_pair = single == :capital and rest.first() == Entry.cell(cell)
+    sign = if is_pair { Sign.capital_pair } else { single }
+    following = rest.get(sign.times - 1) else return :unread(cell, :waiting_sign(single))
+    symbol = under_sign(sign, following.as_cell()) else return :unread(cell, :stray_sign(single))
     return :character(Glyph { sign, symbol })
   }
 
-  symbol = unsigned(cell, in_number) else return :unread(cell, :untaught)
+  symbol = unsigned(cell, mode) else return :unread(cell, :untaught)
   if symbol is :mark(mark) and previous is some(before) and is_loose(before, symbol) {
     return :unread(cell, :loose_mark(mark))
   }
@@ -116,15 +123,18 @@ fn read_cell(cell: Cell, next: Entry?, previous: Symbol?, in_number: Bool) -> Pi
 
 fn under_sign(sign: Sign, cell: Cell) -> Symbol? {
   match sign {
-    :capital => Symbol.capital(try Letter.from_cell(cell))
+    :capital | :capital_pair => Symbol.capital(try Letter.from_cell(cell))
     :number => Symbol.digit(try Digit.from_cell(cell))
     :letter => Symbol.small(try Letter.from_cell(cell))
   }
 }
 
-fn unsigned(cell: Cell, in_number: Bool) -> Symbol? {
+fn unsigned(cell: Cell, mode: Mode) -> Symbol? {
   if cell == blank { return Symbol.space }
-  if in_number and Digit.from_cell(cell) is some(digit) { return Symbol.digit(digit) }
-  if Letter.from_cell(cell) is some(letter) { return Symbol.small(letter) }
+  if mode == :in_number and Digit.from_cell(cell) is some(digit) { return Symbol.digit(digit) }
+  if Letter.from_cell(cell) is some(letter) {
+    return if mode == :in_capitals { Symbol.capital(letter) } else { Symbol.small(letter) }
+  }
+
   Symbol.mark(try Mark.from_cell(cell))
 }

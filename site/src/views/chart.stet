@@ -1,4 +1,4 @@
-import ../rules/braille { Sign }
+import ../rules/braille { single_signs }
 import ../rules/cell { Cell }
 import ../rules/progress { Tally }
 import ../rules/symbol { Digit, Mark, Symbol, small_letters }
@@ -20,7 +20,7 @@ pub view Chart(tallies: Map<Cell, Tally>) {
       }
     </ul>
     <ul class="chart" aria-label="Signs and punctuation">
-      for sign in Sign.all {
+      for sign in single_signs {
         <Entry tallies={tallies} cell={sign.cell()}>{sign.title}</Entry>
       }
       for mark in Mark.all {
