@@ -48,7 +48,11 @@ pub fn cells_of(text: Str) -> List<Text> {
   var cells = List<Text>(), in_number = false
   for i, byte in text.lower_ascii().bytes {
     place = digits.bytes.find(byte) else characters.bytes.find(byte) else -1
-    if byte != text[i] { cells.push("6") }
+    if byte != text[i] and text.bytes.get(i - 1) is not some('A'..='Z') {
+      cells.push("6")
+      if text.bytes.get(i + 1) is some('A'..='Z') { cells.push("6") }
+    }
+
     if byte.is_digit() and not in_number { cells.push("3456") }
     if in_number and text[i] is 'a'..='j' { cells.push("56") }
     if byte == ' ' { cells.push("") } else { cells.push(patterns[place]) }

@@ -1,5 +1,7 @@
 import test_tabs { BrowserTab, css, open_tab, role }
-import ./helpers { children, chord, chord_dots, coach_says, done_count, drawn, write }
+import ./helpers {
+  cells_of, children, chord, chord_dots, coach_says, done_count, drawn, write, write_cells,
+}
 
 with test_tabs
 
@@ -132,4 +134,67 @@ test "the coach blames a second number sign on a period only if it follows one" 
   expect coach_says(tab) == ["A sign too many", "{reason} For “5”, press dots 1-5."]
   chord_dots(tab, "15")
   expect tab.is_visible("Print the pattern")
+}
+
+test "a word in capitals has its pair on both patterns, and in the braille that's copied" {
+  tab = begin("OK")
+  write(tab, "OK")
+  expect first_row(tab)[..5] == ["6", "6", "135", "13", ""]
+  expect tab.texts(css("figcaption"))[..4] == ["", "", "O", "K"]
+  tab.click("For a slate")
+  expect first_row(tab).reversed()[..5] == ["3", "3", "246", "46", ""]
+  tab.click("Copy the braille")
+  expect tab.copied() == "⠠⠠⠕⠅"
+}
+
+test "each word in capitals takes its own pair, and a single capital keeps its one sign" {
+  (text, script) = each(
+    ("I LOVE YOU, Mia!", "6 24 _ 6 6 123 135 1236 15 _ 6 6 13456 135 136 2 _ 6 134 24 1 235"),
+    ("Hi Dad", "6 125 24 _ 6 145 1 145"),
+  )
+  tab = begin(text)
+  write_cells(tab, script)
+  expect first_row(tab).join(" ").trim() == script.replace("_", "")
+}
+
+test "the pair is two chords, and each is coached" {
+  tab = begin("OK")
+  for (dots, title, done) in [
+    ("135", "Forgotten capital sign", 0),
+    ("6", "", 0),
+    ("135", "Forgotten capital sign", 0),
+    ("3", "Mirror image", 0),
+    ("6", "", 0),
+    ("135", "", 1),
+    ("6", "A sign too many", 1),
+  ] {
+    chord_dots(tab, dots)
+    expect tab.texts(css(".coach h3")).join("") == title and done_count(tab) == done
+  }
+
+  chord_dots(tab, "13")
+  expect tab.is_visible("Print the pattern")
+}
+
+test "the line draws each sign of the pair as it's written, and gives away none that's due" {
+  tab = begin("OK")
+  for written in 0..=2 {
+    expect children(tab, ".current .cells").map(cell => drawn(tab, cell))
+      == List.filled(written, Text("6")) + [""]
+    chord_dots(tab, "6")
+  }
+}
+
+test "26 capitals fill one row, and one more is too long for it" {
+  alphabet = "ABCDEFGHIJKLMNOPQRSTUVWXYZ"
+  tab = begin(alphabet)
+  tab.click("Skip to the pattern")
+  expect tab.count(css(".pattern > *")) == 1 and first_row(tab).size == 28
+  expect first_row(tab) == cells_of(alphabet)
+  expect begin("{alphabet}A").texts(role(:alert)) == ["One word is too long for a row of 28 cells."]
+}
+
+test "capitals in a row are refused where they touch a small letter" {
+  tab = begin(each("Two TVs", "McDONALD"))
+  expect tab.has_text(role(:alert), "no rule for capitals in a row that touch a small letter")
 }

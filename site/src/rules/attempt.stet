@@ -19,7 +19,7 @@ pub type Attempt {
   pub readonly done: List<Outcome> = [],
 
   // The rest are about the character in hand.
-  pub readonly has_sign: Bool = false,
+  pub readonly signs_written: Int = 0,
   pub readonly is_shown: Bool = false,
   pub readonly latest_slip: Slip? = none,
   pub readonly latest_answer: Symbol? = none,
@@ -31,6 +31,8 @@ pub type Attempt {
   claim is_signed(@glyphs)
   // Characters are finished in order.
   claim @done.size <= @glyphs.size and every i, outcome in @done { outcome.glyph == @glyphs[i] }
+  // No more signs are taken than the character has.
+  claim 0 <= @signs_written <= (@current()?.sign_count() else 0)
   // At most one mistake is counted at each cell.
   claim every i, slip in @slips {
     every earlier in 0..i { @slips[earlier].wanted != slip.wanted }
@@ -46,7 +48,7 @@ pub type Attempt {
   // hint nor a method that's added later can waive anything.
   claim every pub method { @glyphs == old @glyphs }
   claim every pub method except [write, answer] {
-    @has_sign == old @has_sign and @done == old @done
+    @signs_written == old @signs_written and @done == old @done
   }
   // Nor can one name a mistake, or wipe out a mistake or a hint.
   claim every pub method except [write, answer] {
@@ -58,7 +60,7 @@ pub type Attempt {
 
 pub fn Attempt.new(take glyphs: List<Glyph>) -> Attempt {
   proved require is_signed(glyphs)
-  claim result.glyphs == glyphs and result.done.is_empty() and not result.has_sign
+  claim result.glyphs == glyphs and result.done.is_empty() and result.signs_written == 0
 
   Attempt { glyphs }
 }
@@ -68,25 +70,22 @@ pub fn Attempt.current(self) -> Glyph? { @glyphs.get(@done.size) }
 pub fn Attempt.is_finished(self) -> Bool { @current() is none }
 
 // People end a word with a space out of habit, and by then the next line has begun.
-pub fn Attempt.ignores_space(self) -> Bool { @done.is_empty() and not @has_sign }
+pub fn Attempt.ignores_space(self) -> Bool { @done.is_empty() and @signs_written == 0 }
 
 // Whether the line has yet to have a chord, an answer or a hint.
 pub fn Attempt.is_untouched(self) -> Bool {
-  @done.is_empty() and not @has_sign and @missed.is_empty()
+  @done.is_empty() and @signs_written == 0 and @missed.is_empty()
 }
 
 // The next cell to write.
-pub fn Attempt.wanted(self) -> Cell? {
-  glyph = try @current()
-  if glyph.sign is some(sign) and not @has_sign { sign.cell() } else { glyph.symbol.cell() }
-}
+pub fn Attempt.wanted(self) -> Cell? { (try @current()).cells()[@signs_written] }
 
 pub fn Attempt.show(edit self) {
   claim @is_shown
   claim @is_finished() or not @is_untouched()
 
   if @current() is some(glyph) {
-    if glyph.sign is some(sign) and not @has_sign { @miss(sign.cell()) }
+    if glyph.sign is some(sign) and @signs_written < sign.times { @miss(sign.cell()) }
     @miss(glyph.symbol.cell())
   }
 
@@ -135,12 +134,13 @@ pub fn Attempt.write(edit self, stroke: Stroke) -> Outcome? {
   claim @follows(old self, result) and (old self).pays_for_hint(result)
   claim @is_finished() or not @is_untouched()
 
-  // A character is finished by its own cell, and only once any sign that it needs is written.
+  // A character is finished by its own cell, and only once every sign that it needs is written.
   claim if due_glyph is some(due) {
-    owes_sign = due.sign is not none and not old @has_sign
+    owes_sign = old @signs_written < due.cells().size - 1
     finishes = not owes_sign and stroke.cell == due.symbol.cell()
-    signs = due.sign?.cell() == stroke.cell
-    (result is not none) == finishes and @has_sign == (not finishes and (signs or old @has_sign))
+    added = if owes_sign and due.sign?.cell() == stroke.cell { 1 } else { 0 }
+    (result is not none) == finishes
+      and @signs_written == (if finishes { 0 } else { old @signs_written + added })
   }
 
   // The right cell is never faulted, and a wrong one always is.
@@ -173,8 +173,8 @@ pub fn Attempt.write(edit self, stroke: Stroke) -> Outcome? {
     return none
   }
 
-  if glyph.sign is none or @has_sign { return @finish(glyph) }
-  @has_sign = true
+  if @signs_written == glyph.sign_count() { return @finish(glyph) }
+  @signs_written += 1
   @latest_slip = none
   none
 }
@@ -184,7 +184,7 @@ pub fn Attempt.answer(edit self, symbol: Symbol) -> Outcome? {
   claim (result is not none) == ((old @glyphs).get(old @done.size)?.symbol == symbol)
   claim @follows(old self, result) and (old self).pays_for_hint(result)
   claim @is_finished() or not @is_untouched()
-  claim @has_sign == (result is none and old @has_sign)
+  claim @signs_written == (if result is none { old @signs_written } else { 0 })
   claim if result is none and (old self).current() is some(due) {
     @has_slipped() and @latest_slip is some(slip) and slip.describes_answer(due, symbol)
   }

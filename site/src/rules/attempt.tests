@@ -14,6 +14,21 @@ test "a line is finished by its cells, signs and all" {
   expect after_chords("A 12", [1, 0, 1, 12]).done.is_empty()
 }
 
+test "a word in capitals takes both its signs, and no third" {
+  expect after_chords("OK", [6, 6, 135, 13]).is_finished()
+  expect after_chords("OK", [6, 135, 13]).done.is_empty()
+  expect after_chords("OK", [6, 135, 6, 135]).kinds() == [:no_capital_sign]
+  expect after_chords("OK", [6, 6, 6, 135]).kinds() == [:needless_sign]
+}
+
+test "a hint between the two capital signs misses the sign, and one after them doesn't" {
+  (chords, missed) = each((1, 2), (2, 1))
+  var attempt = after_chords("OK", List.filled(chords, 6))
+  attempt.show()
+  for chord in [6, 6, 135][chords..] { _ = attempt.write(Stroke { cell: dots(chord) }) }
+  expect attempt.done[0].missed.size == missed
+}
+
 test "a sign and its symbol each keep their first slip" {
   attempt = after_chords("5", [15, 1, 3456, 24, 1, 15])
   expect attempt.kinds() == [:no_number_sign, :mirror]

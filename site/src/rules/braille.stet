@@ -29,12 +29,18 @@ pub fn Glyph.cells(self) -> List<Cell> {
   }
 }
 
+// How many of its cells come before its own.
+pub fn Glyph.sign_count(self) -> Int { @sign?.times else 0 }
+
 // What an earlier sign still does to a letter's cell.
 pub type Mode = plain | in_number | in_capitals
 
-fn sign_before(symbol: Symbol, mode: Mode) -> Sign? {
+fn sign_before(symbol: Symbol, next: Symbol?, mode: Mode) -> Sign? {
   match symbol {
-    :capital(_) => Sign.capital
+    :capital(_) if mode == :in_capitals => none
+    :capital(_) => if next is some(:capital(_)) { Sign.capital_pair } else { Sign.capital }
+    // A note that would need this is refused before it's translated.
+    :small(_) if mode == :in_capitals => panic("there's no sign to end a word's capitals")
     :digit(_) if mode != :in_number => Sign.number
     :small(_) if mode == :in_number and Digit.from_cell(symbol.cell()) is not none => Sign.letter
     else => none
@@ -66,6 +72,7 @@ pub fn translate(symbols: [Symbol], mode: Mode = :plain) -> List<Glyph> {
   claim reader.reads(result.flat_map(glyph => glyph.cells()), symbols, mode)
 
   // Whatever the reader's model says, no capital or first digit can be taken for a small letter.
+  // Capitals in a row have the pair before the first and no other sign, and one alone has one sign.
   claim every i, glyph in result {
     may_run_on = if i == 0 {
       mode == :in_number
@@ -73,7 +80,11 @@ pub fn translate(symbols: [Symbol], mode: Mode = :plain) -> List<Glyph> {
       symbols[i - 1] is :digit(_) | :mark(:period | :comma)
     }
 
+    follows_capital = if i == 0 { mode == :in_capitals } else { symbols[i - 1] is :capital(_) }
+
     match symbols[i] {
+      :capital(_) if follows_capital => glyph.sign is none
+      :capital(_) if symbols.get(i + 1) is some(:capital(_)) => glyph.sign == Sign.capital_pair
       :capital(_) => glyph.sign == Sign.capital
       :digit(_) => may_run_on or glyph.sign == Sign.number
       else => true
@@ -81,14 +92,15 @@ pub fn translate(symbols: [Symbol], mode: Mode = :plain) -> List<Glyph> {
   }
 
   symbol = symbols.first() else return []
-  glyph = Glyph { sign: sign_before(symbol, mode), symbol }
+  glyph = Glyph { sign: sign_before(symbol, symbols.get(1), mode), symbol }
   rest = translate(symbols[1..], mode_after(glyph.sign, symbol, mode))
-  proof glyph_reads_back(symbol, mode)
+  proof glyph_reads_back(symbol, symbols.get(1), mode)
   [glyph] + rest
 }
 
-proof fn glyph_reads_back(symbol: Symbol, mode: Mode) {
-  claim match sign_before(symbol, mode) {
+proof fn glyph_reads_back(symbol: Symbol, next: Symbol?, mode: Mode) {
+  require not (symbol is :small(_) and mode == :in_capitals)
+  claim match sign_before(symbol, next, mode) {
     some(sign) => reader.is_sign(sign.cell())
       and reader.after_sign(sign.cell(), symbol.cell()) == symbol
       and reader.alone(symbol.cell(), mode) != symbol

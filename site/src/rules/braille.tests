@@ -10,6 +10,24 @@ fn brailled(text: Str) -> Text {
 
 test "each capital has its sign" { expect brailled("Hi, Dad") == "⠠⠓⠊⠂ ⠠⠙⠁⠙" }
 
+test "a run of two capitals or more has the pair, and a capital alone has one sign" {
+  (text, cells) = each(
+    ("OK", "⠠⠠⠕⠅"),
+    ("I AM SO OK", "⠠⠊ ⠠⠠⠁⠍ ⠠⠠⠎⠕ ⠠⠠⠕⠅"),
+    ("DON'T", "⠠⠠⠙⠕⠝⠄⠠⠞"),
+    ("I'LL", "⠠⠊⠄⠠⠠⠇⠇"),
+    ("TV's", "⠠⠠⠞⠧⠄⠎"),
+    ("BYE-BYE", "⠠⠠⠃⠽⠑⠤⠠⠠⠃⠽⠑"),
+    ("MP3s", "⠠⠠⠍⠏⠼⠉⠎"),
+    ("7AM", "⠼⠛⠠⠠⠁⠍"),
+    ("AB1CD", "⠠⠠⠁⠃⠼⠁⠠⠠⠉⠙"),
+    ("I'M", "⠠⠊⠄⠠⠍"),
+    ("U.S.", "⠠⠥⠲⠠⠎⠲"),
+    ("McD", "⠠⠍⠉⠠⠙"),
+  )
+  expect brailled(text) == cells
+}
+
 test "one number sign covers a whole number, with its commas and its point" {
   expect brailled("12") == "⠼⠁⠃"
   expect brailled("1,000.50") == "⠼⠁⠂⠚⠚⠚⠲⠑⠚"

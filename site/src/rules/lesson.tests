@@ -26,6 +26,14 @@ test "no lesson asks for what hasn't been taught" {
   }
 }
 
+test "no lesson has a word in capitals" {
+  for lesson in Lesson.all {
+    for line in lesson.lines() + [Line(lesson.opening)] {
+      expect line.glyphs.all(glyph => glyph.sign_count() <= 1)
+    }
+  }
+}
+
 test "the lesson that sets 8:15 says that its colon ends the number" {
   expect texts.of(:punctuation).has("At 8:15.")
   expect tip(:punctuation).contains("A colon ends a number")

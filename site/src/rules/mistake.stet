@@ -94,7 +94,7 @@ pub spec fn Slip.describes_chord(self, glyph: Glyph, wanted: Cell, given: Cell) 
   skips_sign =
     glyph.sign?.cell() == wanted and given == glyph.symbol.cell() and not reflects(wanted, given)
   is_named = if skips_sign {
-    blamed_sign(@kind) == glyph.sign
+    blamed_sign(@kind)?.cell() == wanted
   } else {
     fits(@kind, wanted, given) and blamed_sign(@kind) is none
   }

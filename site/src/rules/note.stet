@@ -10,22 +10,22 @@ const longest_note = 80
 // This many cells fit across a standard slate.
 const slate_width = 28
 
-pub type Problem = empty | too_long | unknown(Char) | all_capitals | loose_mark | long_word
+pub type Problem = empty | too_long | unknown(Char) | mixed_case | loose_mark | long_word
 
 pub fn Problem.message(self) -> Text {
   match self {
     :empty => "Type a few words first."
     :too_long => "Keep it to {longest_note} characters."
     :unknown(char) => "The lessons don't cover “{char}”. Use a to z, digits and . , ! ? ' : -"
-    :all_capitals =>
-      "Capitals in a row take a sign that the lessons don't cover. Capitalize only the first."
+    :mixed_case => "A note has no rule for capitals in a row that touch a small letter, as in “TVs” or “iOS”. Put the whole word in capitals, or only its first letter."
     :loose_mark =>
       "Put punctuation straight after a word. In front of one, it can mean something else."
     :long_word => "One word is too long for a row of {slate_width} cells."
   }
 }
 
-// Text that would take rules beyond the lessons is refused, so that it's never brailled wrongly.
+// Text that would take rules that the page doesn't have is refused, so that it's never brailled
+// wrongly.
 pub fn prepare(typed: Str) -> Line {
   claim if succeeds {
     reader.is_punctuated(result.glyphs.map(glyph => glyph.symbol), false)
@@ -37,15 +37,16 @@ pub fn prepare(typed: Str) -> Line {
   if text.is_empty() { fail Problem.empty }
   if text.char_count() > longest_note { fail Problem.too_long }
 
-  var previous = Symbol.space
+  var earlier = Symbol.space, previous = Symbol.space
   spec var seen = List<Symbol>()
   for char in text.chars {
     invariant spells(text, seen, _rest)
     invariant reader.is_punctuated(seen, false) and previous == (seen.last() else Symbol.space)
 
     symbol = Symbol.from_print("{char}") else fail Problem.unknown(char)
-    if clash(previous, symbol) is some(problem) { fail problem }
-    previous = symbol
+    if mixes_case(earlier, previous, symbol) { fail Problem.mixed_case }
+    if is_loose(previous, symbol) { fail Problem.loose_mark }
+    (earlier, previous) = (previous, symbol)
     spec seen = seen + [symbol]
   }
 
@@ -54,24 +55,26 @@ pub fn prepare(typed: Str) -> Line {
   line
 }
 
-table clash(previous: Symbol, symbol: Symbol) -> Problem? {
-  :capital(_)              | :capital(_)    => Problem.all_capitals
-  _                        | :mark(:hyphen) => none
-  :space or :mark(:hyphen) | :mark(_)       => Problem.loose_mark
-  _                        | _              => none
+table mixes_case(first: Symbol, second: Symbol, third: Symbol) -> Bool {
+  :capital(_) | :capital(_) | :small(_)   => true
+  :small(_)   | :capital(_) | :capital(_) => true
+  _           | _           | _           => false
 }
 
 // Whether the symbol is punctuation that a note would refuse there.
-pub fn is_loose(previous: Symbol, symbol: Symbol) -> Bool {
-  clash(previous, symbol) == Problem.loose_mark
+pub table is_loose(previous: Symbol, symbol: Symbol) -> Bool {
+  _                        | :mark(:hyphen) => false
+  :space or :mark(:hyphen) | :mark(_)       => true
+  _                        | _              => false
 }
 
 // A cell of the pattern, with its print to keep one's place by. A sign has no print.
 pub data Spot { cell: Cell = blank, print: Text = "" }
 
 fn spots(glyph: Glyph) -> List<Spot> {
-  own = Spot { cell: glyph.symbol.cell(), print: glyph.symbol.print() }
-  if glyph.sign is some(sign) { [Spot { cell: sign.cell() }, own] } else { [own] }
+  var found = glyph.cells().map(cell => Spot { cell })
+  found[glyph.sign_count()].print = glyph.symbol.print()
+  found
 }
 
 fn words(glyphs: [Glyph]) -> List<List<Spot>> {

@@ -6,7 +6,11 @@ expect prepare("Bye... - Dad").text == "Bye... - Dad"
 test "what the lessons can't braille is refused" {
   expect prepare(" ") fails Problem.empty
   expect prepare("Zoë") fails Problem.unknown('ë')
-  expect prepare("OK") fails Problem.all_capitals
+  for text in ["TVs", "OKay", "iOS", "McDONALD", "a PhDS"] {
+    expect prepare(text) fails Problem.mixed_case
+  }
+
+  expect prepare("ZOË") fails Problem.unknown('Ë')
   expect prepare("what ?") fails Problem.loose_mark
   expect prepare("well-?") fails Problem.loose_mark
   expect prepare(".5") fails Problem.loose_mark
@@ -17,12 +21,19 @@ test "a note has up to 80 characters, and a word up to 28 cells with its signs" 
   expect prepare("{"a ".repeat(40)}a") fails Problem.too_long
   expect prepare("a".repeat(28)).glyphs.size == 28
   expect prepare("A{"a".repeat(27)}") fails Problem.long_word
+  expect prepare("A".repeat(26)).glyphs.size == 26
+  expect prepare("A".repeat(27)) fails Problem.long_word
 }
 
 test "a row is filled to its last cell before the next begins" {
   expect rows(glyphs("{"a".repeat(25)} bc")).size == 1
   expect rows(glyphs("{"a".repeat(25)} Bc"))[1][..4].map(spot => spot.cell)
     == [6, 12, 14, 0].map(dots)
+}
+
+test "the pair counts as two cells when a row is filled" {
+  expect rows(glyphs("{"a".repeat(23)} OK")).size == 1
+  expect rows(glyphs("{"a".repeat(24)} OK")).map(row => sketch(row))[1] == "##OK".pad_end(28)
 }
 
 test "the rows of any accepted note have all its cells, in order" (symbols: List<Symbol>) {

@@ -74,7 +74,7 @@ view Character(attempt: Attempt, at: Int, direction: Direction, is_guided: Bool)
     <div class="cells">
       for i, cell in glyph.cells() key i {
         // Only one empty cell is drawn ahead, so that nothing gives away that a sign is due.
-        written = if is_current and attempt.has_sign { 1 } else { 0 }
+        written = if is_current { attempt.signs_written } else { 0 }
 
         if is_done or direction == :reading or i < written {
           <DrawnCell cell={cell} class="embossed"/>
