@@ -81,6 +81,24 @@ test "in any window that's large enough, neither a hint nor a mistake hides or m
   expect coach_says(tab)[0] == "Late finger"
 }
 
+test "neither the hints for a word in capitals nor its mistakes hide or move anything" {
+  set_time_limit(240s)
+  (width, height) = each((390, 664), (1366, 650))
+  note = each("OK", "ABCDEFGHIJKLMNOPQRSTUVWXYZ OK")
+  tab = begin(note, width, height)
+  if tab.is_checked("One key at a time") { tab.click("One key at a time") }
+  keys = place_of_keys(tab)
+  letter = cells_of(note)[2]
+  tab.press("enter")
+  for dots in [letter, "6", letter, "6", letter, "6"] {
+    expect_in_view(tab, width, height, keys)
+    chord_dots(tab, dots)
+  }
+
+  expect_in_view(tab, width, height, keys)
+  expect coach_says(tab)[0] == "A sign too many"
+}
+
 test "a note's rows start at one left edge" {
   (width, height) = each((390, 664), (1366, 650))
   characters = begin(school_note, width, height).bounding_boxes(css(".character"))

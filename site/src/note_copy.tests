@@ -106,6 +106,29 @@ test "missing and extra cells, signs and spaces each have their name" {
   expect spaced.texts(css(".tag")) == ["1", "1", "2", "3"]
 }
 
+test "a copy of a word in capitals needs both its signs" {
+  right = checked("No TV", "6 1345 135 _ 6 6 2345 1236")
+  expect right.texts(css(".verdict")) == ["Your copy is right."]
+
+  tab = checked("No TV", "6 1345 135 _ 6 2345 1236")
+  expect tab.texts(css(".verdict hgroup > *")) == ["1 difference", "She'd read “No Tv”"]
+  expect listed(tab) == [
+    "1. Forgotten capital sign",
+    "Put in the capital sign (dot 6) for “T”. A word in capitals takes two capital signs.",
+  ]
+  tab.click(css(".verdict button", showing: "Forgotten capital sign"))
+  write_cells(tab, "6")
+  tab.click("Check")
+  expect tab.texts(css(".verdict")) == ["Your copy is right."]
+
+  expect listed(checked("OK", "6 3 15 13")) == [
+    "1. Mirror image",
+    "Change the cell with dot 3 to the capital sign (dot 6) for “O”. A word in capitals takes two capital signs.",
+    "2. Incomplete cell",
+    "Change the cell with dots 1-5 to “o” (dots 1-3-5).",
+  ]
+}
+
 test "an empty copy lacks every cell" {
   tab = checked("Hi", "")
   expect tab.texts(css(".verdict hgroup > *")) == ["3 differences", "She'd have nothing to read."]

@@ -198,3 +198,34 @@ test "capitals in a row are refused where they touch a small letter" {
   tab = begin(each("Two TVs", "McDONALD"))
   expect tab.has_text(role(:alert), "no rule for capitals in a row that touch a small letter")
 }
+
+test "the coach says that a word in capitals takes two signs, and how many are still due" {
+  tab = begin("OK")
+  for how_often in ["twice", "once more"] {
+    chord_dots(tab, "135")
+    expect coach_says(tab)[1]
+      == "A word in capitals takes two capital signs. Write dot 6 {how_often}, and then “O”."
+    chord_dots(tab, "6")
+  }
+
+  for dots in ["135", "6"] { chord_dots(tab, dots) }
+  expect coach_says(tab)[1] == "The two capital signs still hold. For “k”, press dots 1-3."
+}
+
+test "a hint draws the pair, and asks for its signs one at a time" {
+  tab = begin("OK")
+  tab.click("Show me")
+  for written, (hint, dots) in [
+    ("For the first of two capital signs, press dot 6 L", "6"),
+    ("For the second capital sign, press dot 6 L", "6"),
+    ("For “o”, press dots 1-3-5 S F K", "135"),
+  ] {
+    expect coach_says(tab)[0] == hint and tab.texts(css(".ringed b")).sorted().join("") == dots
+    expect children(tab, ".current .cells").map(cell => drawn(tab, cell)) == ["6", "6", "135"]
+    expect tab.count(css(".current .embossed")) == written
+    chord_dots(tab, dots)
+  }
+
+  tab.click("Show me")
+  expect children(tab, ".current .cells").map(cell => drawn(tab, cell)) == ["13"]
+}

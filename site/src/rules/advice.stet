@@ -7,8 +7,10 @@ import ./readback { Reason }
 import ./symbol { Symbol }
 import ./wording { cell_name, dot_list, symbol_name }
 
+const pair_rule = "A word in capitals takes two capital signs."
+
 // `previous` is the character before the glyph, if it has one.
-pub fn for_writing(slip: Slip, glyph: Glyph, previous: Symbol?) -> Text {
+pub fn for_writing(slip: Slip, glyph: Glyph, previous: Symbol?, signs_written: Int = 0) -> Text {
   in_number = glyph.symbol is :digit(_)
   (wanted, given) = (cell_name(slip.wanted, in_number), cell_name(slip.given, in_number))
   missing = dot_list(slip.wanted.minus(slip.given))
@@ -17,6 +19,10 @@ pub fn for_writing(slip: Slip, glyph: Glyph, previous: Symbol?) -> Text {
     :incomplete => "You left out {missing}. For {wanted}, press {dot_list(slip.wanted)}."
     :late_finger => "You had the right dots, but {missing} landed after the rest had lifted. Keep each key down until all your fingers have arrived."
     :extra_dots => "You added {dot_list(slip.given.minus(slip.wanted))}. For {wanted}, press just {dot_list(slip.wanted)}."
+    :no_capital_sign if glyph.sign == Sign.capital_pair => {
+      how_often = if signs_written == 0 { "twice" } else { "once more" }
+      "{pair_rule} Write {dot_list(slip.wanted)} {how_often}, and then {symbol_name(glyph.symbol)}."
+    }
     :no_number_sign | :no_capital_sign | :no_letter_sign => {
       misread = cell_name(slip.given, in_number: slip.kind == :no_letter_sign)
       "Without {wanted}, that reads as {misread} and not {symbol_name(glyph.symbol)}. Write {dot_list(slip.wanted)} first."
@@ -24,8 +30,11 @@ pub fn for_writing(slip: Slip, glyph: Glyph, previous: Symbol?) -> Text {
     :needless_sign => {
       // A digit that has no sign of its own is carrying on a number.
       is_restarted = in_number and glyph.sign is none and slip.given == Sign.number.cell()
+      is_in_capitals = glyph.symbol is :capital(_) and glyph.sign is none
       reason: Text = if is_restarted and previous is some(:mark(mark)) {
         "A {mark.title} doesn't end a number, so the first number sign still holds."
+      } else if is_in_capitals and slip.given == Sign.capital.cell() {
+        "The two capital signs still hold."
       } else {
         "There's no call for {given} here."
       }
@@ -70,9 +79,8 @@ fn goes_with(sign: Sign) -> Str {
 pub fn for_copy(difference: Difference) -> Text {
   width = difference.end - difference.start
   match difference.fix {
-    :change(slip, glyph) =>
-      "Change {as_written(slip.given, width)} to {as_needed(slip.wanted, glyph)}."
-    :put_in(cell, glyph) => "Put in {as_needed(cell, glyph)}."
+    :change(slip, glyph) => "Change {as_written(slip.given, width)} to {as_needed(slip.wanted, glyph)}.{why(slip.wanted, glyph)}"
+    :put_in(cell, glyph) => "Put in {as_needed(cell, glyph)}.{why(cell, glyph)}"
     :take_out(cell) => "Take out {as_written(cell, width)}."
   }
 }
@@ -87,6 +95,15 @@ fn as_needed(cell: Cell, glyph: Glyph) -> Text {
   if cell == blank { return "a space" }
   name = "{cell_name(cell, glyph.symbol is :digit(_))} ({dot_list(cell)})"
   if cell == glyph.symbol.cell() { name } else { "{name} for {symbol_name(glyph.symbol)}" }
+}
+
+// A second capital sign would look like a mistake, if no reason came with it.
+fn why(needed: Cell, glyph: Glyph) -> Text {
+  if glyph.sign == Sign.capital_pair and needed == Sign.capital.cell() {
+    " {pair_rule}"
+  } else {
+    ""
+  }
 }
 
 fn about_spacing(slip: Slip) -> Text {

@@ -38,11 +38,23 @@ test on_extra_sign {
   "a.5", 3456  => "There's no call for the number sign here"
   "8:1", 3456  => "There's no call for the number sign here"
   "1.m", 3456  => "There's no call for the number sign here"
+  "OK", 6      => "The two capital signs still hold"
+  "OK", 3456   => "There's no call for the number sign here"
+  "I'M", 6     => "There's no call for the capital sign here"
 }
 
 test "a second number sign is a sign too many, whichever digit is due" {
   for digit in 0..=9 {
     glyph = glyphs("1.{digit}")[2]
     expect mistake.in_writing(glyph, glyph.symbol.cell(), dots(3456)).kind == :needless_sign
+  }
+}
+
+test "leaving out a sign of the pair is forgetting it, whichever letter is due" {
+  for letter in "ABCDEFGHIJKLMNOPQRSTUVWXYZ".chars {
+    glyph = glyphs("{letter}K")[0]
+    slip = mistake.in_writing(glyph, dots(6), glyph.symbol.cell())
+    expect slip.kind == :no_capital_sign
+    expect for_writing(slip, glyph, none).starts_with("A word in capitals takes two")
   }
 }

@@ -19,6 +19,10 @@ test "each difference has its name and its place" {
     ("I love you", "6 24 _ 123 1236 15 _ 13456 135 136 1", "Missing cell 4..4, Extra cell 10..11"),
     ("cab 12", "36 1 12 _ 3456 1 3456 12", "Row shift 0..1, A sign too many 6..7"),
     ("7a", "3456 1245 1", "Forgotten letter sign 2..2"),
+    ("OK", "135 13", "Forgotten capital sign 0..0, Forgotten capital sign 0..0"),
+    ("OK", "6 6 6 135 6 13", "A sign too many 0..1, A sign too many 4..5"),
+    ("OK", "6 135 6 13", "Forgotten capital sign 1..2, A sign too many 2..3"),
+    ("SO OK", "6 6 234 135 _ 6 135 13", "Forgotten capital sign 5..5"),
     ("a b", "1 12", "Spacing 1..1"),
     ("ab", "_ 1 _ / _ 12", "Spacing 2..5"),
     ("abc", "1 / _ 14", "Spacing 1..3"),
@@ -104,7 +108,7 @@ fn expect_fewest(written: [Cell], note: Str) {
 
 test "for every short copy, the list makes it right, and no shorter one could" {
   set_time_limit(120s)
-  note = each("a", "Ab", "a b", "ab a", "a a B")
+  note = each("a", "Ab", "a b", "ab a", "a a B", "AB")
   var copies: List<List<Cell>> = [[]]
   for _ in 0..=5 {
     for written in copies { expect_fewest(written, note) }

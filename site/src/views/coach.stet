@@ -28,12 +28,18 @@ pub view Coach(
           slip={slip}
           glyph={glyph}
           previous={attempt.done.last()?.glyph.symbol}
+          signs_written={attempt.signs_written}
           answer={attempt.latest_answer}
         />
       } else if has_passed_over_enter {
         <p>"Press Enter again for a hint."</p>
       } else if direction == :writing {
-        <WritingHelp glyph={glyph} wanted={wanted} is_shown={is_shown}/>
+        <WritingHelp
+          glyph={glyph}
+          wanted={wanted}
+          signs_written={attempt.signs_written}
+          is_shown={is_shown}
+        />
       } else if is_shown {
         <hgroup>
           <h3>"This is {symbol_name(glyph.symbol)}"</h3>
@@ -51,24 +57,30 @@ pub view Coach(
   </div>
 }
 
-view Correction(slip: Slip, glyph: Glyph, previous: Symbol?, answer: Symbol?) {
+view Correction(slip: Slip, glyph: Glyph, previous: Symbol?, signs_written: Int, answer: Symbol?) {
   <Comparison slip={slip}/>
   <hgroup>
     <h3>{slip.kind.title}</h3>
     <p>
       match answer {
         some(symbol) => "{advice.for_reading(slip, glyph, symbol)}"
-        none => "{advice.for_writing(slip, glyph, previous)}"
+        none => "{advice.for_writing(slip, glyph, previous, signs_written: signs_written)}"
       }
     </p>
   </hgroup>
 }
 
-view WritingHelp(glyph: Glyph, wanted: Cell, is_shown: Bool) {
+view WritingHelp(glyph: Glyph, wanted: Cell, signs_written: Int, is_shown: Bool) {
+  name: Text = match (glyph.sign, signs_written) {
+    (some(:capital_pair), 0) => "the first of two capital signs"
+    (some(:capital_pair), 1) => "the second capital sign"
+    else => cell_name(wanted, glyph.symbol is :digit(_))
+  }
+
   <hgroup>
     if is_shown and wanted != blank {
       <h3>
-        "For {cell_name(wanted, glyph.symbol is :digit(_))}, press {dot_list(wanted)}"
+        "For {name}, press {dot_list(wanted)}"
         for dot in reverse wanted.dots() if dot <= 3 { " " <kbd>{keys.cap(dot)}</kbd> }
         for dot in wanted.dots() if dot > 3 { " " <kbd>{keys.cap(dot)}</kbd> }
       </h3>
