@@ -1,6 +1,6 @@
 import json
 import test_tabs { BrowserTab, css, open_blank_tab, open_tab }
-import ./helpers { choose_lesson, chord, drawn, printed, read_line, type_keys, write }
+import ./helpers { children, choose_lesson, chord, drawn, printed, read_line, type_keys, write }
 import ./rules/helpers as rules
 import ./rules/progress { MixUp, Progress }
 
@@ -13,6 +13,16 @@ test "the chart draws each cell beside its meaning" {
     entry = "[aria-label='Letters and digits'] li:nth-child({place})"
     expect tab.texts(css("{entry} span")) == [meaning] and drawn(tab, entry) == dots
   }
+}
+
+test "the chart has the two capital signs, and says what they do" {
+  tab = open_tab("/")
+  tab.click("Cells and progress")
+  expect children(tab, ".pair")[..2].map(cell => drawn(tab, cell)) == ["6", "6"]
+  expect tab.count(css(".pair .cell")) == 2
+  expect tab.has_text(css(".pair"), "they make capitals of all its letters")
+  expect tab.texts(css("[aria-label='Signs and punctuation'] span"))[..4]
+    == ["capital sign", "number sign", "letter sign", "."]
 }
 
 fn open_with_mix_ups() -> BrowserTab {

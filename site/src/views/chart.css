@@ -24,6 +24,11 @@ li:has(small) { --tone: var(--right); background: color-mix(in srgb, var(--tone)
 li:has(.shaky) { --tone: var(--wrong) }
 small { color: var(--tone); font-size: 0.75rem; font-weight: 600 }
 
+.pair { display: flex; align-items: center; gap: 0.3rem; padding: 0.4rem 0.8rem; border: 1px solid var(--faint); border-radius: 8px }
+.pair :global(.cell) { border-radius: 14% / 9%; background: color-mix(in srgb, var(--faint) 24%, transparent) }
+figcaption { display: grid; margin-left: 0.5rem; color: var(--pencil); font-size: 0.85rem; line-height: 1.3 }
+strong { color: var(--ink) }
+
 @media (max-width: 700px) {
   .chart { grid-template-columns: repeat(5, minmax(0, 1fr)) }
 }

@@ -1,4 +1,4 @@
-import ../rules/braille { single_signs }
+import ../rules/braille { Sign, single_signs }
 import ../rules/cell { Cell }
 import ../rules/progress { Tally }
 import ../rules/symbol { Digit, Mark, Symbol, small_letters }
@@ -27,6 +27,14 @@ pub view Chart(tallies: Map<Cell, Tally>) {
         <Entry tallies={tallies} cell={Symbol.mark(mark).cell()}><b>{mark.print}</b></Entry>
       }
     </ul>
+    // No lesson has the pair, so it has no tally.
+    <figure class="pair">
+      for i in 0..Sign.capital_pair.times { <DrawnCell cell={Sign.capital_pair.cell()}/> }
+      <figcaption>
+        <strong>{Sign.capital_pair.title}</strong>
+        " Before a word, they make capitals of all its letters, as in OK, up to the first cell that isn't a letter."
+      </figcaption>
+    </figure>
   </section>
 }
 
