@@ -84,3 +84,63 @@ fn sketch(row: [Spot]) -> Text {
     })
     .join("")
 }
+
+// Every text of up to five of these characters, as the page would tidy it.
+fn short_texts() -> List<Text> {
+  var all = List<Text>(), longest: List<Text> = [""]
+  for _ in 0..5 {
+    longest = longest.flat_map(text => "Aak1.- ".chars.list().map(char => "{text}{char}"))
+    all.append(longest)
+  }
+
+  all.filter(text => text == text.words().list().join(" "))
+}
+
+fn brailled(text: Str) -> Text {
+  prepare(text).glyphs.flat_map(glyph => glyph.cells()).map(cell => "{cell.unicode()}").join("")
+}
+
+// The cells of a short text by the rules from before words in capitals: a sign for each capital.
+fn with_single_signs(text: Str) -> Text {
+  var cells = "", in_number = false
+  for char in text.chars {
+    cells.add(match char {
+      'A' => "⠠⠁"
+      'a' => if in_number { "⠰⠁" } else { "⠁" }
+      '1' => if in_number { "⠁" } else { "⠼⠁" }
+      'k' => "⠅"
+      '.' => "⠲"
+      '-' => "⠤"
+      else => "\u{2800}"
+    })
+
+    in_number = char == '1' or (in_number and char == '.')
+  }
+
+  cells
+}
+
+fn has_loose_mark(text: Str) -> Bool { " {text}".contains(" .") or text.contains("-.") }
+
+test "every short note with no capitals in a row is accepted as before, with the same cells" {
+  for text in short_texts().filter(text => not text.contains("AA") and not has_loose_mark(text)) {
+    expect (text, brailled(text)) == (text, with_single_signs(text))
+  }
+}
+
+test "capitals in a row have the pair, or are refused if their run of letters has a small one" {
+  for text in short_texts().filter(text => text.contains("AA") and not has_loose_mark(text)) {
+    runs = text.replace("1", " ").replace(".", " ").replace("-", " ")
+    if runs.words().list().any(run => run.contains("AA") and run != run.upper_ascii()) {
+      expect prepare(text) fails Problem.mixed_case
+      continue
+    }
+
+    var expected = with_single_signs(text)
+    for size in reverse 2..=5 {
+      expected = expected.replace("⠠⠁".repeat(size), "P{"⠁".repeat(size)}")
+    }
+
+    expect (text, brailled(text)) == (text, expected.replace("P", "⠠⠠"))
+  }
+}

@@ -140,7 +140,6 @@ test "any entries are read as the model reads them" (written: List<Entry>) {
 }
 
 test "every short run of signs, letters and breaks is read as the model reads it" {
-  set_time_limit(120s)
   var runs: List<List<Entry>> = [[]]
   for _ in 0..5 {
     runs = runs.flat_map(run => entries("6 3456 56 1 256 /").map(entry => run + [entry]))
