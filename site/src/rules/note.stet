@@ -31,6 +31,10 @@ pub fn prepare(typed: Str) -> Line {
     reader.is_punctuated(result.glyphs.map(glyph => glyph.symbol), false)
   }
 
+  claim if succeeds {
+    has_whole_words_in_capitals(result.glyphs.map(glyph => glyph.symbol))
+  }
+
   // Phones curl apostrophes as they're typed.
   straightened = typed.replace("’", "'")
   text = straightened.words().list().join(" ")
@@ -42,6 +46,8 @@ pub fn prepare(typed: Str) -> Line {
   for char in text.chars {
     invariant spells(text, seen, _rest)
     invariant reader.is_punctuated(seen, false) and previous == (seen.last() else Symbol.space)
+    invariant has_whole_words_in_capitals(seen)
+    invariant earlier == (seen.get(seen.size - 2) else Symbol.space)
 
     symbol = Symbol.from_print("{char}") else fail Problem.unknown(char)
     if mixes_case(earlier, previous, symbol) { fail Problem.mixed_case }
@@ -53,6 +59,15 @@ pub fn prepare(typed: Str) -> Line {
   line = Line(text)
   if words(line.glyphs).any(word => word.size > slate_width) { fail Problem.long_word }
   line
+}
+
+// No two capitals in a row have a small letter on either side of them.
+spec fn has_whole_words_in_capitals(symbols: [Symbol]) -> Bool {
+  every i in 1..symbols.size {
+    if symbols[i - 1] is :capital(_) and symbols[i] is :capital(_) {
+      symbols.get(i - 2) is not some(:small(_)) and symbols.get(i + 1) is not some(:small(_))
+    }
+  }
 }
 
 table mixes_case(first: Symbol, second: Symbol, third: Symbol) -> Bool {
