@@ -20,7 +20,7 @@ It's written in Stet, whose pages are experimental. It has only been tried in Ch
 - **While you chord a note,** the current character, the coach and the keys are on the screen together, in any window from 390 by 664 or 1366 by 650 up, and the keys never move. The paper shows as many rows as fit, from one left edge, follows the current character, and counts the characters that you've written. In a short window, the screen's heading makes way for the rows.
 - **Read it back** is a sheet for any cells that you like, and shows what they say. Nothing is corrected. The space bar writes a blank cell, Enter ends a row, the arrow keys or a click move the cursor, and Backspace takes out what's before it. There are drawn keys for Enter, Backspace, left and right. While a dot is down or latched, those keys and clicks do nothing. The sheet holds 300 cells, row ends included, and is kept in the browser. The cursor and the keys stay on the screen together, as in a note.
 - **Two capital signs on a sheet,** just before a letter, make capitals of the letters from there up to the first cell that isn't a letter, or the row's end. They're obeyed even if they weren't needed. Two at the very end are both shown as waiting, and of three or more, only the last two are a pair.
-- **Contractions and other symbols aren't read.** A cell is *unread* if the lessons don't teach it, if it's a sign that isn't just before a cell that it can go with, or if it's punctuation where a note would refuse it. It's marked, stands in the text as its braille character, and ends a number. Put the cursor just after it, and the coach says why. A sign at the very end is shown as waiting. A contraction that uses a letter's cell, such as b for "but", is read as that letter.
+- **Contractions and other symbols aren't read.** A cell is *unread* if the lessons don't teach it, if it's a sign that isn't, alone or in such a pair, just before a cell that it can go with, or if it's punctuation where a note would refuse it. It's marked, stands in the text as its braille character, and ends a number. Put the cursor just after it, and the coach says why. A sign at the very end is shown as waiting. A contraction that uses a letter's cell, such as b for "but", is read as that letter.
 - **Check my copy,** under a note's pattern, opens an empty sheet of the same kind. Enter the cells from your paper, and press *Check*. Any run of blank cells and row ends is one space, and those at either end don't count. If the copy isn't right, the page shows what she'd read, and marks and lists the fewest cells to change, put in or take out. Pressing one in the list takes the cursor there. Any edit takes the verdict down until you check again.
 
 ## The rules that it keeps
@@ -32,8 +32,12 @@ The proofs are of the functions in site/src/rules, apart from four in app.stet t
 - Only tested: That keys, touches and clicks make the right presses and releases, and that each chord is then written once. That a chord is abandoned on Escape, a shortcut, an interrupted touch, a change of screen or of mode, a hidden tab, or the window's losing the focus.
 
 **Number and capital signs are required.** (braille.stet, attempt.stet)
-- Proved: Every line on the desk, in a lesson, a review or a note, has its signs. A reader who has only the cells gets back just the characters that were meant, and needs every sign to do so. A character is finished only by its own cell, after any sign that it needs, and is read only by giving exactly that character. Neither a hint nor any other method of an attempt can supply a sign or move the line on.
+- Proved: Every line on the desk, in a lesson, a review or a note, has its signs. A reader who has only the cells gets back just the characters that were meant, and needs every sign to do so. A character is finished only by its own cell, after every sign that it needs, and is read only by giving exactly that character. Neither a hint nor any other method of an attempt can supply a sign or move the line on.
 - Only tested: That each symbol has the standard's dots, and that text is split into the right symbols. The reader is a model, in reader.stet, which uses the page's own table of letters.
+
+**A word in capitals has the same cells wherever it's asked for, drawn or checked, and any other note has the cells that it had before.** (braille.stet, note.stet, attempt.stet)
+- Proved: When text is brailled, capitals in a row get the pair before the first and no other sign, and a capital alone gets one sign. No note that's accepted has capitals in a row beside a small letter. The first letter is finished only after both signs, and a copy is checked against both.
+- Only tested: That the line, the hints and both patterns draw those cells, and what the coach says of them. That a note is refused for its capitals only if it mixes them so, and that one with no capitals in a row is accepted as before, with the same cells. Those two are tried on every note of up to five characters from a set of seven.
 
 **A mistake is called a mirror image only when the dots reflect exactly,** left to right, and then it always is. (mistake.stet, attempt.stet)
 - Proved: That, in writing and in reading. A row shift, an upside-down cell, missing dots, extra dots and spacing are also named exactly when that's how the two cells differ, with three exceptions: a mirror image or a row shift isn't also called upside down, going straight to a symbol is called forgetting its sign, and a late piece is added to the cell before it. A finger is called late exactly when it comes soon after an incomplete cell and brings just the dots that were missing. At most one mistake is counted at each cell, under a name that the coach was given.
@@ -85,6 +89,7 @@ The rest is only tested: that lessons use only what's been taught, counting up a
 - A note is refused if it needs rules that the page doesn't have, such as accents, or punctuation other than a hyphen before a word. It has at most 80 characters, and a word has to fit a slate's 28 cells.
 - **For capitals, a word is a run of letters,** since any other cell ends the pair's effect. So "DON'T" has the pair before D and one sign before T, "BYE-BYE" has two pairs, and "I'M" and "U.S." have one sign for each letter. "TV's", "MP3" and "7AM" each have one pair.
 - A run of letters that has both capitals in a row and a small letter is refused. The page has no sign to end the capitals in "TVs", and a note has no rule for starting them partway, as in "iOS".
+- A capital sign inside a word in capitals is *A sign too many*, unless its dots say more, as anywhere else: in place of u to z, which have dot 6, it's an *Incomplete cell*. A copy with one sign before each capital is read as capitals, but isn't the note's cells, so it isn't called right.
 - On a phone, a lesson's keys may take one scroll to reach. They then stay put through the round.
 - On a sheet, the capital sign and the letter sign go with any letter, and the number sign with a to j, whether or not they were needed. Punctuation other than a hyphen is unread at the start, and just after a space, a row's end or a hyphen. After an unread cell it's read, since that may be a contracted word.
 - Up and Down go by the rows that Enter ended, and past the first or the last to that end of the sheet. A click puts the cursor after a cell, or before it from the cell's left third. The arrows and Backspace repeat while they're held.
