@@ -1,0 +1,49 @@
+# Reviews
+
+## 2027-01-08, at 05bf5f4
+
+Four bugs, all in what the page shows or says. None gives a wrong cell, score or verdict. Each was seen in Chromium, in both `stet run` and the release build.
+
+### Bugs, worst first
+
+**1. A sheet's plain text hides what's being written, and jumps back to the top.**
+- Input: At 390 by 664, in *Read it back*, chord "Dear Dad,", "I love you", "see you at home" and "Mia", with Enter between them. Scroll the plain text down to "Mia", and chord 235.
+- Right: The text shows the place that's being written, or at least stays where it was scrolled to. Reading her note is what the screen is for.
+- Seen: Only the first two rows show. After the scroll, the next chord throws the text back to "Dear Dad,". If the sheet has an unread cell before the cursor, the text goes to that cell instead. At 1366 by 650 it's the same from the fourth row on.
+
+**2. The coach gives a false reading for a capital from A to J just after a digit.**
+- Input: Chord the note "4B", or "Room 4B", as far as 3456, 145. Then leave out the capital sign, and chord 12.
+- Right: Without the sign, that cell is the digit 2, since the number hasn't ended. *Check my copy* says of the same cells that she'd read "42".
+- Seen: "Without the capital sign, that reads as “b” and not “B”." So a slip that changes the room number is taught as one of case alone. "5.A" does the same.
+
+**3. A click on a cell's print, or on its warning mark, sends the cursor to the end of the row.**
+- Input: On a cleared sheet, write 2346, space, 14, 1, 2345, which reads "⠮ cat". Click the warning triangle over the first cell. Then click the "c", and press Backspace.
+- Right: The cursor goes beside that cell, as it does for a click on the dots just below. The coach then says why the first cell is unread, and Backspace takes out the c.
+- Seen: Both clicks put the cursor after the t. The coach explains nothing, and Backspace leaves "⠮ ca".
+
+**4. A sheet breaks short words across lines.**
+- Input: At 1366 by 650, in *Read it back*, chord "Look under your pillow tonight".
+- Right: "tonight" goes whole to the next line, as a word does in a note and on the pattern. Someone who's comparing the sheet with paper will take the break for a space.
+- Seen: "Look under your pillow ton", and then "ight".
+- To reproduce it, use a browser. In a plain test, `lay_out` keeps the same kind of words whole, so the built page doesn't do what its source says.
+
+### For the owner to decide
+
+README.md names each of these, and each was tried.
+- **Back drops a copy without asking.** Enter a copy, press *Back* to look at the pattern, and open *Check my copy* again: it's empty. That can be over 100 chords, and *Clear* does ask.
+- **A saved sheet that can't be read goes without a word.** With its text cut short, the sheet opens empty, though unreadable progress gets a notice.
+- **A needless capital sign before u to z is an Incomplete cell.** In "TV", a 6 before the V gets "You left out dots 1-2-3", and so does a third 6 in "YOU", with other dots. The coach never says that the pair still holds, though the ticket's own examples have such letters.
+- **"OK" copied as 6, 135, 6, 13** is listed as two cells to change, beside "She'd read “OK”". The second, "A sign too many", says to change a 6 to "o".
+- **Contractions that use a letter's cell aren't marked.** 6, 24, space, 123, space, 13456, which is "I like you", reads "I l y" with no unread cell.
+- **The Capitals lesson says that each capital has its sign,** which a note in capitals now marks as a mistake.
+
+### Tried, and found right
+
+- All 63 wrong chords at every letter, mark and sign, and at a space, against a separate model of the mistakes' names.
+- 60 random sheets, half of them full, against a separate reader. 126 copies of five notes, one of them 80 characters long, against a separate count of the fewest changes.
+- A round of every lesson in both directions, with a space and an Enter after each line. Each scored 100%, and the passes outlasted a reload.
+- A mix-up through the next line, a reload, a review and erasing. Keys pressed while *Clear* is asking, and two tabs on one sheet.
+- Odd notes: accents, emoji, curled quotes, loose marks, mixed capitals, and one too long for a note or a row. The slate's pattern, printed from dark mode.
+- A long note in capitals and its copy in 13 windows, from 390 by 664 to 1920 by 1080, with and without the notice of unreadable progress.
+
+No other browser and no real phone was tried.
