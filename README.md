@@ -25,54 +25,69 @@ It's written in Stet, whose pages are experimental. It has only been tried in Ch
 
 ## The rules that it keeps
 
-The proofs are of the functions in site/src/rules, apart from four in app.stet that cover every handler. They're about calls that return, and those four rest on Stet's experimental model of a page.
+Each rule says which part of it is proved, and which is only tested. These gaps are shared by all of them:
+
+- **What the page draws and says is only tested.** That includes the coach's explanations, the hints, the marks on a sheet and the pattern that you emboss. So a mistake can have the right name and a wrong explanation.
+- **The alphabet is only tested:** that each letter, digit and mark has the standard's dots, and that text is turned into the right characters and back. Where a proof speaks of a reader, that's a model, in reader.stet, which uses the page's own alphabet.
+- **The proofs are of the source, and trust Stet to build it for the browser.** Its pages are experimental, and REVIEWS.md has a case where the built page differs from its source. No proof rules out a step that stops with an error.
+
+The files that are named are in site/src/rules, apart from site/src/app.stet. Its four claims cover every handler, and rest on Stet's experimental model of a page.
 
 **A chord becomes one cell only when all its keys are released.** (chord.stet, app.stet)
-- Proved: The last release always gives the cell. It has every dot that was pressed and not unlatched, and none is left for the next chord. Every cell that the page writes is one that such a release gave.
+- Proved: The last release gives the cell, and no earlier one does. The cell has every dot that was pressed and not unlatched, and none is left for the next chord. Every cell that's written comes from such a release.
 - Only tested: That keys, touches and clicks make the right presses and releases, and that each chord is then written once. That a chord is abandoned on Escape, a shortcut, an interrupted touch, a change of screen or of mode, a hidden tab, or the window's losing the focus.
 
 **Number and capital signs are required.** (braille.stet, attempt.stet)
-- Proved: Every line on the desk, in a lesson, a review or a note, has its signs. A reader who has only the cells gets back just the characters that were meant, and needs every sign to do so. A character is finished only by its own cell, after every sign that it needs, and is read only by giving exactly that character. Neither a hint nor any other method of an attempt can supply a sign or move the line on.
-- Only tested: That each symbol has the standard's dots, and that text is split into the right symbols. The reader is a model, in reader.stet, which uses the page's own table of letters.
+- Proved: Every line in a lesson, a review or a note has just the signs that a reader needs to get its characters back. In writing, a character is finished only by its signs and then its own cell. In reading, it's finished only by giving exactly that character. A hint never supplies a sign or moves the line on.
 
 **A word in capitals has the same cells wherever it's asked for, drawn or checked, and any other note has the cells that it had before.** (braille.stet, note.stet, attempt.stet)
-- Proved: When text is brailled, capitals in a row get the pair before the first and no other sign, and a capital alone gets one sign. No note that's accepted has capitals in a row beside a small letter. The first letter is finished only after both signs, and a copy is checked against both.
-- Only tested: That the line, the hints and both patterns draw those cells, and what the coach says of them. That a note is refused for its capitals only if it mixes them so, and that one with no capitals in a row is accepted as before, with the same cells. Those two are tried on every note of up to five characters from a set of seven.
+- Proved: Capitals in a row get two capital signs before the first, and no other sign. A capital alone gets one. The first letter is finished only after both signs. No note that's accepted has capitals in a row beside a small letter.
+- Only tested: That no other use of capitals gets a note refused, and that a note with no capitals in a row is accepted as before, with the same cells. Both are tried on every note of up to five characters from a set of seven.
 
 **A mistake is called a mirror image only when the dots reflect exactly,** left to right, and then it always is. (mistake.stet, attempt.stet)
-- Proved: That, in writing and in reading. A row shift, an upside-down cell, missing dots, extra dots and spacing are also named exactly when that's how the two cells differ, with three exceptions: a mirror image or a row shift isn't also called upside down, going straight to a symbol is called forgetting its sign, and a late piece is added to the cell before it. A finger is called late exactly when it comes soon after an incomplete cell and brings just the dots that were missing. At most one mistake is counted at each cell, under a name that the coach was given.
+- Proved: The whole rule, in writing and in reading.
+- Also proved: A row shift, an upside-down cell, missing dots, extra dots and spacing are each named exactly when that's how the two cells differ, with three exceptions. A mirror image or a row shift isn't also called upside down. Going straight to a character is called forgetting its sign. And dots that come late are added to the incomplete cell before them.
+- Also proved: A finger is called late exactly when it comes soon after an incomplete cell, and brings just the dots that were missing. At most one mistake is counted at each cell, under a name that the coach was given.
 - Only tested: That soon means 300 ms, that the mistake which counts is the first, which sign a misreading is blamed on, and when a sign is one too many.
-- Checked at run time: A saved mirror image has to reflect exactly, or the saved progress isn't loaded. The other kinds aren't checked as they're loaded.
+- Checked at each load: Saved progress is refused if it has a mirror image that doesn't reflect exactly. The other kinds of mistake aren't checked then.
 
 **Words are chosen for your mix-ups.** (progress.stet, choice.stet, round.stet)
-- Proved: Recording a mistake, other than spacing, opens a mix-up. If any line that's still on offer has the cell that was needed in an open mix-up, the line that's dealt has such a cell. The reason that's given is always an open mix-up, and a line with both of its cells is preferred.
-- Only tested: Which cells count as right and when a mix-up clears, that the commonest comes first, which lessons a review draws on, and that the page records each character and deals from the latest progress.
+- Proved: Recording a mistake, other than spacing, opens a mix-up. If any line that the round hasn't used has the cell that you missed in an open mix-up, the next line has such a cell. The reason that's given for a line is always an open mix-up, and a line with both of its cells is preferred.
+- Only tested: Which cells count as right and when a mix-up clears, that the commonest comes first, which lessons a review draws on, and that the page records each character and chooses from your latest progress.
 
 **One Enter after each finished line never changes your score, your tallies or your mix-ups.** (round.stet, attempt.stet)
-- Proved: Once any line of a round is finished, the next Enter is passed over. It shows no hint, leaves the results up, and changes nothing else in the round. A second Enter acts, and so does one at the start of a round, or after a chord, an answer or a hint on the new line.
-- Only tested: That the page gives the round each Enter once, however long it's held, and saves nothing for it. That an ignored space never reaches the round, and that Enter acts at once in a note.
+- Proved: The first Enter after a finished line is passed over. It shows no hint, leaves the results up, and changes nothing else in the round. A second Enter acts, and so does one at the start of a round, or after a chord, an answer or a hint on the new line.
+- Only tested: That an Enter counts once however long it's held, and that nothing is saved for it. That an ignored space changes none of this, and that Enter acts at once in a note.
 
 **A character whose hint was shown never counts as right at the first try.** (attempt.stet)
-- Proved: After a hint, the character ends as not right at the first try, with its own cell missed, whether it's written or read.
-- Only tested: That outside a warm-up the page draws a hint only when the attempt has one, and that the score and the tallies are counted from how each character ended.
+- Proved: After a hint, the character ends as not right at the first try, and its own cell as missed, whether it's written or read.
+- Only tested: That outside a warm-up no hint is drawn without being counted, and that the score and the tallies follow from how each character ended.
 
 **Every cell on a sheet is either read or marked unread, and a note's cells read back as that note.** (readback.stet, reader.stet, note.stet)
-- Proved: The reading has every cell and row end once, in order. Each is read exactly where the model reader reads it, and as the same symbol, and is otherwise unread. The cells of any note that the page accepts read back as just that note's symbols, with a blank cell or a row's end for each space.
-- Only tested: The reason that's given for an unread cell, when the coach gives it, and turning the symbols into text. The model reader uses the page's table of letters, so the tests compare the text with a second reader that has its own.
+- Proved: No cell or row end is dropped, repeated or moved. A cell is read just as the reader would read it, and is unread where the reader can't. The cells of any note that the page accepts read back as that note's characters, whether a space is written as a blank cell or as a row's end.
+- Only tested: The reason that's given for an unread cell. The tests also compare the text with a second reader, which has an alphabet of its own.
 
 **A copy is called right only when its cells are the note's, spaces apart. Otherwise, making just the listed changes makes it right.** (difference.stet, note_copy.stet)
-- Proved: Both, for the cells as they stand on the sheet. The list is in order, each change is about the cells that it marks, and a changed cell is named as the coach names it in a lesson. Any edit takes the verdict down, and no other command does.
-- Only tested: That no shorter list would do, and so that a right copy is always called right. That's against a search of every shorter list, for short notes. Also the rule for ties, the names of missing and extra cells, the words and marks that show each change, and that the copy is checked against the note on the pattern.
+- Proved: The whole rule, for the cells that are on the sheet now, with both signs of a word in capitals. The list is in order, and each change is about the cells that it marks. A changed cell that's called a mirror image, a row shift or the like really is one. Any edit takes the verdict down, and moving the cursor doesn't.
+- Only tested: That a right copy is always called right, and that no shorter list would do, which is tried against every shorter list for short notes. Also the rule for ties, which sign or character a change is blamed on, the names of missing and extra cells, and that the copy is checked against the note on the pattern.
 
 **Nothing that you write on a sheet changes your scores, tallies or mix-ups.** (app.stet)
 - Proved: A chord reaches a lesson only while Practice is showing.
 - Only tested: That Enter on a sheet shows no hint in a lesson, that the saved progress stays as it was, and that a copy leaves the free sheet alone.
 
-On a sheet, it's proved that there are never more than 300 cells, that a cell goes in at the cursor unless the sheet is full, that Backspace takes out just what's before the cursor, that moving the cursor changes no cell, and that *Clear* acts only after you've said yes. Where the cursor goes, and that a dot that's down holds off the other keys, are only tested.
+**An edit to a sheet changes only what you asked it to.** (sheet.stet, app.stet)
+- Proved: A cell goes in at the cursor unless the sheet is full, and there are never more than 300. Backspace takes out just what's before the cursor, and moving the cursor changes no cell. *Clear* acts only after you've said yes, though going *Back* from a copy drops it without asking.
+- Only tested: Where the cursor goes, and that a dot that's down holds off the other keys.
 
-It's also proved that a score passes exactly when it's at least 85%, that adding a score never takes a pass away, that a row for a slate is the same row backward with each cell mirrored, and that the page calls its function to erase progress only after you've said yes.
+**A pass takes 85%, and stays until you erase your progress.** (round.stet, progress.stet, app.stet)
+- Proved: A score passes exactly when it's at least 85%, and a later score never takes a pass away. *Erase my progress* acts only after you've said yes.
+- Only tested: Counting up the score, and saving it.
 
-The rest is only tested: that lessons use only what's been taught, counting up a score and when it's saved, what follows a round, saving, the notice of unreadable progress, checking and wrapping a note, fitting it or a sheet to the window, that a lesson's keys stay put, and all that the page draws and says.
+**A pattern for a slate is the note from behind.** (note.stet)
+- Proved: Each row is the brailler's row backward, with each cell mirrored.
+- Only tested: Breaking the note into those rows.
+
+The rest is only tested: that lessons use only what's been taught, what follows a round, saving, the notice of unreadable progress, a note's limits, fitting a note or a sheet to the window, and that a lesson's keys stay put.
 
 ## Decisions where the brief is silent
 
