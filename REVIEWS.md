@@ -29,7 +29,7 @@ Four bugs, all in what the page shows or says. None gives a wrong cell, score or
 
 ### For the owner to decide
 
-README.md names each of these, and each was tried.
+These look deliberate, and README.md gives the rule behind each.
 - **Back drops a copy without asking.** Enter a copy, press *Back* to look at the pattern, and open *Check my copy* again: it's empty. That can be over 100 chords, and *Clear* does ask.
 - **A saved sheet that can't be read goes without a word.** With its text cut short, the sheet opens empty, though unreadable progress gets a notice.
 - **A needless capital sign before u to z is an Incomplete cell.** In "TV", a 6 before the V gets "You left out dots 1-2-3", and so does a third 6 in "YOU", with other dots. The coach never says that the pair still holds, though the ticket's own examples have such letters.
