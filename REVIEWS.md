@@ -47,3 +47,45 @@ These look deliberate, and README.md gives the rule behind each.
 - A long note in capitals and its copy in 13 windows, from 390 by 664 to 1920 by 1080, with and without the notice of unreadable progress.
 
 No other browser and no real phone was tried.
+
+## 2027-01-08, second review, at a8acc86
+
+Three more bugs, each seen in Chromium in both `stet run` and the release build. The first can cost a learner a mistake, and the other two are small. The code hasn't changed since the review above, so its four still stand.
+
+### Bugs, worst first
+
+**1. On a phone, "Chosen for…" widens a lesson, and pushes the key for dot 6 off the screen.**
+- Input: At 390 by 664 with a touch screen, open *Capitals*, scroll to the keys, and write the warm-up. Begin line 1 with dot 3, the capital sign's mirror image, and then write the line correctly.
+- Right: All six keys stay where they were. README.md says that on a phone they "stay put through the round".
+- Seen: Line 2 is "Chosen for telling the capital sign from the apostrophe", and the page grows to 493 pixels wide. Dot 6, which that line needs, is wholly off the screen until you swipe the paper sideways. A tap where it was presses dot 5, which is scored and saved as a *Row shift*. It lasts until the mix-up clears, and comes back in a review after a reload.
+- Also seen, in the release build: Just forgetting the capital sign moves dot 6 by 30 pixels, and cuts it off at the edge. Writing f for "!" in *Punctuation* leaves 8 pixels of it. In *Read*, the keys i, r and z go off the screen. In *Short messages*, with "!" and "." mixed up, the page also overflowed windows 600 and 1024 wide.
+
+**2. The coach gives a false reading for a digit just after a word in capitals.**
+- Input: Chord the note "MP3" as far as 6, 6, 134, 1234. Then leave out the number sign, and chord 14.
+- Right: That reads as "C", since the two capital signs still hold. *Check my copy* says of the same cells that she'd read "MPC".
+- Seen: "Without the number sign, that reads as “c” and not “3”." This is like bug 2 above, with the two signs changing places.
+
+**3. After a click beside the results, Enter doesn't go on, though the page says that it will.**
+- Input: Finish a round, and press Enter once. Click the page's empty margin, as you might to come back to the window, and press Enter again.
+- Right: The next round starts, as README.md and the results both say.
+- Seen: "Press Enter again to go on." stays up, and three more Enters do nothing. The button still works.
+
+### For the owner to decide
+
+- **The slate's pattern turns back into the brailler's.** Choose *For a slate*, and look at another screen, or at *Check my copy*. On your return it's *For a brailler*, and says so. Someone who's partway through punching could miss that, and go on with unmirrored cells.
+- **High contrast hides the place.** With forced colors, the current character has no highlight, though *Read* says "Type what the highlighted braille says". A sheet has no cursor.
+- **One character of a later lesson puts all the lessons before it in every review.** After one character of *Short messages*, a review of d and f from lesson 1 dealt "Grandma comes on Friday." Only erasing your progress undoes that.
+- **Caps Lock costs a beginner marks in *Read*.** In lesson 1, "B" for b is *A sign too many*, and is saved as a mix-up with the capital sign, which isn't taught until lesson 6.
+- **A pasted no-break space gets a note refused** with "The lessons don't cover “ ”", which shows nothing to take out.
+- **The notice that a save has failed lies over the drawn Enter, Backspace and arrows** on a phone, until it's dismissed.
+
+### Tried, and found right
+
+- 40 rounds and reviews in both directions, with random mistakes, hints and reloads: 1,596 characters. Every score, tally and mix-up agreed with a separate model, and each line that gave a reason had the cell of an open mix-up.
+- 4,000 random edits and cursor moves on one sheet, up to a full one, against a separate model. The cursor was in view each time that it was checked, and a reload never changed the reading.
+- 60 spoiled copies, mended by following only the list's words and the numbered marks. Each became the note.
+- 25 random long notes: both patterns' rows, and *Copy the braille*, against a separate translator.
+- A long note, its copy and a sheet in 136 windows each, with the coach correcting. Lessons 6 to 9 in ten windows, which is how bug 1 showed. At 320 wide, a late finger's explanation also moves the keys.
+- The table of 40 mix-ups, sorted and paged, and its totals. Storage that's blocked or full, erasing from another tab, editing a draft in the middle and by an input method, and a draft of a million characters.
+
+No other browser, real phone or screen reader was tried. The widths in bug 1 will vary a little with the font.
