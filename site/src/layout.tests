@@ -71,3 +71,17 @@ test "on a phone, no explanation moves a lesson's keys" {
 
   expect coach_says(tab)[0] == "Late finger"
 }
+
+test "on a phone, a long reason can be read in full, and leaves the keys where they were" {
+  set_time_limit(240s)
+  tab = open_sized(390, 664)
+  choose_lesson(tab, "Capitals")
+  for dots in cells_of("Dad") { tap_cell(tab, dots) }
+  keys = tab.bounding_boxes(css(".dot"))
+  for dots in ["3"] + cells_of(printed(tab)) { tap_cell(tab, dots) }
+  expect tab.texts(css(".margin p"))
+    == ["Line 2 of 6", "Chosen for telling the capital sign from the apostrophe"]
+  expect not tab.overflows_horizontally(css("html, .reason"))
+  expect is_inside(tab.bounding_box(css(".reason")), tab.bounding_box(css(".margin")))
+  expect tab.bounding_boxes(css(".dot")) == keys
+}
