@@ -1,7 +1,15 @@
-import test_tabs { css, open_blank_tab, open_tab }
+import json
+import test_tabs { BrowserTab, css, open_blank_tab, open_tab }
 import ./helpers {
-  cells_of, choose_lesson, chord, coach_says, is_inside, open_sized, printed, tap_cell, write,
+  cells_of, choose_lesson, chord, coach_says, is_inside, open_sized, printed, read_line, tap_cell,
+  type_keys, write,
 }
+import ./rules/braille { Glyph, single_signs }
+import ./rules/lesson { Lesson }
+import ./rules/mistake
+import ./rules/progress { MixUp, Progress }
+import ./rules/symbol { marks, small_letters }
+import ./rules/wording { trouble_name }
 
 with test_tabs
 
@@ -84,4 +92,55 @@ test "on a phone, a long reason can be read in full, and leaves the keys where t
   expect not tab.overflows_horizontally(css("html, .reason"))
   expect is_inside(tab.bounding_box(css(".reason")), tab.bounding_box(css(".margin")))
   expect tab.bounding_boxes(css(".dot")) == keys
+}
+
+// Any two cells are mixed up, and more often the longer their reason is. So each line is chosen for
+// the longest reason that it can have.
+fn wordiest_progress() -> Progress {
+  cells = (small_letters + marks).map(it => it.cell()) + single_signs.map(it => it.cell())
+  unsigned = Glyph { sign: none, symbol: :space }
+  slips = cells.filter_map(wanted => {
+    others = cells.filter(given => given != wanted)
+    others
+      .map(given => mistake.in_writing(unsigned, wanted, given))
+      .max_by(slip => trouble_name(slip).size)
+  })
+
+  mix_ups = slips.map(slip => MixUp { slip, times: trouble_name(slip).size, owed: 3 })
+  Progress { mix_ups, furthest: :messages }
+}
+
+// Checks the lesson in a window of this width, and returns where on the page its keys are.
+fn fit_lesson(tab: BrowserTab, width: Int) -> List<(F64, F64)> {
+  tab.resize(width, 664)
+  expect (width, tab.overflows_horizontally(css("html, .sheet, .reason"))) == (width, false)
+  boxes = tab.bounding_boxes(css(".margin, .margin p"))
+  expect (width, boxes.filter(box => not is_inside(box, boxes[0]))) == (width, [])
+  top = tab.bounding_box(css("h1")).y
+  tab.bounding_boxes(css(".key")).map(key => (key.x, key.y - top))
+}
+
+// Besides a phone and a laptop, these are just past each width at which the layout changes.
+const widths: List<Int> = [390, 481, 556, 661, 747, 901, 1024, 1366]
+
+test "in any window, a lesson or a review fits with its whole reason, and its keys stay put" {
+  set_time_limit(480s)
+  title = each(Lesson.all.map(it => Text(it.title)) + ["Review"])
+  direction = each("Write", "Read")
+  tab = open_sized(1366, 664)
+  tab.set_reduced_motion(true)
+  tab.store(:local, "six-keys.progress", json.encode(wordiest_progress()))
+  if title == "Review" {
+    for target in ["Cells and progress", "Practice my mix-ups"] { tab.click(target) }
+  } else {
+    choose_lesson(tab, title)
+  }
+
+  tab.click(direction)
+  keys = widths.map(width => fit_lesson(tab, width))
+  for _ in 0..2 {
+    if direction == "Write" { write(tab, printed(tab)) } else { type_keys(tab, read_line(tab)) }
+    expect tab.count(css(".reason")) == 1
+    expect widths.map(width => fit_lesson(tab, width)) == keys
+  }
 }
