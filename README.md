@@ -87,7 +87,7 @@ The files that are named are in site/src/rules, apart from site/src/app.stet. It
 - Proved: Each row is the brailler's row backward, with each cell mirrored.
 - Only tested: Breaking the note into those rows.
 
-The rest is only tested: that lessons use only what's been taught, what follows a round, saving, the notice of unreadable progress, a note's limits, fitting a note or a sheet to the window, and that a lesson's keys stay put.
+The rest is only tested: that lessons use only what's been taught, what follows a round, saving, the notice of unreadable progress, a note's limits, fitting a lesson, a note or a sheet to the window, and that a lesson's keys stay put.
 
 ## Decisions where the brief is silent
 
@@ -105,7 +105,7 @@ The rest is only tested: that lessons use only what's been taught, what follows 
 - **For capitals, a word is a run of letters,** since any other cell ends the pair's effect. So "DON'T" has the pair before D and one sign before T, "BYE-BYE" has two pairs, and "I'M" and "U.S." have one sign for each letter. "TV's", "MP3" and "7AM" each have one pair.
 - A run of letters that has both capitals in a row and a small letter is refused. The page has no sign to end the capitals in "TVs", and a note has no rule for starting them partway, as in "iOS".
 - A capital sign inside a word in capitals is *A sign too many*, unless its dots say more, as anywhere else: in place of u to z, which have dot 6, it's an *Incomplete cell*. A copy with one sign before each capital is read as capitals, but isn't the note's cells, so it isn't called right.
-- On a phone, a lesson's keys may take one scroll to reach. They then stay put through the round.
+- On a phone, a lesson's keys may take one scroll to reach. They then stay put through the round. In any window from 390 by 664 up, no lesson or review is wider than the window, and the reason for a line shows in full. Where there's no room for both, the line that was just finished is cut short or left out.
 - On a sheet, the capital sign and the letter sign go with any letter, and the number sign with a to j, whether or not they were needed. Punctuation other than a hyphen is unread at the start, and just after a space, a row's end or a hyphen. After an unread cell it's read, since that may be a contracted word.
 - Up and Down go by the rows that Enter ended, and past the first or the last to that end of the sheet. A click puts the cursor after a cell, or before it from the cell's left third. The arrows and Backspace repeat while they're held.
 - **Where several lists of changes are as short,** the page works back from the end, and at each cell takes the first of these that still gives a shortest list: leave it, change it, put one in after it, take it out. Once it has put a cell in, it goes on putting them in there for as long as it can.
