@@ -229,3 +229,20 @@ test "a hint draws the pair, and asks for its signs one at a time" {
   tab.click("Show me")
   expect children(tab, ".current .cells").map(cell => drawn(tab, cell)) == ["13"]
 }
+
+test "a cell whose sign was forgotten is read after the cells before it" {
+  (text, script, sign, reading, meant) = each(
+    ("Room 4B", "6 1235 135 135 134 _ 3456 145 12", "capital", "2", "B"),
+    ("5.A", "3456 15 256 1", "capital", "1", "A"),
+    ("4K", "3456 145 13", "capital", "k", "K"),
+    ("MP3", "6 6 134 1234 14", "number", "C", "3"),
+    ("B4", "6 12 145", "number", "d", "4"),
+  )
+  tab = begin(text)
+  write_cells(tab, script)
+  dots = if sign == "capital" { "dot 6" } else { "dots 3-4-5-6" }
+  expect coach_says(tab) == [
+    "Forgotten {sign} sign",
+    "Without the {sign} sign, that reads as “{reading}” and not “{meant}”. Write {dots} first.",
+  ]
+}
