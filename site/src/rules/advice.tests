@@ -1,4 +1,8 @@
-import ./helpers { dots, glyphs }
+import ./helpers { dots, glyphs, short_texts }
+import ./lesson { Lesson }
+import ./note { prepare }
+import ./readback { read_back }
+import ./sheet { Entry }
 
 fn on_misreading(text: Str, answer: Str) -> Text {
   glyph = glyphs(text).last() else panic("no text")
@@ -56,5 +60,27 @@ test "leaving out a sign of the pair is forgetting it, whichever letter is due" 
     slip = mistake.in_writing(glyph, dots(6), glyph.symbol.cell())
     expect slip.kind == :no_capital_sign
     expect for_writing(slip, glyph, none).starts_with("A word in capitals takes two")
+  }
+}
+
+// The name that the coach gives to a reading, if it gives one.
+fn reading_in(advice: Str) -> Str? { (try advice.cut_text("reads as ").1).cut_text(" and not ").0 }
+
+test "in every lesson and short note, a cell reads as it would on a sheet with those before it" {
+  var lines = Lesson.messages.lines_so_far()
+  for text in short_texts() {
+    lines.push(prepare(text) catch _ { continue })
+  }
+
+  for line in lines {
+    for at, glyph in line.glyphs {
+      if glyph.sign_count() != 1 { continue }
+      before = line.glyphs[..at]
+      slip = mistake.in_writing(glyph, glyph.cells()[0], glyph.symbol.cell())
+      cells = before.flat_map(it => it.cells()) + [slip.given]
+      shown = read_back(cells.map(cell => Entry.cell(cell)))[at].print()
+      said = for_writing(slip, glyph, before.last()?.symbol)
+      expect (line.text, reading_in(said) else "nothing") == (line.text, "“{shown}”")
+    }
   }
 }

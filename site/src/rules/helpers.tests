@@ -25,3 +25,14 @@ pub fn entries(script: Str) -> List<Entry> {
     else => Entry.cell(dots(word.to_int() else panic("not dots")))
   })
 }
+
+// Every text of up to five of these characters, as the page would tidy it.
+pub fn short_texts() -> List<Text> {
+  var all = List<Text>(), longest: List<Text> = [""]
+  for _ in 0..5 {
+    longest = longest.flat_map(text => "Aak1.- ".chars.list().map(char => "{text}{char}"))
+    all.append(longest)
+  }
+
+  all.filter(text => text == text.words().list().join(" "))
+}

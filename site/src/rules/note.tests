@@ -1,4 +1,4 @@
-import ./helpers { dots, glyphs }
+import ./helpers { dots, glyphs, short_texts }
 
 expect prepare("  It’s   me ").text == "It's me"
 expect prepare("Bye... - Dad").text == "Bye... - Dad"
@@ -83,17 +83,6 @@ fn sketch(row: [Spot]) -> Text {
       spot.print
     })
     .join("")
-}
-
-// Every text of up to five of these characters, as the page would tidy it.
-fn short_texts() -> List<Text> {
-  var all = List<Text>(), longest: List<Text> = [""]
-  for _ in 0..5 {
-    longest = longest.flat_map(text => "Aak1.- ".chars.list().map(char => "{text}{char}"))
-    all.append(longest)
-  }
-
-  all.filter(text => text == text.words().list().join(" "))
 }
 
 fn brailled(text: Str) -> Text {
