@@ -51,6 +51,9 @@ The files that are named are in site/src/rules, apart from site/src/app.stet. It
 - Only tested: That soon means 300 ms, that the mistake which counts is the first, which sign a misreading is blamed on, and when a sign is one too many.
 - Checked at each load: Saved progress is refused if it has a mirror image that doesn't reflect exactly. The other kinds of mistake aren't checked then.
 
+**What the coach says a cell reads as is what she would read there,** which is what *Read it back* would show for it after the cells before it. (advice.stet)
+- Only tested: The whole rule, by leaving out each single sign of every line in the lessons, and of every note of up to five characters from a set of seven.
+
 **Words are chosen for your mix-ups.** (progress.stet, choice.stet, round.stet)
 - Proved: Recording a mistake, other than spacing, opens a mix-up. If any line that the round hasn't used has the cell that you missed in an open mix-up, the next line has such a cell. The reason that's given for a line is always an open mix-up, and a line with both of its cells is preferred.
 - Only tested: Which cells count as right and when a mix-up clears, that the commonest comes first, which lessons a review draws on, and that the page records each character and chooses from your latest progress.
@@ -93,6 +96,7 @@ The rest is only tested: that lessons use only what's been taught, what follows 
 
 - Every capital and every number needs its sign, in every lesson. The first five lessons have neither. After a digit, a to j need the letter sign, as in "7am".
 - A period or a comma inside a number doesn't end it, so 1.5 and 1,000 take one number sign. The punctuation lesson teaches that, and the coach gives it as the reason when a second number sign is written there.
+- The coach says what a cell *reads as* only when its sign was forgotten. A hint, or "You wrote “f” in place of “d”", only names cells, by their small letters, or by their digits where a digit is due.
 - A reflection from top to bottom, such as f and h, is called *upside down* and not a mirror image.
 - A finger is *late* if it lands within 300 ms of the others lifting. The two pieces count as one mistake, and never as the cell.
 - A line waits for the right answer, and only the first mistake at each cell is counted. A space before anything of a line has been written or read is ignored.

@@ -3,14 +3,15 @@ import ./braille { Glyph, Sign }
 import ./cell { Cell, blank }
 import ./difference { Difference }
 import ./mistake { Slip }
-import ./readback { Reason }
+import ./readback { Reason, read_back }
+import ./sheet { Entry }
 import ./symbol { Symbol }
 import ./wording { cell_name, dot_list, symbol_name }
 
 const pair_rule = "A word in capitals takes two capital signs."
 
-// `previous` is the character before the glyph, if it has one.
-pub fn for_writing(slip: Slip, glyph: Glyph, previous: Symbol?, signs_written: Int = 0) -> Text {
+// `before` is the line up to the glyph.
+pub fn for_writing(slip: Slip, glyph: Glyph, before: [Glyph], signs_written: Int = 0) -> Text {
   in_number = glyph.symbol is :digit(_)
   (wanted, given) = (cell_name(slip.wanted, in_number), cell_name(slip.given, in_number))
   missing = dot_list(slip.wanted.minus(slip.given))
@@ -24,14 +25,14 @@ pub fn for_writing(slip: Slip, glyph: Glyph, previous: Symbol?, signs_written: I
       "{pair_rule} Write {dot_list(slip.wanted)} {how_often}, and then {symbol_name(glyph.symbol)}."
     }
     :no_number_sign | :no_capital_sign | :no_letter_sign => {
-      misread = cell_name(slip.given, in_number: slip.kind == :no_letter_sign)
-      "Without {wanted}, that reads as {misread} and not {symbol_name(glyph.symbol)}. Write {dot_list(slip.wanted)} first."
+      misread = print_after(before, slip.given)
+      "Without {wanted}, that reads as “{misread}” and not {symbol_name(glyph.symbol)}. Write {dot_list(slip.wanted)} first."
     }
     :needless_sign => {
       // A digit that has no sign of its own is carrying on a number.
       is_restarted = in_number and glyph.sign is none and slip.given == Sign.number.cell()
       is_in_capitals = glyph.symbol is :capital(_) and glyph.sign is none
-      reason: Text = if is_restarted and previous is some(:mark(mark)) {
+      reason: Text = if is_restarted and before.last()?.symbol is some(:mark(mark)) {
         "A {mark.title} doesn't end a number, so the first number sign still holds."
       } else if is_in_capitals and slip.given == Sign.capital.cell() {
         "The two capital signs still hold."
@@ -44,6 +45,13 @@ pub fn for_writing(slip: Slip, glyph: Glyph, previous: Symbol?, signs_written: I
     :spacing => about_spacing(slip)
     else => "You wrote {given} in place of {wanted}. {about_shapes(slip)}"
   }
+}
+
+// What a sheet would show for the cell, if it came straight after these characters.
+fn print_after(before: [Glyph], cell: Cell) -> Text {
+  cells = before.flat_map(glyph => glyph.cells()) + [cell]
+  pieces = read_back(cells.map(it => Entry.cell(it)))
+  pieces[pieces.size - 1].print()
 }
 
 pub fn for_reading(slip: Slip, glyph: Glyph, answer: Symbol) -> Text {

@@ -23,7 +23,7 @@ test on_misreading {
 test "a late finger's advice names the dot that was late" {
   d = glyphs("d")[0]
   late = mistake.in_writing(d, dots(145), dots(14)).joined_by(dots(5)) else panic("not joined")
-  expect for_writing(late, d, none).starts_with("You had the right dots, but dot 5 landed after")
+  expect for_writing(late, d, []).starts_with("You had the right dots, but dot 5 landed after")
 }
 
 // The coach's first sentence, if a sign is chorded in place of the text's last cell.
@@ -31,7 +31,7 @@ fn on_extra_sign(text: Str, sign: Int) -> Text {
   line = glyphs(text)
   glyph = line[line.size - 1]
   slip = mistake.in_writing(glyph, glyph.symbol.cell(), dots(sign))
-  for_writing(slip, glyph, line[line.size - 2].symbol).cut('.').0
+  for_writing(slip, glyph, line[..line.size - 1]).cut('.').0
 }
 
 test on_extra_sign {
@@ -59,7 +59,7 @@ test "leaving out a sign of the pair is forgetting it, whichever letter is due" 
     glyph = glyphs("{letter}K")[0]
     slip = mistake.in_writing(glyph, dots(6), glyph.symbol.cell())
     expect slip.kind == :no_capital_sign
-    expect for_writing(slip, glyph, none).starts_with("A word in capitals takes two")
+    expect for_writing(slip, glyph, []).starts_with("A word in capitals takes two")
   }
 }
 
@@ -79,7 +79,7 @@ test "in every lesson and short note, a cell reads as it would on a sheet with t
       slip = mistake.in_writing(glyph, glyph.cells()[0], glyph.symbol.cell())
       cells = before.flat_map(it => it.cells()) + [slip.given]
       shown = read_back(cells.map(cell => Entry.cell(cell)))[at].print()
-      said = for_writing(slip, glyph, before.last()?.symbol)
+      said = for_writing(slip, glyph, before)
       expect (line.text, reading_in(said) else "nothing") == (line.text, "“{shown}”")
     }
   }

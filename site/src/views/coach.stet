@@ -27,7 +27,7 @@ pub view Coach(
         <Correction
           slip={slip}
           glyph={glyph}
-          previous={attempt.done.last()?.glyph.symbol}
+          before={attempt.glyphs[..attempt.done.size]}
           signs_written={attempt.signs_written}
           answer={attempt.latest_answer}
         />
@@ -57,14 +57,14 @@ pub view Coach(
   </div>
 }
 
-view Correction(slip: Slip, glyph: Glyph, previous: Symbol?, signs_written: Int, answer: Symbol?) {
+view Correction(slip: Slip, glyph: Glyph, before: [Glyph], signs_written: Int, answer: Symbol?) {
   <Comparison slip={slip}/>
   <hgroup>
     <h3>{slip.kind.title}</h3>
     <p>
       match answer {
         some(symbol) => "{advice.for_reading(slip, glyph, symbol)}"
-        none => "{advice.for_writing(slip, glyph, previous, signs_written: signs_written)}"
+        none => "{advice.for_writing(slip, glyph, before, signs_written: signs_written)}"
       }
     </p>
   </hgroup>
