@@ -246,3 +246,28 @@ test "a cell whose sign was forgotten is read after the cells before it" {
     "Without the {sign} sign, that reads as “{reading}” and not “{meant}”. Write {dots} first.",
   ]
 }
+
+// The choice, the cells and the advice all agree, for a note that begins with a capital.
+fn expect_pattern_for(tab: BrowserTab, tool: Str) {
+  row = first_row(tab)
+  (ends, side) = if tool == "For a slate" { ("|3", "back") } else { ("6|", "front") }
+  expect tab.texts(css(".segmented [aria-pressed=true]")) == [tool]
+  expect "{row[0]}|{row[27]}" == ends and tab.has_text(css(".muted"), "This is the {side}")
+}
+
+test "the choice of a pattern outlasts a copy, another screen, a reload and another note" {
+  tab = begin("I love you")
+  tab.click("Skip to the pattern")
+  expect_pattern_for(tab, "For a brailler")
+  for tool in ["For a slate", "For a brailler"] {
+    for target in [tool, "Check my copy", "Back to the pattern"] { tab.click(target) }
+    expect_pattern_for(tab, tool)
+    for target in ["Practice", "Your note"] { tab.click(target) }
+    expect_pattern_for(tab, tool)
+    tab.reload()
+    tab.click("Your note")
+    tab.type("What would you like to say?", "Hi")
+    for target in ["Braille it", "Skip to the pattern"] { tab.click(target) }
+    expect_pattern_for(tab, tool)
+  }
+}
