@@ -2,6 +2,7 @@ import test_tabs { BrowserTab, css, open_tab, role }
 import ./helpers {
   cells_of, children, chord, chord_dots, coach_says, done_count, drawn, write, write_cells,
 }
+import ./state/screens { Screen }
 
 with test_tabs
 
@@ -268,6 +269,39 @@ test "the choice of a pattern outlasts a copy, another screen, a reload and anot
     tab.click("Your note")
     tab.type("What would you like to say?", "Hi")
     for target in ["Braille it", "Skip to the pattern"] { tab.click(target) }
+    expect_pattern_for(tab, tool)
+  }
+}
+
+type Detour = to_copy | to_screen(Screen) | another_note | reload | erase | another_tab
+type Visits = List<(Bool?, Detour)> where 1 <= it.size <= 4
+
+test "wherever you go, the pattern is for the tool that you last chose" (visits: Visits) {
+  set_time_limit(120s)
+  var tab = begin("A"), tool = "For a brailler"
+  tab.click("Skip to the pattern")
+  for (choice, detour) in visits {
+    if choice is some(is_slate) {
+      tool = if is_slate { "For a slate" } else { "For a brailler" }
+      tab.click(tool)
+    }
+
+    match detour {
+      :to_copy => for target in ["Check my copy", "Back to the pattern"] { tab.click(target) }
+      :to_screen(screen) => tab.click(role(:tab, screen.title))
+      :another_note => tab.click("Write another")
+      :reload => tab.reload()
+      :erase => for target in ["Cells and progress", "Erase my progress", "Erase"] {
+        tab.click(target)
+      }
+      :another_tab => tab = open_tab("/")
+    }
+
+    tab.click(role(:tab, "Your note"))
+    if detour is :another_note | :reload | :another_tab {
+      for target in ["Braille it", "Skip to the pattern"] { tab.click(target) }
+    }
+
     expect_pattern_for(tab, tool)
   }
 }
