@@ -90,6 +90,9 @@ The files that are named are in site/src/rules, apart from site/src/app.stet. It
 - Proved: Each row is the brailler's row backward, with each cell mirrored.
 - Only tested: Breaking the note into those rows.
 
+**The pattern is for the tool that you last chose.** A first visit starts with the brailler's. The choice is kept in the browser, and is shared by its tabs.
+- Only tested: The whole rule, through a copy, other screens, other notes, a reload and erasing your progress.
+
 The rest is only tested: that lessons use only what's been taught, what follows a round, saving, the notice of unreadable progress, a note's limits, fitting a lesson, a note or a sheet to the window, and that a lesson's keys stay put.
 
 ## Decisions where the brief is silent

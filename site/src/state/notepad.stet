@@ -1,4 +1,5 @@
 // The learner's own note. It may have cells that haven't been learned, so it isn't scored.
+import json { Json }
 import storage
 import ../rules/attempt { Attempt, Stroke }
 import ../rules/cell { blank }
@@ -8,8 +9,18 @@ import ../rules/sheet { Command }
 
 pub type Stage = drafting | chording | finished | checking
 
+pub table Side | title: Str       | advice: Str {
+  front    | "For a brailler" | "This is the front, as it will be felt. Ink can't be read by touch, so emboss these cells from left to right."
+  back     | "For a slate"    | "This is the back of the paper, so every cell is mirrored. Punch from right to left, and then turn the sheet over."
+}
+
+pub Side is Json
+
 live saved_draft = storage.slot("six-keys.note", Text(""))
 pub live draft = @saved_draft.value
+
+live saved_side = storage.slot("six-keys.side", Side.front)
+pub live side = @saved_side.value
 
 pub var stage = Stage.drafting
 pub var problem: Problem? = none
@@ -40,6 +51,8 @@ pub fn write(stroke: Stroke) {
 pub fn show_hint() { @attempt.show() }
 
 pub fn finish() { @stage = :finished }
+
+pub fn choose_side(chosen: Side) { @saved_side.set(chosen) }
 
 pub fn redraft() { @stage = :drafting }
 

@@ -2,14 +2,9 @@
 import widgets/toasts
 import ../rules/braille { Glyph }
 import ../rules/note
-import ../state/notepad
+import ../state/notepad { Side }
 import ../state/screens
 import ./drawn_cell { DrawnCell }
-
-table Side | title: Str       | advice: Str {
-  front    | "For a brailler" | "This is the front, as it will be felt. Ink can't be read by touch, so emboss these cells from left to right."
-  back     | "For a slate"    | "This is the back of the paper, so every cell is mirrored. Punch from right to left, and then turn the sheet over."
-}
 
 action copy_braille(glyphs: List<Glyph>) {
   skip if running
@@ -23,20 +18,20 @@ action copy_braille(glyphs: List<Glyph>) {
 }
 
 pub view NoteCard(glyphs: List<Glyph>) {
-  var side = Side.front
+  side = notepad.side
 
   <section class="sheet stack" aria-label="Your note" tabindex="-1" autofocus>
     <header class="row">
       <h3>{glyphs.map(glyph => glyph.symbol.print()).join("")}</h3>
       <div class="segmented" role="group" aria-label="Side of the paper">
         for choice in Side.all {
-          <button aria-pressed={choice == @side} on.click={@side = choice}>{choice.title}</button>
+          <button aria-pressed={choice == side} on.click={notepad.choose_side(choice)}>{choice.title}</button>
         }
       </div>
     </header>
-    <div class="pattern" class.slate={@side == :back}>
+    <div class="pattern" class.slate={side == :back}>
       for i, row in note.rows(glyphs) key i {
-        spots = if @side == :back { note.from_behind(row) } else { row }
+        spots = if side == :back { note.from_behind(row) } else { row }
         <div>
           for j, spot in spots key j {
             <figure><DrawnCell cell={spot.cell}/><figcaption>{spot.print}</figcaption></figure>
@@ -44,7 +39,7 @@ pub view NoteCard(glyphs: List<Glyph>) {
         </div>
       }
     </div>
-    <p class="muted">{@side.advice}</p>
+    <p class="muted">{side.advice}</p>
     <footer class="row">
       <button class="primary" on.click={Window.print()}>"Print the pattern"</button>
       <button on.click={copy_braille(glyphs)}>"Copy the braille"</button>
