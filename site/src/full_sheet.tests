@@ -1,8 +1,8 @@
 // A sheet under fingers and the mouse, and in small windows.
-import test_tabs { css }
+import test_tabs { BrowserTab, css }
 import ./helpers {
-  chord_dots, expect_sheet_in_view, is_inside, open_sized, sheet_cells, sheet_text, store_sheet,
-  tap_cell,
+  chord_dots, coach_says, expect_sheet_in_view, is_inside, open_sized, sheet_cells, sheet_text,
+  store_sheet, tap_cell, write_cells,
 }
 
 with test_tabs
@@ -41,6 +41,36 @@ test "a click puts the cursor beside a cell, at the end of a row, or at the end 
 
   tab.press("space")
   expect sheet_cells(tab) == "6 1 _ | / 12"
+}
+
+// Clicks or taps whatever is at this point of the window.
+fn press_at(tab: BrowserTab, x: F64, y: F64, is_touch: Bool = false) {
+  rows = tab.bounding_box(css(".rows"))
+  if is_touch {
+    tab.finger_down(css(".rows"), x - rows.x, y - rows.y)
+    tab.finger_up()
+  } else {
+    tab.point_at(css(".rows"), x - rows.x, y - rows.y)
+    tab.pointer_down()
+    tab.pointer_up()
+  }
+}
+
+fn click_middle(tab: BrowserTab, target: Str) {
+  box = tab.bounding_box(target)
+  press_at(tab, box.x + box.width / 2.0, box.y + box.height / 2.0)
+}
+
+test "a click on a cell's print or its warning mark puts the cursor after that cell" {
+  set_time_limit(240s)
+  tab = open_sized(1366, 650)
+  tab.click("Read it back")
+  write_cells(tab, "2346 _ 14 1 2345")
+  click_middle(tab, css("[aria-label=Unread]"))
+  expect sheet_cells(tab) == "2346 | _ 14 1 2345" and coach_says(tab)[0] == "Unread: dots 2-3-4-6"
+  click_middle(tab, css(".print", text: "c"))
+  tab.press("backspace")
+  expect sheet_text(tab) == "⠮ at"
 }
 
 // One is words, one has no place to wrap, and one is mostly row ends.
