@@ -1,8 +1,8 @@
 // A sheet under fingers and the mouse, and in small windows.
 import test_tabs { BrowserTab, css }
 import ./helpers {
-  chord_dots, coach_says, expect_sheet_in_view, is_inside, open_sized, sheet_cells, sheet_text,
-  store_sheet, tap_cell, write_cells,
+  chord_dots, coach_says, expect_sheet_in_view, is_inside, open_copy, open_sized, sheet_cells,
+  sheet_text, store_sheet, tap_cell, write_cells,
 }
 
 with test_tabs
@@ -71,6 +71,29 @@ test "a click on a cell's print or its warning mark puts the cursor after that c
   click_middle(tab, css(".print", text: "c"))
   tab.press("backspace")
   expect sheet_text(tab) == "⠮ at"
+}
+
+test "a click or a tap anywhere above a cell or a gap does what one on it does" {
+  set_time_limit(480s)
+  (is_touch, is_copy) = (each(false, true), each(false, true))
+  tab = open_sized(if is_touch { 390 } else { 1366 }, 900)
+  if is_copy { open_copy(tab, "Ma OK 5") } else { tab.click("Read it back") }
+  if is_touch { tab.click("One key at a time") }
+
+  // The copy has one gap inside a character, and one between two.
+  write_cells(tab, "6 1 _ 6 6 135 / 3456 15 2346 6")
+  if is_copy { tab.click("Check") }
+  expect [".cells > .gap", ".word > .gap"].all(gap => tab.is_visible(css(gap)) == is_copy)
+  print = tab.bounding_boxes(css(".print"))[0]
+  for box in tab.bounding_boxes(css(".place, .gap")) {
+    for (across, up) in [(0.2, 0.2), (0.8, 0.8)] {
+      x = box.x + across * box.width
+      press_at(tab, x, box.y - up * print.height, is_touch)
+      cursor = tab.bounding_box(css("#cursor"))
+      press_at(tab, x, box.y + box.height / 2.0, is_touch)
+      expect tab.bounding_box(css("#cursor")) == cursor
+    }
+  }
 }
 
 // One is words, one has no place to wrap, and one is mostly row ends.

@@ -177,6 +177,12 @@ pub fn sheet_cells(tab: BrowserTab) -> Text {
 
 pub fn sheet_text(tab: BrowserTab) -> Text { tab.texts(css(".plain-text")).join("") }
 
+pub fn open_copy(tab: BrowserTab, note: Str) {
+  tab.click("Your note")
+  tab.type("What would you like to say?", note)
+  for target in ["Braille it", "Skip to the pattern", "Check my copy"] { tab.click(target) }
+}
+
 // Saves a free sheet, as another tab would, with its cursor at the end.
 pub fn store_sheet(tab: BrowserTab, script: Str) {
   var sheet = Sheet()

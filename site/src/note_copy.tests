@@ -1,17 +1,11 @@
 // Checking the copy of a note that was embossed.
 import test_tabs { BrowserTab, css, open_tab }
 import ./helpers {
-  coach_says, drawn, expect_sheet_in_view, open_sized, printed, sheet_cells, sheet_text, write,
+  coach_says, drawn, expect_sheet_in_view, open_copy, open_sized, printed, sheet_cells, sheet_text, write,
   write_cells,
 }
 
 with test_tabs
-
-fn open_copy(tab: BrowserTab, note: Str) {
-  tab.click("Your note")
-  tab.type("What would you like to say?", note)
-  for target in ["Braille it", "Skip to the pattern", "Check my copy"] { tab.click(target) }
-}
 
 fn checked(note: Str, script: Str) -> BrowserTab {
   tab = open_tab("/")
