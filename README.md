@@ -114,7 +114,7 @@ The rest is only tested: that lessons use only what's been taught, what follows 
 - A capital sign inside a word in capitals is *A sign too many*, unless its dots say more, as anywhere else: in place of u to z, which have dot 6, it's an *Incomplete cell*. A copy with one sign before each capital is read as capitals, but isn't the note's cells, so it isn't called right.
 - On a phone, a lesson's keys may take one scroll to reach. They then stay put through the round. In any window from 390 by 664 up, no lesson or review is wider than the window, and the reason for a line shows in full. Where there's no room for both, the line that was just finished is cut short or left out.
 - On a sheet, the capital sign and the letter sign go with any letter, and the number sign with a to j, whether or not they were needed. Punctuation other than a hyphen is unread at the start, and just after a space, a row's end or a hyphen. After an unread cell it's read, since that may be a contracted word.
-- Up and Down go by the rows that Enter ended, and past the first or the last to that end of the sheet. A click puts the cursor after a cell, or before it from the cell's left third. The arrows and Backspace repeat while they're held.
+- Up and Down go by the rows that Enter ended, and past the first or the last to that end of the sheet. A click puts the cursor after a cell, or before it from the cell's left third. A click or a tap on the print, or on a warning mark, does what one on the cell just below it does. The arrows and Backspace repeat while they're held.
 - **Where several lists of changes are as short,** the page works back from the end, and at each cell takes the first of these that still gives a shortest list: leave it, change it, put one in after it, take it out. Once it has put a cell in, it goes on putting them in there for as long as it can.
 - A space isn't listed if the other changes leave it beside another or at an end, where it doesn't count. So a stray word costs only its own cells.
 - The free sheet and its cursor are shared by the browser's tabs, and erasing your progress leaves them. If the saved sheet can't be read, it starts empty, with no notice.

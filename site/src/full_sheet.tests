@@ -76,7 +76,7 @@ test "a click on a cell's print or its warning mark puts the cursor after that c
 test "a click or a tap anywhere above a cell or a gap does what one on it does" {
   set_time_limit(480s)
   (is_touch, is_copy) = (each(false, true), each(false, true))
-  tab = open_sized(if is_touch { 390 } else { 1366 }, 900)
+  tab = open_sized(if is_touch { 390 } else { 1366 }, 1600)
   if is_copy { open_copy(tab, "Ma OK 5") } else { tab.click("Read it back") }
   if is_touch { tab.click("One key at a time") }
 

@@ -2,6 +2,7 @@
    would have Chromium restyle them all at every chord. */
 .room {
   --cell-width: clamp(1.4rem, min(4.2vw, 3.9svh), 2.1rem);
+  --print-height: calc(var(--cell-width) * 0.8);
   --row-height: calc(var(--cell-width) * 2.36);
   position: relative;
   flex: 6;
@@ -31,7 +32,7 @@
 .print {
   display: grid;
   place-content: center;
-  height: calc(var(--cell-width) * 0.8);
+  height: var(--print-height);
   font: calc(var(--cell-width) * 0.58) / 1 var(--font-heading);
 }
 
@@ -41,7 +42,7 @@
   place-items: center;
   width: calc(var(--cell-width) * 1.12);
   height: calc(var(--cell-width) * 1.56);
-  scroll-margin-top: calc(var(--cell-width) * 0.8);
+  scroll-margin-top: var(--print-height);
 }
 
 .place :global(.cell) { border-radius: 14% / 9%; background: color-mix(in srgb, var(--faint) 24%, transparent) }
@@ -55,6 +56,7 @@
 .differs, .gap { border-radius: 14% / 9%; outline: 2px solid var(--wrong); outline-offset: -2px }
 
 .gap {
+  position: relative;
   display: grid;
   place-items: center;
   align-self: end;
@@ -63,6 +65,9 @@
   padding-inline: 3px;
   outline-style: dashed;
 }
+
+/* Each takes the clicks on the print above it, since one character's print can span several. */
+.place::after, .gap::after { content: ""; position: absolute; inset: auto 0 100%; height: var(--print-height) }
 
 .tag { padding: 1px 3px; border-radius: 1em; background: var(--wrong); color: var(--paper); font-size: 0.62rem; line-height: 1; white-space: nowrap }
 .differs .tag { position: absolute; top: -0.8em; right: -0.4em; z-index: 1 }
