@@ -1,8 +1,8 @@
 // A sheet under fingers and the mouse, and in small windows.
-import test_tabs { BrowserTab, css }
+import test_tabs { BoundingBox, BrowserTab, css }
 import ./helpers {
   chord_dots, coach_says, expect_sheet_in_view, is_inside, open_copy, open_sized, sheet_cells,
-  sheet_text, store_sheet, tap_cell, write_cells,
+  sheet_text, store_sheet, tap_cell, write, write_cells,
 }
 
 with test_tabs
@@ -126,4 +126,36 @@ test "a full sheet says so, and has its cursor and its keys on the screen at eit
 
   for answer in ["Clear", "Cancel"] { tab.click(answer) }
   expect tab.count(css(".place .cell, .row-end")) == 300
+}
+
+// This line of the plain text, counting from 0, is in sight. Scrolling the text to its top tells
+// how far it had been scrolled.
+fn expect_line_in_sight(tab: BrowserTab, width: Int, line: Int) {
+  text = tab.bounding_box(css(".plain-text"))
+  before = tab.bounding_box(css("#place-in-text")).y
+  tab.scroll_by(css(".plain-text"), 0.0, -10_000.0)
+  scrolled = tab.bounding_box(css("#place-in-text")).y - before
+  height = if width == 390 { 20.8 } else { 26.0 }
+
+  // The letters leave a little of a line empty, above and below them.
+  y = text.y + F64(line) * height - scrolled
+  expect is_inside(BoundingBox { ..text, y: y + 1.5, height: height - 3.0 }, text)
+}
+
+test "the plain text shows the row that's being written, and follows the cursor back up" {
+  set_time_limit(480s)
+  (width, height) = each((390, 664), (1366, 650))
+  tab = open_sized(width, height)
+  tab.click("Read it back")
+  if width == 390 { tab.click("One key at a time") }
+  for row in ["Dear Dad,", "I love you", "see you at home"] {
+    write(tab, row)
+    tab.press("enter")
+  }
+
+  write(tab, "Mia!")
+  expect sheet_text(tab) == "Dear Dad, I love you see you at home Mia!"
+  expect_line_in_sight(tab, width, 3)
+  for _ in 0..3 { tab.press("up") }
+  expect_line_in_sight(tab, width, 0)
 }
