@@ -159,3 +159,41 @@ test "the plain text shows the row that's being written, and follows the cursor 
   for _ in 0..3 { tab.press("up") }
   expect_line_in_sight(tab, width, 0)
 }
+
+test "after every edit and move, on a sheet or a copy, the plain text shows the cursor's line" {
+  set_time_limit(480s)
+  (width, height) = each((390, 664), (1366, 650))
+  tab = open_sized(width, height)
+  if each(false, true) { open_copy(tab, "Hi") } else { tab.click("Read it back") }
+  if width == 390 { tab.click("One key at a time") }
+
+  // The rows begin and end with every kind of entry, and some are empty or blank.
+  script = "2346 / / 6 1 _ / _ / / 1 / 6 1 /".words().list()
+  for at, entry in script {
+    write_cells(tab, entry)
+    expect_line_in_sight(tab, width, script[..at + 1].count(it => it == "/"))
+  }
+
+  lines_back = List.filled_by(script.size, at => script[..at].count(it => it == "/")).reversed()
+  lines_down = List.filled_by(7, line => line + 1)
+  for (key, lines) in [("left", lines_back), ("down", lines_down), ("backspace", lines_back)] {
+    for line in lines {
+      tab.press(key)
+      expect_line_in_sight(tab, width, line)
+    }
+  }
+}
+
+test "in a row that wraps, the plain text shows the line that has the cursor" {
+  set_time_limit(480s)
+  tab = open_sized(390, 664)
+  words = "134 134 134 134 134 134 _ ".repeat(21)
+  store_sheet(tab, "{words} 1346 {words} 1356")
+  tab.click("Read it back")
+  for (dots, print) in [("1-3-5-6", "z"), ("1-3-4-6", "x")] {
+    tab.click(css(".rows [aria-label='dots {dots}']"))
+    tab.press("left")
+    expect tab.texts(css("#place-in-text")) == [print]
+    expect is_inside(tab.bounding_box(css("#place-in-text")), tab.bounding_box(css(".plain-text")))
+  }
+}
