@@ -84,3 +84,9 @@
   white-space: pre-wrap;
   overflow-wrap: anywhere;
 }
+
+/* An empty last row would have no line to scroll to. */
+#place-in-text:empty::after { content: "\200b" }
+
+/* Chromium scrolls only to the top of a box that has no width, as at a row's end. */
+#place-in-text { padding-right: 1px; margin-right: -1px }

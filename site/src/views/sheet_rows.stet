@@ -132,7 +132,8 @@ view Gap(at: Int, differences: [Difference]) {
   </div>
 }
 
-// A long text scrolls, to show the last character before the cursor.
+// A long text scrolls, to show the line that the cursor is in. As in the rows, the cursor goes with
+// what comes after it.
 pub view PlainText(pieces: [Piece], cursor: Int) {
   task follow {
     restart on pieces, cursor
@@ -140,7 +141,7 @@ pub view PlainText(pieces: [Piece], cursor: Int) {
     Window.scroll_into_view("place-in-text")
   }
 
-  start = before_cursor(pieces, cursor).find_last_where(it => it.symbol() != some(:space)) else 0
+  start = before_cursor(pieces, cursor).size
   end = min(start + 1, pieces.size)
 
   <p class="plain-text" role="group" aria-label="What it says">
