@@ -202,3 +202,8 @@ test "two capital signs both wait at the end, and a third is unread" {
     expect sheet_text(tab) == text and tab.count(css(".unread")) == 0
   }
 }
+
+test "a row is set out in whole words, so that it wraps only after a space" {
+  tab = open_sheet("6 125 24 235 _ 3456 1 12 _ 2346 1 / 1 36 12")
+  expect tab.texts(css(".word")) == ["H i !", "1 2", "a", "a - b"]
+}
