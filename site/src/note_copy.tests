@@ -1,8 +1,8 @@
 // Checking the copy of a note that was embossed.
 import test_tabs { BrowserTab, css, open_tab }
 import ./helpers {
-  coach_says, drawn, expect_sheet_in_view, open_copy, open_sized, printed, sheet_cells, sheet_text, write,
-  write_cells,
+  coach_says, drawn, expect_sheet_in_view, open_copy, open_sized, printed, sheet_cells, sheet_text,
+  write, write_cells,
 }
 
 with test_tabs

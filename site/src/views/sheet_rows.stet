@@ -15,7 +15,7 @@ fn lay_out(pieces: [Piece]) -> List<List<List<Placed>>> {
   for piece in pieces {
     word.push(Placed { at, piece })
     at += piece.entries().size
-    if piece.symbol() == some(:space) { row.push(replace(edit word, [])) }
+    if piece.symbol() is some(:space) { row.push(replace(edit word, [])) }
     if piece == :row_end { rows.push(replace(edit row, [])) }
   }
 
