@@ -123,6 +123,14 @@ pub fn slip_at(tab: BrowserTab, letter: u8, wrong_keys: Str) {
   write(tab, word[at..])
 }
 
+// Tab from the last control goes to the browser's own bar. The page still shows, but its window
+// has lost the focus.
+pub fn leave_window_and_return(tab: BrowserTab) {
+  tab.press_in("One key at a time", "tab")
+  expect tab.count(css(":focus")) == 0
+  tab.focus(css("#desk"))
+}
+
 // A narrow window has a touch screen.
 pub fn open_sized(width: Int, height: Int) -> BrowserTab {
   tab = open_blank_tab()

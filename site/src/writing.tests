@@ -1,5 +1,5 @@
 import test_tabs { BrowserTab, css, open_tab, wait }
-import ./helpers { chord, coach_says, done_count, drawn, printed, write }
+import ./helpers { chord, coach_says, done_count, drawn, leave_window_and_return, printed, write }
 import ./rules/cell { Dot, all_dots }
 
 with test_tabs
@@ -86,14 +86,6 @@ type Interruption =
   | lost_focus
   | other_screen
   | mode_switch
-
-// Tab from the last control goes to the browser's own bar. The page still shows, but its window
-// has lost the focus.
-fn leave_window_and_return(tab: BrowserTab) {
-  tab.press_in("One key at a time", "tab")
-  expect tab.count(css(":focus")) == 0
-  tab.focus(css("#desk"))
-}
 
 test "a chord that's interrupted writes nothing, and doesn't spoil the next" {
   tab = open_tab("/")
