@@ -10,8 +10,8 @@ import ../rules/sheet { Command }
 pub type Stage = drafting | chording | finished | checking
 
 pub table Side | title: Str       | advice: Str {
-  front    | "For a brailler" | "This is the front, as it will be felt. Ink can't be read by touch, so emboss these cells from left to right."
-  back     | "For a slate"    | "This is the back of the paper, so every cell is mirrored. Punch from right to left, and then turn the sheet over."
+  front        | "For a brailler" | "This is the front, as it will be felt. Ink can't be read by touch, so emboss these cells from left to right."
+  back         | "For a slate"    | "This is the back of the paper, so every cell is mirrored. Punch from right to left, and then turn the sheet over."
 }
 
 pub Side is Json

@@ -25,7 +25,9 @@ pub view NoteCard(glyphs: List<Glyph>) {
       <h3>{glyphs.map(glyph => glyph.symbol.print()).join("")}</h3>
       <div class="segmented" role="group" aria-label="Side of the paper">
         for choice in Side.all {
-          <button aria-pressed={choice == side} on.click={notepad.choose_side(choice)}>{choice.title}</button>
+          <button aria-pressed={choice == side} on.click={notepad.choose_side(choice)}>
+            {choice.title}
+          </button>
         }
       </div>
     </header>
