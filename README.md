@@ -10,7 +10,7 @@ It's written in Stet, whose pages are experimental. It has only been tried in Ch
 
 ## Using it
 
-- **Write.** Rest your fingers on S D F and J K L, which are dots 3 2 1 and 4 5 6. Press a cell's keys together, and let go. Enter shows a hint, and Escape abandons a chord. A button that you've tabbed to keeps Enter and the space bar, until you press a dot's key or click anywhere.
+- **Write.** Rest your fingers on S D F and J K L, which are dots 3 2 1 and 4 5 6. Press a cell's keys together, and let go. Enter shows a hint, and Escape abandons a chord, and any other that's begun before all the keys are up. A button that you've tabbed to keeps Enter and the space bar, until you press a dot's key or click anywhere.
 - **Enter at the end of a line** does no harm. When a line of a lesson or a review has just been finished, be it the warm-up or the last, the first Enter is passed over, and the page says that a second shows a hint or, on the results, goes on. Enter acts at once after any chord or answer on the new line, and at the start of a round or a note. An ignored space changes nothing, an Enter that's held down is one press, and *Show me* always works at once.
 - **The drawn keys** work with fingers or a mouse. If your keyboard can't report six keys at once, turn on *One key at a time*: each key latches down, and the space bar releases them.
 - **Read.** Type what the highlighted cells say.
@@ -29,13 +29,15 @@ Each rule says which part of it is proved, and which is only tested. These gaps 
 
 - **What the page draws and says is only tested.** That includes the coach's explanations, the hints, the marks on a sheet and the pattern that you emboss. So a mistake can have the right name and a wrong explanation.
 - **The alphabet is only tested:** that each letter, digit and mark has the standard's dots, and that text is turned into the right characters and back. Where a proof speaks of a reader, that's a model, in reader.stet, which uses the page's own alphabet.
-- **The proofs are of the source, and trust Stet to build it for the browser.** Its pages are experimental, and REVIEWS.md has a case where the built page differs from its source. No proof rules out a step that stops with an error.
+- **The proofs are of the source, and trust Stet to build it for the browser.** Its pages are experimental, and its build for the browser is known to get one comparison wrong (see *The code*). No proof rules out a step that stops with an error.
 
-The files that are named are in site/src/rules, apart from site/src/app.stet. Its four claims cover every handler, and rest on Stet's experimental model of a page.
+The files that are named are in site/src/rules, apart from site/src/app.stet. Its five claims cover every handler, and rest on Stet's experimental model of a page.
 
-**A chord becomes one cell only when all its keys are released.** (chord.stet, app.stet)
+**A chord becomes one cell only when all its keys are released, after Escape too.** (chord.stet, hands.stet, app.stet)
 - Proved: The last release gives the cell, and no earlier one does. The cell has every dot that was pressed and not unlatched, and none is left for the next chord. Every cell that's written comes from such a release.
-- Only tested: That keys, touches and clicks make the right presses and releases, and that each chord is then written once. That a chord is abandoned on Escape, a shortcut, an interrupted touch, a change of screen or of mode, a hidden tab, or the window's losing the focus.
+- Also proved: No chord is written while the page is waiting, after Escape, for keys to come up. No press or release ends that wait until every key that it knows to be down is up, and the last release always does.
+- Only tested: That Escape starts that wait, that the page knows which keys are down, and that no dot from the wait is left for the next chord. That the wait ends wherever a release could go unseen: on a shortcut, the browser's menu, a hidden tab, or the window's losing the focus.
+- Also only tested: That keys, touches and clicks make the right presses and releases, and that each chord is then written once. That a chord is abandoned on Escape, a shortcut, an interrupted touch, a change of screen or of mode, a hidden tab, or the window's losing the focus.
 
 **Number and capital signs are required.** (braille.stet, attempt.stet)
 - Proved: Every line in a lesson, a review or a note has just the signs that a reader needs to get its characters back. In writing, a character is finished only by its signs and then its own cell. In reading, it's finished only by giving exactly that character. A hint never supplies a sign or moves the line on.
@@ -102,6 +104,7 @@ The rest is only tested: that lessons use only what's been taught, what follows 
 - The coach says what a cell *reads as* only when its sign was forgotten. A hint, or "You wrote “f” in place of “d”", only names cells, by their small letters, or by their digits where a digit is due.
 - A reflection from top to bottom, such as f and h, is called *upside down* and not a mirror image.
 - A finger is *late* if it lands within 300 ms of the others lifting. The two pieces count as one mistake, and never as the cell.
+- After Escape, the page waits for the six keys and the space bar, drawn ones included, and with *One key at a time* too. Meanwhile Enter ends no row on a sheet, though the arrows, Backspace and hints still work. If the page may have missed a release, it takes every key to be up, even one that's still held.
 - A line waits for the right answer, and only the first mistake at each cell is counted. A space before anything of a line has been written or read is ignored.
 - All lessons are open. A pass takes 85% of a round's characters right at the first try, with no hint. Warm-ups and your own notes aren't counted. Reloading starts a new round.
 - A mistake is saved only when its character is finished. It isn't listed until then, and reloading or changing lessons first drops it.
@@ -123,5 +126,7 @@ The rest is only tested: that lessons use only what's been taught, what follows 
 ## The code
 
 site/src/rules has plain types and functions, site/src/state has the vars and handlers, and site/src/views has the markup and its styles. The page tests are in site/src.
+
+Test an optional `Symbol` with `is some(:space)`, and not `== some(:space)`. In Stet 56's build for the browser, that comparison was true of every character, though it's right in a plain test.
 
 The page uses Stet's look, icons, tabs, dialog, toasts, tooltips and data table. It leaves widgets/shortcuts, which acts when a key goes down, while a chord ends when its keys come up. It leaves extra/diff_view, which compares text and not dots, and the diff library, which has no changed item and no spaces that don't count. The notice of unreadable progress is the look's alert, since a toast that stayed would lie over the keys.

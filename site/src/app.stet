@@ -9,6 +9,7 @@ import ./rules/chord { Chord }
 import ./rules/sheet { Sheet }
 import ./state/drill
 import ./state/input
+import ./state/keys
 import ./state/screens { Screen }
 import ./views/drawn_cell { DrawnCell }
 import ./views/lesson_list { LessonList }
@@ -36,6 +37,9 @@ claim before Sheet.apply(_, command) {
     else => true
   }
 }
+
+// After Escape, no chord is written anywhere until the keys are all up.
+claim before input.write(_) { not keys.hands.is_abandoning }
 
 // A chord reaches a lesson, where it's scored, only while the lessons are showing.
 claim before drill.write(_) { screens.current == :practice }

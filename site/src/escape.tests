@@ -31,7 +31,7 @@ test "in a note, nothing is written or counted after Escape until every key is u
 test "on a sheet, nothing is written after Escape until every key is up" {
   tab = open_sheet()
   escape_with_l_down(tab)
-  tab.press("f")
+  for key in ["f", "space", "enter"] { tab.press(key) }
   tab.key_up("l")
   expect sheet_cells(tab) == "|"
   tab.press("f")

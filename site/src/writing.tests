@@ -92,7 +92,10 @@ test "a chord that's interrupted writes nothing, and doesn't spoil the next" {
   tab.key_down("f")
   tab.key_down("l")
   match each(Interruption.all) {
-    :escape => tab.press("escape")
+    :escape => {
+      tab.press("escape")
+      tab.key_up("l")
+    }
     :ctrl => tab.press("ctrl+b")
     :alt => tab.press("alt+b")
     :meta => tab.press("meta+b")
@@ -105,7 +108,7 @@ test "a chord that's interrupted writes nothing, and doesn't spoil the next" {
     :mode_switch => for _ in 0..2 { tab.click("One key at a time") }
   }
 
-  // The page never hears that L came up.
+  // Except after Escape, the page never hears that L came up.
   tab.key_repeat("f")
   tab.key_up("f")
   expect done_count(tab) == 0

@@ -20,7 +20,8 @@ pub fn key_down(event: KeyEvent) {
   event.stop_propagation()
 
   // A shortcut is the browser's, and some systems never report a key that comes up during one.
-  if event.ctrl or event.meta or event.alt or event.key == "Escape" { return keys.cancel() }
+  if event.ctrl or event.meta or event.alt { return keys.lose_track() }
+  if event.key == "Escape" { return keys.abandon() }
 
   direction = screens.activity else return
 
@@ -53,6 +54,7 @@ table command_of(key: Str) -> Command? {
 // A chord that's under way lands where it was begun, so nothing else happens on a sheet until then.
 pub fn command(given: Command) {
   if keys.chord.dots != blank { return }
+  if keys.hands.is_abandoning and given is :write(_) { return }
   if screens.current == :note { notepad.apply_to_copy(given) } else { free_sheet.apply(given) }
 }
 
@@ -98,11 +100,14 @@ fn use_key(event: KeyEvent, act: fn(), repeats: Bool = false) {
 }
 
 fn press_on_keyboard(key: Key, now_ms: F64) {
+  keys.put_down(:keyboard(key))
   if keys.takes_taps { tap(key, now_ms) } else { keys.press(:keyboard(key), key, now_ms) }
 }
 
 pub fn key_up(event: KeyEvent) {
-  if keys.key_at(event.code) is some(key) { release(:keyboard(key), event.time_stamp) }
+  key = keys.key_at(event.code) else return
+  release(:keyboard(key), event.time_stamp)
+  keys.lift(:keyboard(key))
 }
 
 // A click leaves the focus on whatever it hit, which would then keep the space bar and Enter. The
@@ -117,6 +122,7 @@ pub action return_to_desk() {
 }
 
 pub fn pointer_down(key: Key, event: PointerEvent) {
+  keys.put_down(:finger(event.id))
   if event.touch and not keys.takes_taps {
     keys.press(:finger(event.id), key, event.time_stamp)
   } else if event.button == 0 {
@@ -124,7 +130,10 @@ pub fn pointer_down(key: Key, event: PointerEvent) {
   }
 }
 
-pub fn pointer_leave(event: PointerEvent) { _ = @tapping.swap_remove(event.id) }
+pub fn pointer_leave(event: PointerEvent) {
+  _ = @tapping.swap_remove(event.id)
+  keys.lift(:finger(event.id))
+}
 
 pub fn pointer_up(key: Key, event: PointerEvent) {
   if keys.chord.holders.has(:finger(event.id)) {
@@ -132,6 +141,8 @@ pub fn pointer_up(key: Key, event: PointerEvent) {
   } else if @tapping.swap_remove(event.id) {
     tap(key, event.time_stamp)
   }
+
+  keys.lift(:finger(event.id))
 }
 
 fn tap(key: Key, now_ms: F64) {
