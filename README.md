@@ -35,7 +35,7 @@ The files that are named are in site/src/rules, apart from site/src/app.stet. It
 
 **A chord becomes one cell only when all its keys are released, after Escape too.** (chord.stet, hands.stet, app.stet)
 - Proved: The last release gives the cell, and no earlier one does. The cell has every dot that was pressed and not unlatched, and none is left for the next chord. Every cell that's written comes from such a release.
-- Also proved: No chord is written while the page is waiting, after Escape, for keys to come up. No press or release ends that wait until every key that it knows to be down is up, and the last release always does.
+- Also proved: No chord is written while the page is waiting, after Escape, for keys to come up. Of the keys that it knows to be down, the last release ends that wait, and no earlier one does.
 - Only tested: That Escape starts that wait, that the page knows which keys are down, and that no dot from the wait is left for the next chord. That the wait ends wherever a release could go unseen: on a shortcut, the browser's menu, a hidden tab, or the window's losing the focus.
 - Also only tested: That keys, touches and clicks make the right presses and releases, and that each chord is then written once. That a chord is abandoned on Escape, a shortcut, an interrupted touch, a change of screen or of mode, a hidden tab, or the window's losing the focus.
 
@@ -104,7 +104,7 @@ The rest is only tested: that lessons use only what's been taught, what follows 
 - The coach says what a cell *reads as* only when its sign was forgotten. A hint, or "You wrote “f” in place of “d”", only names cells, by their small letters, or by their digits where a digit is due.
 - A reflection from top to bottom, such as f and h, is called *upside down* and not a mirror image.
 - A finger is *late* if it lands within 300 ms of the others lifting. The two pieces count as one mistake, and never as the cell.
-- After Escape, the page waits for the six keys and the space bar, drawn ones included, and with *One key at a time* too. Meanwhile Enter ends no row on a sheet, though the arrows, Backspace and hints still work. If the page may have missed a release, it takes every key to be up, even one that's still held.
+- After Escape, the page waits for the six keys and the space bar, drawn ones included, and with *One key at a time* too. Meanwhile Enter ends no row on a sheet, though the arrows, Backspace and hints still work. If the page may have missed a release, it takes every key to be up, even one that's still held. A key that goes down again is taken to have come up first, which no test can try.
 - A line waits for the right answer, and only the first mistake at each cell is counted. A space before anything of a line has been written or read is ignored.
 - All lessons are open. A pass takes 85% of a round's characters right at the first try, with no hint. Warm-ups and your own notes aren't counted. Reloading starts a new round.
 - A mistake is saved only when its character is finished. It isn't listed until then, and reloading or changing lessons first drops it.

@@ -1,5 +1,7 @@
 # Reviews
 
+Of the bugs below, only the second review's third is still open. The owner has settled the questions: the choice of a pattern now stays, and the rest are to be as they are.
+
 ## 2027-01-08, at 05bf5f4
 
 Four bugs, all in what the page shows or says. None gives a wrong cell, score or verdict. Each was seen in Chromium, in both `stet run` and the release build.

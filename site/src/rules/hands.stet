@@ -16,13 +16,17 @@ pub fn Hands.new() -> Hands {
 }
 
 pub fn Hands.put_down(edit self, holder: Holder) {
-  claim every other: Holder { @down.has(other) == (other == holder or (old @down).has(other)) }
+  claim every other: Holder {
+    @down.has(other) == (other == holder or (old @down).has(other))
+  }
 
   if not @down.has(holder) { @down.push(holder) }
 }
 
 pub fn Hands.lift(edit self, holder: Holder) {
-  claim every other: Holder { @down.has(other) == (other != holder and (old @down).has(other)) }
+  claim every other: Holder {
+    @down.has(other) == (other != holder and (old @down).has(other))
+  }
 
   @down.retain(other => other != holder)
   if @down.is_empty() { @is_abandoning = false }
