@@ -1,6 +1,8 @@
 // What the keys do after Escape has abandoned a chord.
 import test_tabs { BrowserTab, css, open_tab }
-import ./helpers { done_count, drawn, leave_window_and_return, sheet_cells }
+import ./helpers {
+  done_count, drawn, leave_window_and_return, open_copy, sheet_cells, sheet_text, write_cells,
+}
 
 with test_tabs
 
@@ -36,6 +38,30 @@ test "on a sheet, nothing is written after Escape until every key is up" {
   expect sheet_cells(tab) == "|"
   tab.press("f")
   expect sheet_cells(tab) == "1 |"
+}
+
+test "on a copy, Backspace still works while the page waits for a key" {
+  tab = open_tab("/")
+  open_copy(tab, "ab")
+  write_cells(tab, "1 14")
+  escape_with_l_down(tab)
+  for key in ["enter", "space", "f", "backspace"] { tab.press(key) }
+  expect sheet_text(tab) == "a"
+  tab.key_up("l")
+  write_cells(tab, "12")
+  tab.click("Check")
+  expect tab.texts(css(".verdict")) == ["Your copy is right."]
+}
+
+test "latched dots are dropped by Escape, and by a visit to another screen" {
+  tab = open_sheet()
+  tab.click("One key at a time")
+  for key in ["f", "d", "escape", "f", "j", "space"] { tab.press(key) }
+  expect sheet_text(tab) == "c"
+  tab.press("s")
+  for screen in ["Practice", "Read it back"] { tab.click(screen) }
+  for key in ["f", "space"] { tab.press(key) }
+  expect sheet_text(tab) == "ca"
 }
 
 test "a key that's let go in another window after Escape doesn't leave the keys dead" {

@@ -57,6 +57,18 @@ test "signs count in reading too, and the Shift key lasts for one letter" {
   expect done_count(tab) == 2
 }
 
+test "a digit that's read for a letter overlooks a capital sign, or imagines a number sign" {
+  tab = open_tab("/")
+  choose_lesson(tab, "Capitals")
+  tab.click("Read")
+  type_keys(tab, "4")
+  expect coach_says(tab)
+    == ["Forgotten capital sign", "This is “D”, not “4”. The dot 6 before it is the capital sign."]
+  type_keys(tab, "D1")
+  expect coach_says(tab)
+    == ["A sign too many", "This is “a”, not “1”. That would take the number sign before it."]
+}
+
 test "a chord doesn't carry over into another lesson" {
   tab = open_tab("/")
   tab.key_down("l")

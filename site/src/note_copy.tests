@@ -123,6 +123,12 @@ test "a copy of a word in capitals needs both its signs" {
   ]
 }
 
+test "a copy of a letter after a digit needs the letter sign" {
+  tab = checked("7am", "3456 1245 1 134")
+  expect tab.texts(css(".verdict hgroup > *")) == ["1 difference", "She'd read “71m”"]
+  expect listed(tab) == ["1. Forgotten letter sign", "Put in the letter sign (dots 5-6) for “a”."]
+}
+
 test "an empty copy lacks every cell" {
   tab = checked("Hi", "")
   expect tab.texts(css(".verdict hgroup > *")) == ["3 differences", "She'd have nothing to read."]

@@ -86,6 +86,15 @@ test "a space before a note's first character is ignored" {
   expect tab.is_visible("Spacing")
 }
 
+test "a space is a mistake once a note's first sign is written" {
+  tab = begin("7am")
+  tab.press("space")
+  expect tab.count(css(".coach h3")) == 0
+  chord_dots(tab, "3456")
+  tab.press("space")
+  expect coach_says(tab) == ["Spacing", "There's no space here."]
+}
+
 test "a suggestion doesn't take the place of words that were typed" {
   tab = open_tab("/")
   for target in ["Your note", "I love you. Dad", "Only 3 more sleeps."] { tab.click(target) }
@@ -184,6 +193,17 @@ test "the line draws each sign of the pair as it's written, and gives away none 
       == List.filled(written, Text("6")) + [""]
     chord_dots(tab, "6")
   }
+}
+
+test "a slate's pattern is headed by the note, and its second row starts at the right too" {
+  note = "Good luck at school today, Mia!"
+  tab = begin(note)
+  for target in ["Skip to the pattern", "For a slate"] { tab.click(target) }
+  expect tab.texts(css(".note h3")) == [note]
+  rows = children(tab, ".pattern").map(row => children(tab, row).map(cell => drawn(tab, cell)))
+  expect rows.map(row => row.size) == [28, 28]
+  expect rows[1].reversed()[..5] == ["3", "146", "15", "4", "256"]
+  expect rows[1][..23].all(dots => dots == "")
 }
 
 test "26 capitals fill one row, and one more is too long for it" {

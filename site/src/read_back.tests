@@ -98,6 +98,25 @@ test "two tabs write on one sheet, and neither loses the other's cells" {
   for tab in [first, second] { expect sheet_cells(tab) == "1 14 2 145 |" }
 }
 
+test "erasing progress and reloading leave the sheet, its cursor, the latching and the draft" {
+  tab = open_tab("/")
+  tab.click("Your note")
+  tab.type("What would you like to say?", "Hi")
+  for target in ["Braille it", "Skip to the pattern", "Read it back"] { tab.click(target) }
+  write_cells(tab, "1 12")
+  tab.press("left")
+  for target in ["One key at a time", "Cells and progress", "Erase my progress", "Erase"] {
+    tab.click(target)
+  }
+
+  tab.reload()
+  tab.click("Read it back")
+  for key in ["f", "j", "space"] { tab.press(key) }
+  expect sheet_text(tab) == "acb"
+  tab.click("Your note")
+  expect tab.value("What would you like to say?") == "Hi"
+}
+
 test "the sheet works when the browser has no room to save it" {
   tab = open_sheet("1")
   tab.set_storage_full(true)
