@@ -33,7 +33,7 @@ Each rule says which part of it is proved, and which is only tested. These gaps 
 
 The files that are named are in site/src/rules, apart from site/src/app.stet. Its five claims cover every handler, and rest on Stet's experimental model of a page.
 
-**A chord becomes one cell only when all its keys are released, after Escape too.** (chord.stet, hands.stet, app.stet)
+**A chord becomes one cell only when all its keys are released, after Escape too.** (hands.stet, app.stet)
 - Proved: The last release gives the cell, and no earlier one does. The cell has every dot that was pressed and not unlatched, and none is left for the next chord. Every cell that's written comes from such a release.
 - Also proved: No chord is written while the page is waiting, after Escape, for keys to come up. Of the keys that it knows to be down, the last release ends that wait, and no earlier one does.
 - Only tested: That Escape starts that wait, that the page knows which keys are down, and that no dot from the wait is left for the next chord. That the wait ends wherever a release could go unseen: on a shortcut, the browser's menu, a hidden tab, or the window's losing the focus.

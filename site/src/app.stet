@@ -5,7 +5,7 @@ import widgets/toasts
 import widgets/tooltips
 import ./rules/attempt { Attempt }
 import ./rules/cell { Cell }
-import ./rules/chord { Chord }
+import ./rules/hands { Hands }
 import ./rules/sheet { Sheet }
 import ./state/drill
 import ./state/input
@@ -26,20 +26,22 @@ claim before drill.erase_progress() { dialog.confirm returned true }
 
 // Whichever handler writes a cell, it's one that a chord's last release gave in that handler.
 claim before Attempt.write(_, stroke) {
-  any Chord.release(_, _) returned some(cell) { cell == stroke.cell }
+  any Hands.release(_, _, _) returned some(made) { made.cell == stroke.cell }
 }
 
 // So is every cell on a sheet, which is cleared only after the learner has agreed to it.
 claim before Sheet.apply(_, command) {
   match command {
-    :write(:cell(written)) => any Chord.release(_, _) returned some(cell) { cell == written }
+    :write(:cell(written)) => any Hands.release(_, _, _) returned some(made) {
+      made.cell == written
+    }
     :clear => dialog.confirm returned true
     else => true
   }
 }
 
 // After Escape, no chord is written anywhere until the keys are all up.
-claim before input.write(_) { not keys.hands.is_abandoning }
+claim before input.write(_) { not keys.hands.is_waiting }
 
 // A chord reaches a lesson, where it's scored, only while the lessons are showing.
 claim before drill.write(_) { screens.current == :practice }

@@ -1,8 +1,7 @@
 // Decides what each key means, and sends finished chords where they belong.
 import widgets/dialog
 import ../rules/attempt { Stroke }
-import ../rules/cell { blank }
-import ../rules/chord { Holder, Key }
+import ../rules/hands { Key }
 import ../rules/lesson { Direction }
 import ../rules/sheet { Command }
 import ../rules/symbol { Symbol }
@@ -12,16 +11,13 @@ import ./keys
 import ./notepad
 import ./screens { focus_desk }
 
-// The pointers that went down on a drawn key and are still on it. Each taps it as it comes up.
-var tapping = Set<Int>()
-
 // The desk and the whole page both send their keys here, so that chords work wherever the focus is.
 pub fn key_down(event: KeyEvent) {
   event.stop_propagation()
 
   // A shortcut is the browser's, and some systems never report a key that comes up during one.
-  if event.ctrl or event.meta or event.alt { return keys.lose_track() }
-  if event.key == "Escape" { return keys.abandon() }
+  if event.ctrl or event.meta or event.alt { return keys.interrupt(:shortcut) }
+  if event.key == "Escape" { return keys.interrupt(:escape) }
 
   direction = screens.activity else return
 
@@ -35,7 +31,7 @@ pub fn key_down(event: KeyEvent) {
     press_enter(event)
   } else if direction == :writing {
     key = keys.key_at(event.code) else return
-    use_key(event, () => press_on_keyboard(key, event.time_stamp))
+    use_key(event, () => if keys.key_down(key, event.time_stamp) is some(stroke) { write(stroke) })
   } else if Symbol.from_print(event.key) is some(symbol) {
     use_key(event, () => drill.answer(symbol))
   }
@@ -51,17 +47,15 @@ table command_of(key: Str) -> Command? {
   else         => none
 }
 
-// A chord that's under way lands where it was begun, so nothing else happens on a sheet until then.
 pub fn command(given: Command) {
-  if keys.chord.dots != blank { return }
-  if keys.hands.is_abandoning and given is :write(_) { return }
+  if not keys.hands.allows(given) { return }
   if screens.current == :note { notepad.apply_to_copy(given) } else { free_sheet.apply(given) }
 }
 
 pub action ask_to_clear() {
   skip if running
 
-  keys.cancel()
+  keys.interrupt(:desk_changed)
   detail = "Every cell on it will be taken out."
   if await dialog.confirm(
     "Clear the sheet?",
@@ -99,15 +93,9 @@ fn use_key(event: KeyEvent, act: fn(), repeats: Bool = false) {
   focus_desk()
 }
 
-fn press_on_keyboard(key: Key, now_ms: F64) {
-  keys.put_down(:keyboard(key))
-  if keys.takes_taps { tap(key, now_ms) } else { keys.press(:keyboard(key), key, now_ms) }
-}
-
 pub fn key_up(event: KeyEvent) {
   key = keys.key_at(event.code) else return
-  release(:keyboard(key), event.time_stamp)
-  keys.lift(:keyboard(key))
+  if keys.key_up(key, event.time_stamp) is some(stroke) { write(stroke) }
 }
 
 // A click leaves the focus on whatever it hit, which would then keep the space bar and Enter. The
@@ -122,35 +110,11 @@ pub action return_to_desk() {
 }
 
 pub fn pointer_down(key: Key, event: PointerEvent) {
-  keys.put_down(:finger(event.id))
-  if event.touch and not keys.takes_taps {
-    keys.press(:finger(event.id), key, event.time_stamp)
-  } else if event.button == 0 {
-    _ = @tapping.add(event.id)
-  }
-}
-
-pub fn pointer_leave(event: PointerEvent) {
-  _ = @tapping.swap_remove(event.id)
-  keys.lift(:finger(event.id))
+  if keys.pointer_down(key, event) is some(stroke) { write(stroke) }
 }
 
 pub fn pointer_up(key: Key, event: PointerEvent) {
-  if keys.chord.holders.has(:finger(event.id)) {
-    release(:finger(event.id), event.time_stamp)
-  } else if @tapping.swap_remove(event.id) {
-    tap(key, event.time_stamp)
-  }
-
-  keys.lift(:finger(event.id))
-}
-
-fn tap(key: Key, now_ms: F64) {
-  if keys.tap(key, now_ms) is some(stroke) { write(stroke) }
-}
-
-fn release(holder: Holder, now_ms: F64) {
-  if keys.release(holder, now_ms) is some(stroke) { write(stroke) }
+  if keys.pointer_up(key, event) is some(stroke) { write(stroke) }
 }
 
 fn write(stroke: Stroke) {

@@ -25,7 +25,7 @@ pub live activity: Direction? = match @current {
 }
 
 pub fn open(next: Screen) {
-  keys.cancel()
+  keys.interrupt(:desk_changed)
   @current = next
 }
 
@@ -55,13 +55,13 @@ pub fn turn(direction: Direction) {
 }
 
 pub fn begin_note() {
-  keys.cancel()
+  keys.interrupt(:desk_changed)
   notepad.begin()
   focus_desk()
 }
 
 pub fn begin_copy() {
-  keys.cancel()
+  keys.interrupt(:desk_changed)
   notepad.begin_copy()
   focus_desk()
 }

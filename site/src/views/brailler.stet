@@ -1,7 +1,7 @@
 // The six keys, laid out as they are on a brailler. They light up, and can be touched or clicked.
 import icons { Icon }
 import ../rules/cell { Cell, Dot }
-import ../rules/chord { Key }
+import ../rules/hands { Key }
 import ../rules/sheet { Command }
 import ../state/input
 import ../state/keys
@@ -13,12 +13,12 @@ pub view Brailler(guide: Cell?, is_for_sheet: Bool = false) {
     <div class="keys">
       for dot in reverse 1..=3 { <DotKey dot={dot} guide={guide}/> }
       <div class="middle">
-        <DrawnCell cell={keys.chord.dots} class="preview"/>
+        <DrawnCell cell={keys.hands.dots} class="preview"/>
         <KeyButton
           which={:space}
           class="bar"
           class.ready={keys.is_latched}
-          class.down={keys.chord.holders.has(:keyboard(:space))}
+          class.down={keys.hands.is_in_chord(:keyboard(:space))}
         >
           if keys.is_latched { "Release" } else { "Space" }
         </KeyButton>
@@ -56,7 +56,7 @@ pub view Brailler(guide: Cell?, is_for_sheet: Bool = false) {
 }
 
 view DotKey(dot: Dot, guide: Cell?) {
-  is_down = keys.chord.dots.has(dot)
+  is_down = keys.hands.dots.has(dot)
 
   <KeyButton
     which={:dot(dot)}
@@ -96,8 +96,8 @@ view KeyButton(which: Key, children: view(), ...button) {
     on.contextmenu.prevent={}
     on.pointerdown={input.pointer_down(which, event)}
     on.pointerup={input.pointer_up(which, event)}
-    on.pointerleave={input.pointer_leave(event)}
-    on.pointercancel={keys.cancel()}
+    on.pointerleave={keys.pointer_leave(event)}
+    on.pointercancel={keys.interrupt(:touch_canceled)}
     ...
   >
     children()
