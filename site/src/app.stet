@@ -49,7 +49,7 @@ claim before drill.write(_) { screens.current == :practice }
 view Page() {
   <div
     class="app"
-    class.fitted={screens.is_chording_note or screens.is_on_sheet}
+    class.fitted={screens.work is some(:note | :note_copy | :free_sheet)}
     on.keydown={input.key_down(event)}
     on.keyup={input.key_up(event)}
     on.pointerup={if not event.touch { input.return_to_desk() }}

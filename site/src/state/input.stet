@@ -2,7 +2,6 @@
 import widgets/dialog
 import ../rules/attempt { Stroke }
 import ../rules/hands { Key }
-import ../rules/lesson { Direction }
 import ../rules/sheet { Command }
 import ../rules/symbol { Symbol }
 import ./drill
@@ -19,21 +18,23 @@ pub fn key_down(event: KeyEvent) {
   if event.ctrl or event.meta or event.alt { return keys.interrupt(:shortcut) }
   if event.key == "Escape" { return keys.interrupt(:escape) }
 
-  direction = screens.activity else return
+  work = screens.work else return
 
   // A control that has the focus keeps the keys that work it.
   is_for_control = event.key is " " | "Enter" or event.key.starts_with("Arrow")
   if is_for_control and not event.target_is_self { return }
 
-  if screens.is_on_sheet and command_of(event.key) is some(pressed) {
-    use_key(event, () => command(pressed), repeats: event.key != "Enter")
-  } else if event.key == "Enter" {
-    press_enter(event)
-  } else if direction == :writing {
-    key = keys.key_at(event.code) else return
-    use_key(event, () => if keys.key_down(key, event.time_stamp) is some(stroke) { write(stroke) })
-  } else if Symbol.from_print(event.key) is some(symbol) {
-    use_key(event, () => drill.answer(symbol))
+  match work {
+    :lesson(_) if event.key == "Enter" => enter_in_round(event)
+    :lesson(:reading) => if Symbol.from_print(event.key) is some(symbol) {
+      use_key(event, () => drill.answer(symbol))
+    }
+    :note if event.key == "Enter" => use_key(event, () => notepad.show_hint())
+    :note_copy | :free_sheet if command_of(event.key) is some(pressed) =>
+      use_key(event, () => command(pressed), repeats: event.key != "Enter")
+    else => if keys.key_at(event.code) is some(key) {
+      use_key(event, () => write_if_ended(keys.key_down(key, event.time_stamp)))
+    }
   }
 }
 
@@ -49,7 +50,11 @@ table command_of(key: Str) -> Command? {
 
 pub fn command(given: Command) {
   if not keys.hands.allows(given) { return }
-  if screens.current == :note { notepad.apply_to_copy(given) } else { free_sheet.apply(given) }
+  match screens.work {
+    some(:note_copy) => notepad.apply_to_copy(given)
+    some(:free_sheet) => free_sheet.apply(given)
+    else => {}
+  }
 }
 
 pub action ask_to_clear() {
@@ -70,18 +75,17 @@ pub action ask_to_clear() {
 }
 
 // The results send their Enter here too.
-pub fn press_enter(event: KeyEvent) {
-  use_key(event, () => {
-    if screens.current == :note {
-      notepad.show_hint()
-    } else if drill.press_enter() {
-      screens.go_on()
-    }
-  })
+pub fn enter_in_round(event: KeyEvent) {
+  use_key(event, () => if drill.press_enter() { screens.go_on() })
 }
 
 pub fn show_hint() {
-  if screens.current == :note { notepad.show_hint() } else { drill.show_hint() }
+  match screens.work {
+    some(:lesson(_)) => drill.show_hint()
+    some(:note) => notepad.show_hint()
+    else => {}
+  }
+
   focus_desk()
 }
 
@@ -95,7 +99,7 @@ fn use_key(event: KeyEvent, act: fn(), repeats: Bool = false) {
 
 pub fn key_up(event: KeyEvent) {
   key = keys.key_at(event.code) else return
-  if keys.key_up(key, event.time_stamp) is some(stroke) { write(stroke) }
+  write_if_ended(keys.key_up(key, event.time_stamp))
 }
 
 // A click leaves the focus on whatever it hit, which would then keep the space bar and Enter. The
@@ -110,21 +114,24 @@ pub action return_to_desk() {
 }
 
 pub fn pointer_down(key: Key, event: PointerEvent) {
-  if keys.pointer_down(key, event) is some(stroke) { write(stroke) }
+  write_if_ended(keys.pointer_down(key, event))
 }
 
 pub fn pointer_up(key: Key, event: PointerEvent) {
-  if keys.pointer_up(key, event) is some(stroke) { write(stroke) }
+  write_if_ended(keys.pointer_up(key, event))
+}
+
+fn write_if_ended(chord: Stroke?) {
+  if chord is some(stroke) { write(stroke) }
 }
 
 fn write(stroke: Stroke) {
-  // The desk may have been put away while the keys were down.
-  if screens.activity != Direction.writing { return }
-  if screens.is_on_sheet {
-    command(:write(:cell(stroke.cell)))
-  } else if screens.current == :note {
-    notepad.write(stroke)
-  } else {
-    drill.write(stroke)
+  match screens.work {
+    some(:lesson(:writing)) => drill.write(stroke)
+    some(:note) => notepad.write(stroke)
+    some(:note_copy | :free_sheet) => command(:write(:cell(stroke.cell)))
+
+    // The desk may have been put away while the keys were down.
+    else => {}
   }
 }

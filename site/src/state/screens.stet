@@ -13,14 +13,15 @@ pub table Screen | title: Str {
 
 pub var current = Screen.practice
 
-pub live is_chording_note = @current == :note and notepad.stage == :chording
-pub live is_on_sheet = @current == :read_back or (@current == :note and notepad.stage == :checking)
+// What's on the desk, which is what has the keys.
+pub type Work = lesson(Direction) | note | note_copy | free_sheet
 
-// What the keyboard is being used for, if anything.
-pub live activity: Direction? = match @current {
-  :practice if not drill.round.is_over() => drill.round.direction
-  :note if @is_chording_note => Direction.writing
-  _ if @is_on_sheet => Direction.writing
+// There's none while the desk is put away.
+pub live work: Work? = match @current {
+  :practice if not drill.round.is_over() => Work.lesson(drill.round.direction)
+  :note if notepad.stage == :chording => Work.note
+  :note if notepad.stage == :checking => Work.note_copy
+  :read_back => Work.free_sheet
   else => none
 }
 
@@ -68,5 +69,5 @@ pub fn begin_copy() {
 
 // While a button has the focus, the space bar would press it and not write a space.
 pub fn focus_desk() {
-  if @activity is not none { Window.focus("desk") }
+  if @work is not none { Window.focus("desk") }
 }

@@ -18,7 +18,7 @@ pub view Summary(round: Round) {
     aria-label="Results"
     tabindex="-1"
     autofocus
-    on.keydown.enter={if event.target_is_self { input.press_enter(event) }}
+    on.keydown.enter={if event.target_is_self { input.enter_in_round(event) }}
   >
     <header>
       <p class="score" class.passed={score.is_pass()}>"{score.percent()}%"</p>
