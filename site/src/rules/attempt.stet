@@ -1,6 +1,6 @@
 // One line being written or read. It moves on only when the right answer is given.
 import ./braille { Glyph, is_signed }
-import ./cell { Cell }
+import ./cell { Cell, blank }
 import ./mistake { Kind, Slip }
 import ./symbol { Symbol }
 
@@ -70,7 +70,12 @@ pub fn Attempt.current(self) -> Glyph? { @glyphs.get(@done.size) }
 pub fn Attempt.is_finished(self) -> Bool { @current() is none }
 
 // People end a word with a space out of habit, and by then the next line has begun.
-pub fn Attempt.ignores_space(self) -> Bool { @done.is_empty() and @signs_written == 0 }
+fn Attempt.ignores(self, cell: Cell) -> Bool {
+  // The claims on writing and reading let off whatever is ignored, so this pins that down.
+  claim result == (cell == blank and @done.size == 0 and @signs_written == 0)
+
+  cell == blank and @done.is_empty() and @signs_written == 0
+}
 
 // Whether the line has yet to have a chord, an answer or a hint.
 pub fn Attempt.is_untouched(self) -> Bool {
@@ -129,10 +134,11 @@ spec fn Attempt.pays_for_hint(self, finished: Outcome?) -> Bool {
 
 // Returns the character's outcome if this stroke finishes it.
 pub fn Attempt.write(edit self, stroke: Stroke) -> Outcome? {
-  spec due_glyph = (old @glyphs).get(old @done.size)
-  spec due_cell = (old self).wanted()
+  spec is_ignored = (old self).ignores(stroke.cell)
+  spec due_glyph = if is_ignored { none } else { (old @glyphs).get(old @done.size) }
+  spec due_cell = if is_ignored { none } else { (old self).wanted() }
   claim @follows(old self, result) and (old self).pays_for_hint(result)
-  claim @is_finished() or not @is_untouched()
+  claim if is_ignored { identical(self, old self) } else { @is_finished() or not @is_untouched() }
 
   // A character is finished by its own cell, and only once every sign that it needs is written.
   claim if due_glyph is some(due) {
@@ -166,6 +172,7 @@ pub fn Attempt.write(edit self, stroke: Stroke) -> Outcome? {
     (@latest_slip?.kind == Kind.mirror) == (stroke.cell == right.mirrored())
   }
 
+  if @ignores(stroke.cell) { return none }
   glyph = try @current()
   wanted = try @wanted()
   if stroke.cell != wanted {
@@ -181,14 +188,17 @@ pub fn Attempt.write(edit self, stroke: Stroke) -> Outcome? {
 
 // Returns the character's outcome if this is what it says.
 pub fn Attempt.answer(edit self, symbol: Symbol) -> Outcome? {
-  claim (result is not none) == ((old @glyphs).get(old @done.size)?.symbol == symbol)
+  spec is_ignored = symbol == :space and (old self).ignores(blank)
+  spec due_glyph = if is_ignored { none } else { (old @glyphs).get(old @done.size) }
+  claim (result is not none) == (due_glyph?.symbol == symbol)
   claim @follows(old self, result) and (old self).pays_for_hint(result)
-  claim @is_finished() or not @is_untouched()
+  claim if is_ignored { identical(self, old self) } else { @is_finished() or not @is_untouched() }
   claim @signs_written == (if result is none { old @signs_written } else { 0 })
-  claim if result is none and (old self).current() is some(due) {
+  claim if result is none and due_glyph is some(due) {
     @has_slipped() and @latest_slip is some(slip) and slip.describes_answer(due, symbol)
   }
 
+  if @ignores(symbol.cell()) { return none }
   glyph = try @current()
   if symbol == glyph.symbol { return @finish(glyph) }
   @latest_answer = symbol

@@ -14,6 +14,14 @@ test "a line is finished by its cells, signs and all" {
   expect after_chords("A 12", [1, 0, 1, 12]).done.is_empty()
 }
 
+test "a space is ignored until something of the line has been written or read" {
+  expect after_chords("A", [0, 0]).is_untouched()
+  expect after_chords("A", [6, 0, 1]).kinds() == [:spacing]
+  var attempt = Attempt(glyphs("ab"))
+  for symbol in [Symbol.space, :small(:a), :space, :small(:b)] { _ = attempt.answer(symbol) }
+  expect attempt.done.map(outcome => outcome.is_clean()) == [true, false]
+}
+
 test "a word in capitals takes both its signs, and no third" {
   expect after_chords("OK", [6, 6, 135, 13]).is_finished()
   expect after_chords("OK", [6, 135, 13]).done.is_empty()

@@ -142,9 +142,11 @@ test "in reading, a sign is right only if the first try is what that sign would 
   for answer in answers {
     print = answer.print()[0]
     is_letter = print is 'a'..='z' | 'A'..='Z'
+
+    // Each comes second, since a space at the start of a line is no try at all.
     for (text, sign, is_right) in [
-      ("E", Sign.capital, print is 'A'..='Z'),
-      ("5", Sign.number, print.is_digit()),
+      ("aE", Sign.capital, print is 'A'..='Z'),
+      ("a5", Sign.number, print.is_digit()),
       ("1e", Sign.letter, is_letter),
     ] {
       attempt = read_after(text, answer)
@@ -165,8 +167,9 @@ test "in writing, a cell is right only if it comes first, and before any hint" (
   at_sign: List<Try>,
   at_symbol: List<Try>,
 ) {
-  for (text, sign) in [("E", dots(6)), ("5", dots(3456))] {
+  for (text, sign) in [("aE", dots(6)), ("a5", dots(3456))] {
     var attempt = Attempt(glyphs(text)), has_seen_hint = false
+    _ = attempt.write(Stroke { cell: dots(1) })
     var expected = List<Credit>()
     for (cell, tries) in [(sign, at_sign), (dots(15), at_symbol)] {
       wrong_tries = tries.filter(it => it != :chord(cell))

@@ -2,7 +2,6 @@
 import json { Json }
 import storage
 import ../rules/attempt { Outcome, Stroke }
-import ../rules/cell { blank }
 import ../rules/lesson { Direction, Lesson }
 import ../rules/progress { Progress }
 import ../rules/round { Round }
@@ -58,7 +57,6 @@ pub fn erase_progress() {
 }
 
 pub fn write(stroke: Stroke) {
-  if stroke.cell == blank and @round.attempt.ignores_space() { return }
   if @round.attempt.write(stroke) is some(outcome) { settle(outcome) }
 }
 
@@ -66,7 +64,6 @@ pub fn toggle_shift() { @is_shifted = not @is_shifted }
 
 pub fn answer(symbol: Symbol) {
   @is_shifted = false
-  if symbol == :space and @round.attempt.ignores_space() { return }
   if @round.attempt.answer(symbol) is some(outcome) { settle(outcome) }
 }
 

@@ -2,7 +2,6 @@
 import json { Json }
 import storage
 import ../rules/attempt { Attempt, Stroke }
-import ../rules/cell { blank }
 import ../rules/note { Problem, prepare }
 import ../rules/note_copy { NoteCopy }
 import ../rules/sheet { Command }
@@ -43,7 +42,6 @@ pub fn begin() {
 }
 
 pub fn write(stroke: Stroke) {
-  if stroke.cell == blank and @attempt.ignores_space() { return }
   _ = @attempt.write(stroke)
   if @attempt.is_finished() { finish() }
 }
