@@ -27,7 +27,7 @@ h2 { font-family: var(--font-heading); font-size: clamp(1.15rem, 4vw, 1.5rem) }
 .segmented { background: color-mix(in srgb, var(--faint) 55%, transparent) }
 h1, h2, h3, p, figure { margin: 0 }
 
-.sheet {
+.paper {
   --background: var(--paper);
   background: var(--paper);
   color: var(--ink);

@@ -201,10 +201,10 @@ pub fn store_sheet(tab: BrowserTab, script: Str) {
 // The cursor, the coach and every drawn key are wholly on the screen, with none over another.
 pub fn expect_sheet_in_view(tab: BrowserTab, width: Int, height: Int) {
   window = BoundingBox { x: 0.0, y: 0.0, width: F64(width), height: F64(height) }
-  boxes = tab.bounding_boxes(css(".rows, #cursor, .machine, .key, .sheet > *"))
+  boxes = tab.bounding_boxes(css(".rows, #cursor, .machine, .key, .paper > *"))
   expect boxes.filter(box => not is_inside(box, window)) == []
   expect is_inside(tab.bounding_box(css("#cursor")), tab.bounding_box(css(".rows")))
-  parts = tab.bounding_boxes(css(".sheet > *, .machine"))
+  parts = tab.bounding_boxes(css(".paper > *, .machine"))
   for at in 1..parts.size {
     expect parts[at - 1].y + parts[at - 1].height < parts[at].y + 1.0
   }

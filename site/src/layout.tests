@@ -113,7 +113,7 @@ fn wordiest_progress() -> Progress {
 // Checks the lesson in a window of this width, and returns where on the page its keys are.
 fn fit_lesson(tab: BrowserTab, width: Int) -> List<(F64, F64)> {
   tab.resize(width, 664)
-  expect (width, tab.overflows_horizontally(css("html, .sheet, .reason"))) == (width, false)
+  expect (width, tab.overflows_horizontally(css("html, .paper, .reason"))) == (width, false)
   boxes = tab.bounding_boxes(css(".margin, .margin p"))
   expect (width, boxes.filter(box => not is_inside(box, boxes[0]))) == (width, [])
   top = tab.bounding_box(css("h1")).y

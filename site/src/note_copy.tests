@@ -33,7 +33,7 @@ test "a copy's differences are listed and mended, which leaves the free sheet an
 
   open_copy(tab, "Be home at 5.")
   expect tab.texts(css(".meant")) == ["Your note: Be home at 5."]
-    and tab.count(css(".sheet .cell")) == 0
+    and tab.count(css(".paper .cell")) == 0
   write_cells(tab, careless)
   expect not has_verdict(tab)
   tab.click("Check")

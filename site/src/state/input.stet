@@ -113,13 +113,9 @@ pub action return_to_desk() {
   focus_desk()
 }
 
-pub fn pointer_down(key: Key, event: PointerEvent) {
-  write_if_ended(keys.pointer_down(key, event))
-}
+pub fn pointer_down(key: Key, event: PointerEvent) { write_if_ended(keys.pointer_down(key, event)) }
 
-pub fn pointer_up(key: Key, event: PointerEvent) {
-  write_if_ended(keys.pointer_up(key, event))
-}
+pub fn pointer_up(key: Key, event: PointerEvent) { write_if_ended(keys.pointer_up(key, event)) }
 
 fn write_if_ended(chord: Stroke?) {
   if chord is some(stroke) { write(stroke) }

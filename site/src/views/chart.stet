@@ -6,7 +6,7 @@ import ./drawn_cell { DrawnCell }
 
 // The letters are in rows of ten, so that each one stands under the shape that it's built from.
 pub view Chart(tallies: Map<Cell, Tally>) {
-  <section class="sheet stack">
+  <section class="paper stack">
     <hgroup>
       <h2>"The cells"</h2>
       <p>"Once you've practiced a cell, it shows how often you had it right at the first try."</p>

@@ -16,7 +16,7 @@ pub view Coach(
   attempt: Attempt,
   direction: Direction,
   is_shown: Bool,
-  has_passed_over_enter: Bool,
+  has_passed_over_enter: Bool = false,
 ) {
   glyph = attempt.current() else return
   wanted = attempt.wanted() else return

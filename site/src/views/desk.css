@@ -1,13 +1,13 @@
 #desk { outline: none }
 
-.sheet {
+.paper {
   margin-inline: clamp(0.4rem, 3cqw, 2rem);
   padding-block: 0.9rem;
   border-radius: 6px 6px 0 0;
 }
 
-.fitted, .fitted .sheet { flex: 1; display: flex; flex-direction: column }
-.fitted .sheet { padding-block: 0.4rem 0.6rem }
+.fitted, .fitted .paper { flex: 1; display: flex; flex-direction: column }
+.fitted .paper { padding-block: 0.4rem 0.6rem }
 
 .count { display: flex; align-items: center }
 .count button { margin-left: auto }

@@ -25,8 +25,8 @@ pub view LineView(
   </div>
 }
 
-// Shows as many of a line's rows as there's room for, and scrolls to keep up with the learner.
-pub view FittedLine(attempt: Attempt, direction: Direction, is_guided: Bool) {
+// Shows as many of a note's rows as there's room for, and scrolls to keep up with the learner.
+pub view FittedLine(attempt: Attempt) {
   // A sign or a hint widens a character, and can send its word to the next row.
   task follow {
     restart on attempt
@@ -37,7 +37,7 @@ pub view FittedLine(attempt: Attempt, direction: Direction, is_guided: Bool) {
     }
   }
 
-  <div class="room"><LineView attempt={attempt} direction={direction} is_guided={is_guided}/></div>
+  <div class="room"><LineView attempt={attempt} direction={:writing}/></div>
 }
 
 // A line wraps only between these. Each has a word and the space after it.

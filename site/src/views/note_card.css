@@ -21,7 +21,7 @@ figcaption { color: var(--pencil); font-family: var(--font-heading); text-align:
 .slate div { direction: ltr }
 
 @media print {
-  .sheet { box-shadow: none }
+  .paper { box-shadow: none }
   footer, .segmented { display: none }
   .slate { background: none }
   .slate figcaption { color: inherit }

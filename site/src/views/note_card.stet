@@ -20,7 +20,7 @@ action copy_braille(glyphs: List<Glyph>) {
 pub view NoteCard(glyphs: List<Glyph>) {
   side = notepad.side
 
-  <section class="sheet stack" aria-label="Your note" tabindex="-1" autofocus>
+  <section class="paper stack" aria-label="Your note" tabindex="-1" autofocus>
     <header class="row">
       <h3>{glyphs.map(glyph => glyph.symbol.print()).join("")}</h3>
       <div class="segmented" role="group" aria-label="Side of the paper">

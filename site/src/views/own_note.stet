@@ -1,7 +1,7 @@
 // The screen where the learner drafts a note, chords it, and gets it ready to emboss.
 import ../state/screens
 import ../state/notepad
-import ./desk { Desk, SheetCount, SheetDesk }
+import ./desk { NoteDesk, SheetCount, SheetDesk }
 import ./note_card { NoteCard }
 
 const ideas: List<Text> = ["I love you. Dad", "Look under your pillow!", "Only 3 more sleeps."]
@@ -28,7 +28,7 @@ pub view OwnNote() {
 }
 
 view Draft() {
-  <form class="sheet stack" on.submit={screens.begin_note()}>
+  <form class="paper stack" on.submit={screens.begin_note()}>
     <label>
       "What would you like to say?"
       <input autocomplete="off" value={notepad.draft} on.input={notepad.set_draft(value)}/>
@@ -50,7 +50,7 @@ view Draft() {
 view Chording() {
   (done, total) = (notepad.attempt.done.size, notepad.attempt.glyphs.size)
 
-  <Desk attempt={notepad.attempt} lesson={:messages} direction={:writing} is_fitted={true}>
+  <NoteDesk attempt={notepad.attempt}>
     <div class="margin">
       <button class="small ghost" on.click={notepad.redraft()}>"Change the words"</button>
       <p class="how-far eyebrow">
@@ -59,7 +59,7 @@ view Chording() {
       </p>
       <button class="small ghost" on.click={notepad.finish()}>"Skip to the pattern"</button>
     </div>
-  </Desk>
+  </NoteDesk>
 }
 
 view Checking() {

@@ -3,7 +3,7 @@ import ../rules/round { Round }
 import ../rules/wording { trouble_name }
 import ../state/drill
 import ../state/screens
-import ./desk { Desk }
+import ./desk { LessonDesk }
 import ./summary { Summary }
 
 const review_tip =
@@ -31,15 +31,7 @@ pub view Practice() {
     if round.is_over() {
       <Summary round={round}/>
     } else {
-      <Desk
-        lesson={round.lesson}
-        attempt={round.attempt}
-        direction={round.direction}
-        is_guided={round.is_warming_up}
-        has_passed_over_enter={round.has_passed_over_enter()}
-      >
-        <Margin round={round}/>
-      </Desk>
+      <LessonDesk round={round}><Margin round={round}/></LessonDesk>
     }
   </div>
 }

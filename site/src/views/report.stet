@@ -36,7 +36,7 @@ pub view Report() {
 view MixUps() {
   mix_ups = drill.progress.mix_ups
 
-  <section class="sheet stack">
+  <section class="paper stack">
     <header class="row">
       <hgroup>
         <h2>"Your mix-ups"</h2>

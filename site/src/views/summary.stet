@@ -12,9 +12,9 @@ pub view Summary(round: Round) {
   score = round.score()
   slips = round.slips()
 
-  // The sheet takes the focus and not its button, which a space after the last word would press.
+  // The paper takes the focus and not its button, which a space after the last word would press.
   <section
-    class="sheet summary"
+    class="paper summary"
     aria-label="Results"
     tabindex="-1"
     autofocus
