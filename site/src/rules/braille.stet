@@ -32,6 +32,8 @@ pub fn Glyph.cells(self) -> List<Cell> {
 // How many of its cells come before its own.
 pub fn Glyph.sign_count(self) -> Int { @sign?.times else 0 }
 
+pub fn print_of(glyphs: [Glyph]) -> Text { glyphs.map(glyph => glyph.symbol.print()).join("") }
+
 // What an earlier sign still does to a letter's cell.
 pub type Mode = plain | in_number | in_capitals
 

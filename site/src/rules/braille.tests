@@ -10,6 +10,8 @@ fn brailled(text: Str) -> Text {
 
 test "each capital has its sign" { expect brailled("Hi, Dad") == "⠠⠓⠊⠂ ⠠⠙⠁⠙" }
 
+expect print_of(glyphs("OK, 7am")) == "OK, 7am"
+
 test "a run of two capitals or more has the pair, and a capital alone has one sign" {
   (text, cells) = each(
     ("OK", "⠠⠠⠕⠅"),

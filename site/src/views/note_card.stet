@@ -1,6 +1,6 @@
 // A finished note, as a pattern to emboss from either side of the paper.
 import widgets/toasts
-import ../rules/braille { Glyph }
+import ../rules/braille { Glyph, print_of }
 import ../rules/note
 import ../state/notepad { Side }
 import ../state/screens
@@ -22,7 +22,7 @@ pub view NoteCard(glyphs: List<Glyph>) {
 
   <section class="paper stack" aria-label="Your note" tabindex="-1" autofocus>
     <header class="row">
-      <h3>{glyphs.map(glyph => glyph.symbol.print()).join("")}</h3>
+      <h3>{print_of(glyphs)}</h3>
       <div class="segmented" role="group" aria-label="Side of the paper">
         for choice in Side.all {
           <button aria-pressed={choice == side} on.click={notepad.choose_side(choice)}>

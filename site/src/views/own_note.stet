@@ -1,4 +1,5 @@
 // The screen where the learner drafts a note, chords it, and gets it ready to emboss.
+import ../rules/braille { print_of }
 import ../state/screens
 import ../state/notepad
 import ./desk { NoteDesk, SheetCount, SheetDesk }
@@ -83,7 +84,7 @@ view Checking() {
     </div>
     <p class="meant">
       <span class="eyebrow">"Your note: "</span>
-      <span>{embossed.glyphs.map(glyph => glyph.symbol.print()).join("")}</span>
+      <span>{print_of(embossed.glyphs)}</span>
     </p>
   </SheetDesk>
 }

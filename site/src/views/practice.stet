@@ -1,3 +1,4 @@
+import ../rules/braille { print_of }
 import ../rules/lesson { Direction, tip }
 import ../rules/round { Round }
 import ../rules/wording { trouble_name }
@@ -49,7 +50,7 @@ view Margin(round: Round) {
     if round.reason is some(slip) { <p class="reason">"Chosen for {trouble_name(slip)}"</p> }
     if not round.previous.is_empty() {
       <p class="previous" key={round.finished.size}>
-        "✓ {round.previous.map(outcome => outcome.glyph.symbol.print()).join("")}"
+        "✓ {print_of(round.previous.map(outcome => outcome.glyph))}"
       </p>
     }
   </div>
