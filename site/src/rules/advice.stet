@@ -1,4 +1,5 @@
 // What the coach says about a mistake.
+import ./attempt { Attempt }
 import ./braille { Glyph, Sign }
 import ./cell { Cell, blank }
 import ./difference { Difference }
@@ -6,44 +7,54 @@ import ./mistake { Slip }
 import ./readback { Reason, read_back }
 import ./sheet { Entry }
 import ./symbol { Symbol }
-import ./wording { cell_name, dot_list, symbol_name }
+import ./wording { cell_name, cell_name_at, dot_list, symbol_name }
 
 const pair_rule = "A word in capitals takes two capital signs."
 
-// `before` is the line up to the glyph.
-pub fn for_writing(slip: Slip, glyph: Glyph, before: [Glyph], signs_written: Int = 0) -> Text {
-  in_number = glyph.symbol is :digit(_)
-  (wanted, given) = (cell_name(slip.wanted, in_number), cell_name(slip.given, in_number))
+// What to say about the mistake that was just made, if there was one.
+pub fn for_attempt(attempt: Attempt) -> Text? {
+  (slip, glyph) = (try attempt.latest_slip, try attempt.current())
+  if attempt.latest_answer is some(answer) { return for_reading(slip, glyph, answer) }
+  for_writing(slip, glyph, attempt)
+}
+
+fn for_writing(slip: Slip, glyph: Glyph, attempt: Attempt) -> Text {
+  wanted = cell_name_at(slip.wanted, glyph.symbol)
+  dots = dot_list(slip.wanted)
   missing = dot_list(slip.wanted.minus(slip.given))
 
   match slip.kind {
-    :incomplete => "You left out {missing}. For {wanted}, press {dot_list(slip.wanted)}."
+    :incomplete => "You left out {missing}. For {wanted}, press {dots}."
     :late_finger => "You had the right dots, but {missing} landed after the rest had lifted. Keep each key down until all your fingers have arrived."
-    :extra_dots => "You added {dot_list(slip.given.minus(slip.wanted))}. For {wanted}, press just {dot_list(slip.wanted)}."
-    :no_capital_sign if glyph.sign == Sign.capital_pair => {
-      how_often = if signs_written == 0 { "twice" } else { "once more" }
-      "{pair_rule} Write {dot_list(slip.wanted)} {how_often}, and then {symbol_name(glyph.symbol)}."
-    }
-    :no_number_sign | :no_capital_sign | :no_letter_sign => {
-      misread = print_after(before, slip.given)
-      "Without {wanted}, that reads as “{misread}” and not {symbol_name(glyph.symbol)}. Write {dot_list(slip.wanted)} first."
-    }
-    :needless_sign => {
-      // A digit that has no sign of its own is carrying on a number.
-      is_restarted = in_number and glyph.sign is none and slip.given == Sign.number.cell()
-      is_in_capitals = glyph.symbol is :capital(_) and glyph.sign is none
-      reason: Text = if is_restarted and before.last()?.symbol is some(:mark(mark)) {
-        "A {mark.title} doesn't end a number, so the first number sign still holds."
-      } else if is_in_capitals and slip.given == Sign.capital.cell() {
-        "The two capital signs still hold."
-      } else {
-        "There's no call for {given} here."
-      }
-
-      "{reason} For {wanted}, press {dot_list(slip.wanted)}."
-    }
+    :extra_dots =>
+      "You added {dot_list(slip.given.minus(slip.wanted))}. For {wanted}, press just {dots}."
+    :no_number_sign | :no_capital_sign | :no_letter_sign =>
+      about_forgotten_sign(slip, glyph, attempt)
+    :needless_sign => "{why_needless(slip.given, glyph, attempt)} For {wanted}, press {dots}."
     :spacing => about_spacing(slip)
-    else => "You wrote {given} in place of {wanted}. {about_shapes(slip)}"
+    else => "You wrote {cell_name_at(slip.given, glyph.symbol)} in place of {wanted}. {about_shapes(slip)}"
+  }
+}
+
+fn about_forgotten_sign(slip: Slip, glyph: Glyph, attempt: Attempt) -> Text {
+  (dots, meant) = (dot_list(slip.wanted), symbol_name(glyph.symbol))
+  if glyph.sign == Sign.capital_pair {
+    how_often = if attempt.signs_written == 0 { "twice" } else { "once more" }
+    return "{pair_rule} Write {dots} {how_often}, and then {meant}."
+  }
+
+  misread = print_after(attempt.glyphs[..attempt.done.size], slip.given)
+  "Without {cell_name(slip.wanted)}, that reads as “{misread}” and not {meant}. Write {dots} first."
+}
+
+// A digit or a capital that has no sign of its own is still under an earlier one.
+fn why_needless(given: Cell, glyph: Glyph, attempt: Attempt) -> Text {
+  previous = attempt.done.last()?.glyph.symbol
+  match (Sign.from_cell(given), glyph.sign, glyph.symbol) {
+    (some(:number), none, :digit(_)) if previous is some(:mark(mark)) =>
+      "A {mark.title} doesn't end a number, so the first number sign still holds."
+    (some(:capital), none, :capital(_)) => "The two capital signs still hold."
+    else => "There's no call for {cell_name(given)} here."
   }
 }
 
@@ -54,7 +65,7 @@ fn print_after(before: [Glyph], cell: Cell) -> Text {
   pieces[pieces.size - 1].print()
 }
 
-pub fn for_reading(slip: Slip, glyph: Glyph, answer: Symbol) -> Text {
+fn for_reading(slip: Slip, glyph: Glyph, answer: Symbol) -> Text {
   reason: Text = match slip.kind {
     :incomplete => "You overlooked {dot_list(slip.wanted.minus(slip.given))}."
     :extra_dots => "It doesn't have {dot_list(slip.given.minus(slip.wanted))}."
@@ -101,7 +112,7 @@ fn as_written(cell: Cell, width: Int) -> Text {
 
 fn as_needed(cell: Cell, glyph: Glyph) -> Text {
   if cell == blank { return "a space" }
-  name = "{cell_name(cell, glyph.symbol is :digit(_))} ({dot_list(cell)})"
+  name = "{cell_name_at(cell, glyph.symbol)} ({dot_list(cell)})"
   if cell == glyph.symbol.cell() { name } else { "{name} for {symbol_name(glyph.symbol)}" }
 }
 

@@ -1,3 +1,4 @@
+import ./attempt { Stroke }
 import ./helpers { dots, glyphs, short_texts }
 import ./lesson { Lesson }
 import ./note { prepare }
@@ -20,18 +21,24 @@ test on_misreading {
   "b", "B"  => "This is “b”, not “B”. That would take the capital sign before it."
 }
 
+// The line after these cells have been chorded, each on the heels of the one before.
+fn after_cells(line: [Glyph], cells: [Cell]) -> Attempt {
+  var attempt = Attempt(line)
+  for cell in cells { _ = attempt.write(Stroke { cell, is_on_heels: true }) }
+  attempt
+}
+
+fn advice_on(attempt: Attempt) -> Text { for_attempt(attempt) else panic("there was no mistake") }
+
 test "a late finger's advice names the dot that was late" {
-  d = glyphs("d")[0]
-  late = mistake.in_writing(d, dots(145), dots(14)).joined_by(dots(5)) else panic("not joined")
-  expect for_writing(late, d, []).starts_with("You had the right dots, but dot 5 landed after")
+  late = after_cells(glyphs("d"), [dots(14), dots(5)])
+  expect advice_on(late).starts_with("You had the right dots, but dot 5 landed after")
 }
 
 // The coach's first sentence, if a sign is chorded in place of the text's last cell.
 fn on_extra_sign(text: Str, sign: Int) -> Text {
-  line = glyphs(text)
-  glyph = line[line.size - 1]
-  slip = mistake.in_writing(glyph, glyph.symbol.cell(), dots(sign))
-  for_writing(slip, glyph, line[..line.size - 1]).cut('.').0
+  cells = glyphs(text).flat_map(glyph => glyph.cells())
+  advice_on(after_cells(glyphs(text), cells[..cells.size - 1] + [dots(sign)])).cut('.').0
 }
 
 test on_extra_sign {
@@ -56,10 +63,10 @@ test "a second number sign is a sign too many, whichever digit is due" {
 
 test "leaving out a sign of the pair is forgetting it, whichever letter is due" {
   for letter in "ABCDEFGHIJKLMNOPQRSTUVWXYZ".chars {
-    glyph = glyphs("{letter}K")[0]
-    slip = mistake.in_writing(glyph, dots(6), glyph.symbol.cell())
-    expect slip.kind == :no_capital_sign
-    expect for_writing(slip, glyph, []).starts_with("A word in capitals takes two")
+    line = glyphs("{letter}K")
+    attempt = after_cells(line, [line[0].symbol.cell()])
+    expect attempt.latest_slip?.kind is some(:no_capital_sign)
+    expect advice_on(attempt).starts_with("A word in capitals takes two")
   }
 }
 
@@ -75,11 +82,9 @@ test "in every lesson and short note, a cell reads as it would on a sheet with t
   for line in lines {
     for at, glyph in line.glyphs {
       if glyph.sign_count() != 1 { continue }
-      before = line.glyphs[..at]
-      slip = mistake.in_writing(glyph, glyph.cells()[0], glyph.symbol.cell())
-      cells = before.flat_map(it => it.cells()) + [slip.given]
+      cells = line.glyphs[..at].flat_map(it => it.cells()) + [glyph.symbol.cell()]
       shown = read_back(cells.map(cell => Entry.cell(cell)))[at].print()
-      said = for_writing(slip, glyph, before)
+      said = advice_on(after_cells(line.glyphs, cells))
       expect (line.text, reading_in(said) else "nothing") == (line.text, "“{shown}”")
     }
   }

@@ -23,13 +23,18 @@ pub fn symbol_name(symbol: Symbol) -> Text {
 }
 
 // What the cell means, or else just its dots.
-pub fn cell_name(cell: Cell, in_number: Bool = false) -> Text {
+pub fn cell_name(cell: Cell) -> Text {
   if cell == blank { return symbol_name(:space) }
-  if in_number and Digit.from_cell(cell) is some(digit) { return symbol_name(:digit(digit)) }
   if Letter.from_cell(cell) is some(letter) { return symbol_name(:small(letter)) }
   if Mark.from_cell(cell) is some(mark) { return symbol_name(:mark(mark)) }
   if Sign.from_cell(cell) is some(sign) { return "the {sign.title}" }
   dot_list(cell)
+}
+
+// The same, except that a to j go by their digits where a digit is due.
+pub fn cell_name_at(cell: Cell, due: Symbol) -> Text {
+  if due is :digit(_) and Digit.from_cell(cell) is some(digit) { return symbol_name(:digit(digit)) }
+  cell_name(cell)
 }
 
 // What there is to practice after this slip. It names both cells only if they look alike.

@@ -6,8 +6,7 @@ import ../rules/cell { Cell, blank }
 import ../rules/lesson { Direction }
 import ../rules/mistake { Slip }
 import ../rules/readback { Reason }
-import ../rules/symbol { Symbol }
-import ../rules/wording { cell_name, dot_list, symbol_name }
+import ../rules/wording { cell_name_at, dot_list, symbol_name }
 import ../state/input
 import ../state/keys
 import ./comparison { Comparison }
@@ -23,14 +22,8 @@ pub view Coach(
 
   <div class="coach" class.correcting={attempt.latest_slip is not none}>
     <div class="speech" role="status">
-      if attempt.latest_slip is some(slip) {
-        <Correction
-          slip={slip}
-          glyph={glyph}
-          before={attempt.glyphs[..attempt.done.size]}
-          signs_written={attempt.signs_written}
-          answer={attempt.latest_answer}
-        />
+      if attempt.latest_slip is some(slip) and advice.for_attempt(attempt) is some(explanation) {
+        <Correction slip={slip} explanation={explanation}/>
       } else if has_passed_over_enter {
         <p>"Press Enter again for a hint."</p>
       } else if direction == :writing {
@@ -57,24 +50,16 @@ pub view Coach(
   </div>
 }
 
-view Correction(slip: Slip, glyph: Glyph, before: [Glyph], signs_written: Int, answer: Symbol?) {
+view Correction(slip: Slip, explanation: Str) {
   <Comparison slip={slip}/>
-  <hgroup>
-    <h3>{slip.kind.title}</h3>
-    <p>
-      match answer {
-        some(symbol) => "{advice.for_reading(slip, glyph, symbol)}"
-        none => "{advice.for_writing(slip, glyph, before, signs_written: signs_written)}"
-      }
-    </p>
-  </hgroup>
+  <hgroup><h3>{slip.kind.title}</h3><p>{explanation}</p></hgroup>
 }
 
 view WritingHelp(glyph: Glyph, wanted: Cell, signs_written: Int, is_shown: Bool) {
   name: Text = match (glyph.sign, signs_written) {
     (some(:capital_pair), 0) => "the first of two capital signs"
     (some(:capital_pair), 1) => "the second capital sign"
-    else => cell_name(wanted, glyph.symbol is :digit(_))
+    else => cell_name_at(wanted, glyph.symbol)
   }
 
   <hgroup>
