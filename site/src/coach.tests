@@ -11,56 +11,48 @@ fn open_at_d() -> BrowserTab {
 
 test "each kind of wrong chord is named, explained and drawn" {
   tab = open_at_d()
-  for (keys, dots, title, advice) in [
+  for (dots, title, advice) in [
     (
-      "fdj",
       "124",
       "Mirror image",
       "You wrote “f” in place of “d”. The left and right columns have changed places.",
     ),
     (
-      "djk",
       "245",
       "Upside down",
       "You wrote “j” in place of “d”. It's the same shape, turned top to bottom.",
     ),
     (
-      "dkl",
       "256",
       "Row shift",
       "You wrote the period in place of “d”. It's the same shape, but yours is one row too low.",
     ),
-    ("fj", "14", "Incomplete cell", "You left out dot 5. For “d”, press dots 1-4-5."),
-    ("fsjk", "1345", "Extra dots", "You added dot 3. For “d”, press just dots 1-4-5."),
-    (
-      "fdjl",
-      "1246",
-      "Different cell",
-      "You wrote dots 1-2-4-6 in place of “d”. Look for dots 1-4-5.",
-    ),
+    ("14", "Incomplete cell", "You left out dot 5. For “d”, press dots 1-4-5."),
+    ("1345", "Extra dots", "You added dot 3. For “d”, press just dots 1-4-5."),
+    ("1246", "Different cell", "You wrote dots 1-2-4-6 in place of “d”. Look for dots 1-4-5."),
   ] {
-    chord(tab, keys)
+    chord(tab, dots)
     expect coach_says(tab) == [title, advice] and done_count(tab) == 3
     expect drawn(tab, ".wanted") == "145" and drawn(tab, ".given") == dots
   }
 
-  chord(tab, "fjk")
+  chord(tab, "145")
   expect coach_says(tab)[0] == "For “e”, press dots 1-5 F K"
   expect tab.texts(css(".ringed b")) == ["1", "5"]
 }
 
 test "a finger that lands just after the others lift is late" {
   tab = open_at_d()
-  chord(tab, "fj", pause: 80ms)
-  chord(tab, "k")
+  chord(tab, "14", pause: 80ms)
+  chord(tab, "5")
   expect coach_says(tab)[0] == "Late finger" and done_count(tab) == 3
   expect tab.texts(css(".given .marked")) == ["5"]
 }
 
 test "the same finger after a pause is another try" {
   tab = open_at_d()
-  chord(tab, "fj", pause: 400ms)
-  chord(tab, "k")
+  chord(tab, "14", pause: 400ms)
+  chord(tab, "5")
   expect coach_says(tab)[1] == "You left out dots 1-4. For “d”, press dots 1-4-5."
 }
 
@@ -69,24 +61,24 @@ test "a finger is late for 300 ms, from the others lifting until it lands" {
   tab = open_at_d()
 
   // Both pieces are held for longer than that, so timing any other two events would show.
-  chord(tab, "fj", hold: 1s, pause: gap)
-  chord(tab, "k", hold: 1s)
+  chord(tab, "14", hold: 1s, pause: gap)
+  chord(tab, "5", hold: 1s)
   expect coach_says(tab)[0] == title and done_count(tab) == 3
 }
 
 test "a late piece is timed by its first finger" {
   tab = open_at_d()
-  chord(tab, "f", pause: 200ms)
+  chord(tab, "1", pause: 200ms)
   tab.key_down("j")
   wait(200ms)
-  chord(tab, "k")
+  chord(tab, "5")
   tab.key_up("j")
   expect coach_says(tab)[0] == "Late finger"
 }
 
 test "a dot that's latched is never late, however soon it comes" {
   tab = open_at_d()
-  chord(tab, "fj", pause: 50ms)
+  chord(tab, "14", pause: 50ms)
   for key in ["Dot 5", "Release"] { tab.click(key) }
   expect coach_says(tab)[1] == "You left out dots 1-4. For “d”, press dots 1-4-5."
 }

@@ -162,7 +162,7 @@ test "one Enter shows the hint after a line's first letter, or just its sign" {
   tab = open_tab("/")
   choose_lesson(tab, lesson)
   write(tab, opening)
-  if opening == "Dad" { chord(tab, "l") } else { write(tab, printed(tab)[..1]) }
+  if opening == "Dad" { chord(tab, "6") } else { write(tab, printed(tab)[..1]) }
   tab.press("enter")
   expect tab.count(css(".current .cell.guide")) == 1
   expect done_count(tab) == if opening == "Dad" { 0 } else { 1 }

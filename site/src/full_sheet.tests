@@ -1,7 +1,7 @@
 // A sheet under fingers and the mouse, and in small windows.
 import test_tabs { BoundingBox, BrowserTab, css }
 import ./helpers {
-  chord_dots, coach_says, expect_sheet_in_view, is_inside, open_copy, open_sized, sheet_cells,
+  chord, coach_says, expect_sheet_in_view, is_inside, open_copy, open_sized, sheet_cells,
   sheet_text, store_sheet, tap_cell, write, write_cells,
 }
 
@@ -108,7 +108,7 @@ test "a full sheet says so, and has its cursor and its keys on the screen at eit
   tab.click("Read it back")
   keys = tab.bounding_box(css(".keys"))
   text = sheet_text(tab)
-  if width == 390 { tap_cell(tab, "13") } else { chord_dots(tab, "13") }
+  if width == 390 { tap_cell(tab, "13") } else { chord(tab, "13") }
   tab.press("enter")
   expect sheet_text(tab) == text
   expect tab.texts(css(".count p")) == ["The sheet is full."]
@@ -120,7 +120,7 @@ test "a full sheet says so, and has its cursor and its keys on the screen at eit
   tab.click(css(".written:first-child .word:first-child .character:first-child .place:first-child"))
   tab.press("left")
   expect_sheet_in_view(tab, width, height)
-  if width == 390 { tap_cell(tab, "13") } else { chord_dots(tab, "13") }
+  if width == 390 { tap_cell(tab, "13") } else { chord(tab, "13") }
   expect sheet_text(tab).starts_with("k{text[..1]}") and tab.is_visible("The sheet is full.")
   expect tab.bounding_box(css(".keys")) == keys
 

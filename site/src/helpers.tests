@@ -15,11 +15,14 @@ pub fn drawn(tab: BrowserTab, selector: Str) -> Text {
   numbers
 }
 
-// Presses the keys together, lets them go, and pauses as a learner would.
-pub fn chord(tab: BrowserTab, keys: Str, hold: Duration = 0s, pause: Duration = 1s) {
-  for key in keys.chars { tab.key_down("{key}") }
+// Chords a cell that's given by its dots, as in "145", and pauses as a learner would. With no dots,
+// it presses the space bar.
+pub fn chord(tab: BrowserTab, dots: Str, hold: Duration = 0s, pause: Duration = 1s) {
+  if dots == "" { return tab.press("space") }
+  keys = dots.bytes.map(dot => "{Char("fdsjkl"[dot - '1'])}")
+  for key in keys { tab.key_down(key) }
   if hold > 0s { wait(hold) }
-  for key in keys.chars { tab.key_up("{key}") }
+  for key in keys { tab.key_up(key) }
   wait(pause)
 }
 
@@ -32,16 +35,6 @@ const patterns: List<Text> = [
   "135", "1234", "12345", "1235", "234", "2345", "136", "1236", "2456", "1346", "13456", "1356",
   "256", "2", "235", "236", "3", "25", "36",
 ]
-
-// Chords a cell that's given by its dots, as in "145". A space has none.
-pub fn chord_dots(tab: BrowserTab, dots: Str) {
-  if dots == "" { return tab.press("space") }
-  chord(tab, keys_for(dots))
-}
-
-fn keys_for(dots: Str) -> Text {
-  dots.bytes.map(dot => "{Char("fdsjkl"[dot - '1'])}").join("")
-}
 
 // The text's cells as someone who knows braille would write them, signs and all.
 pub fn cells_of(text: Str) -> List<Text> {
@@ -63,7 +56,7 @@ pub fn cells_of(text: Str) -> List<Text> {
 }
 
 pub fn write(tab: BrowserTab, text: Str) {
-  for dots in cells_of(text) { chord_dots(tab, dots) }
+  for dots in cells_of(text) { chord(tab, dots) }
 }
 
 // Reads the line from its drawn cells, as someone who knows braille would.
@@ -113,13 +106,13 @@ pub fn coach_says(tab: BrowserTab) -> List<Text> { tab.texts(css(".coach h3, .co
 
 pub fn choose_lesson(tab: BrowserTab, title: Str) { tab.click(css("nav button", showing: title)) }
 
-// Writes lines until one has the letter, and chords the wrong keys there before finishing it.
-pub fn slip_at(tab: BrowserTab, letter: u8, wrong_keys: Str) {
+// Writes lines until one has the letter, and chords the wrong dots there before finishing it.
+pub fn slip_at(tab: BrowserTab, letter: u8, wrong_dots: Str) {
   while not printed(tab).bytes.has(letter) { write(tab, printed(tab)) }
   word = printed(tab)
   at = word.bytes.find(letter) else panic("the letter has gone")
   write(tab, word[..at])
-  chord(tab, wrong_keys)
+  chord(tab, wrong_dots)
   write(tab, word[at..])
 }
 
@@ -162,7 +155,7 @@ pub fn write_cells(tab: BrowserTab, script: Str) {
     match word {
       "_" => tab.press("space")
       "/" => tab.press("enter")
-      else => chord(tab, keys_for(word), pause: 0s)
+      else => chord(tab, word, pause: 0s)
     }
   }
 }

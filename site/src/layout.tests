@@ -72,7 +72,7 @@ test "on a phone, no explanation moves a lesson's keys" {
   keys = tab.bounding_box(css(".keys"))
 
   // The last two are a late finger, which has the longest explanation.
-  for wrong in ["fdjkl", "fdsjkl", "l", "f", "dsjk"] {
+  for wrong in ["12456", "123456", "6", "1", "2345"] {
     chord(tab, wrong, pause: 100ms)
     expect tab.bounding_box(css(".keys")) == keys
   }

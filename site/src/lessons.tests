@@ -6,13 +6,13 @@ with test_tabs
 test "a digit isn't taken without its number sign, and one sign is enough" {
   tab = open_tab("/")
   choose_lesson(tab, "Numbers")
-  chord(tab, "f")
+  chord(tab, "1")
   expect coach_says(tab) == [
     "Forgotten number sign",
     "Without the number sign, that reads as “a” and not “1”. Write dots 3-4-5-6 first.",
   ]
   expect done_count(tab) == 0
-  for keys in ["sjkl", "f", "sjkl"] { chord(tab, keys) }
+  for dots in ["3456", "1", "3456"] { chord(tab, dots) }
   expect coach_says(tab)
     == ["A sign too many", "There's no call for the number sign here. For “2”, press dots 1-2."]
   expect done_count(tab) == 1
@@ -21,7 +21,7 @@ test "a digit isn't taken without its number sign, and one sign is enough" {
 test "a capital isn't taken without its sign, and the paper doesn't give that away" {
   tab = open_tab("/")
   choose_lesson(tab, "Capitals")
-  chord(tab, "fjk")
+  chord(tab, "145")
   expect coach_says(tab)[0] == "Forgotten capital sign" and done_count(tab) == 0
   write(tab, "Dad")
   expect tab.count(css(".line .cell")) == tab.count(css(".line .character"))
@@ -29,8 +29,8 @@ test "a capital isn't taken without its sign, and the paper doesn't give that aw
 
 test "a hint shows a sign, and doesn't write it" {
   (lesson, bare_cell, sign, title) = each(
-    ("Capitals", "fjk", "l", "Forgotten capital sign"),
-    ("Numbers", "f", "sjkl", "Forgotten number sign"),
+    ("Capitals", "145", "6", "Forgotten capital sign"),
+    ("Numbers", "1", "3456", "Forgotten number sign"),
   )
   tab = open_tab("/")
   choose_lesson(tab, lesson)
@@ -88,7 +88,7 @@ test "the page opens where it was left" {
 test "a row shift says and shows which way the shape moved" {
   tab = open_tab("/")
   choose_lesson(tab, "Punctuation")
-  chord(tab, "s")
+  chord(tab, "3")
   expect coach_says(tab)[1].ends_with("yours is two rows too low.")
   expect tab.name_of(css(".relation span")) == "moved down"
   write(tab, "aa")
@@ -101,7 +101,7 @@ test "a space between a line's first sign and its letter is a mistake" {
   choose_lesson(tab, "Capitals")
   tab.press("space")
   expect not tab.is_visible("Spacing")
-  chord(tab, "l")
+  chord(tab, "6")
   tab.press("space")
   expect tab.is_visible("Spacing")
 }

@@ -1,6 +1,6 @@
 // A note of any length is chorded without scrolling.
 import test_tabs { BoundingBox, BrowserTab, css, wait }
-import ./helpers { cells_of, chord, chord_dots, coach_says, is_inside, open_sized, tap_cell, write }
+import ./helpers { cells_of, chord, coach_says, is_inside, open_sized, tap_cell, write }
 
 with test_tabs
 
@@ -47,7 +47,7 @@ test "a long note is written to its end with no scrolling, and the keys stay whe
     is_forgotten = at == 0 or at == cells.size - 4
     for given in if is_forgotten { [cells[at + 1], dots][..] } else { [dots][..] } {
       expect_in_view(tab, width, height, keys)
-      if width == 390 { tap_cell(tab, given) } else { chord_dots(tab, given) }
+      if width == 390 { tap_cell(tab, given) } else { chord(tab, given) }
       if given != dots { expect coach_says(tab)[0] == "Forgotten capital sign" }
     }
   }
@@ -69,11 +69,11 @@ test "in any window that's large enough, neither a hint nor a mistake hides or m
   for dots in cells_of(note.cut('q').0) {
     tab.press("enter")
     expect_in_view(tab, width, height, keys)
-    chord_dots(tab, dots)
+    chord(tab, dots)
   }
 
   // The last two are a late finger, which has the longest explanation.
-  for wrong in ["fdjkl", "fdsjkl", "l", "f", "dsjk"] {
+  for wrong in ["12456", "123456", "6", "1", "2345"] {
     chord(tab, wrong, pause: 100ms)
     expect_in_view(tab, width, height, keys)
   }
@@ -92,7 +92,7 @@ test "neither the hints for a word in capitals nor its mistakes hide or move any
   tab.press("enter")
   for dots in [letter, "6", letter, "6", letter, "6"] {
     expect_in_view(tab, width, height, keys)
-    chord_dots(tab, dots)
+    chord(tab, dots)
   }
 
   expect_in_view(tab, width, height, keys)
@@ -154,7 +154,7 @@ test "the notice of unread progress leaves room for a note, and its going moves 
   keys = place_of_keys(tab)
   tab.store(:local, "six-keys.progress", "\{oops")
   write(tab, "Good luck at s")
-  for piece in ["f", "j"] { chord(tab, piece, pause: 100ms) }
+  for piece in ["1", "4"] { chord(tab, piece, pause: 100ms) }
   expect coach_says(tab)[0] == "Late finger"
   expect_in_view(tab, width, height, keys)
   tab.click("Dismiss")

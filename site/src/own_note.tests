@@ -1,7 +1,5 @@
 import test_tabs { BrowserTab, css, open_tab, role }
-import ./helpers {
-  cells_of, children, chord, chord_dots, coach_says, done_count, drawn, write, write_cells,
-}
+import ./helpers { cells_of, children, chord, coach_says, done_count, drawn, write, write_cells }
 import ./state/screens { Screen }
 
 with test_tabs
@@ -32,10 +30,10 @@ test "a note is chorded, and then drawn for a brailler and for a slate" {
 test "the coach helps with a note, which leaves the lesson and the progress alone" {
   tab = begin("7am")
   write(tab, "7")
-  chord(tab, "f")
+  chord(tab, "1")
   expect coach_says(tab)[1]
     == "Without the letter sign, that reads as “1” and not “a”. Write dots 5-6 first."
-  for keys in ["kl", "f"] { chord(tab, keys) }
+  for dots in ["56", "1"] { chord(tab, dots) }
   tab.click("Show me")
   expect coach_says(tab)[0] == "For “m”, press dots 1-3-4 S F J"
   tab.click("Practice")
@@ -90,7 +88,7 @@ test "a space is a mistake once a note's first sign is written" {
   tab = begin("7am")
   tab.press("space")
   expect tab.count(css(".coach h3")) == 0
-  chord_dots(tab, "3456")
+  chord(tab, "3456")
   tab.press("space")
   expect coach_says(tab) == ["Spacing", "There's no space here."]
 }
@@ -140,9 +138,9 @@ test "the coach blames a second number sign on a period only if it follows one" 
   )
   tab = begin(text)
   write(tab, text[..text.size - 1])
-  chord_dots(tab, "3456")
+  chord(tab, "3456")
   expect coach_says(tab) == ["A sign too many", "{reason} For “5”, press dots 1-5."]
-  chord_dots(tab, "15")
+  chord(tab, "15")
   expect tab.is_visible("Print the pattern")
 }
 
@@ -178,11 +176,11 @@ test "the pair is two chords, and each is coached" {
     ("135", "", 1),
     ("6", "A sign too many", 1),
   ] {
-    chord_dots(tab, dots)
+    chord(tab, dots)
     expect tab.texts(css(".coach h3")).join("") == title and done_count(tab) == done
   }
 
-  chord_dots(tab, "13")
+  chord(tab, "13")
   expect tab.is_visible("Print the pattern")
 }
 
@@ -191,7 +189,7 @@ test "the line draws each sign of the pair as it's written, and gives away none 
   for written in 0..=2 {
     expect children(tab, ".current .cells").map(cell => drawn(tab, cell))
       == List.filled(written, Text("6")) + [""]
-    chord_dots(tab, "6")
+    chord(tab, "6")
   }
 }
 
@@ -223,13 +221,13 @@ test "capitals in a row are refused where they touch a small letter" {
 test "the coach says that a word in capitals takes two signs, and how many are still due" {
   tab = begin("OK")
   for how_often in ["twice", "once more"] {
-    chord_dots(tab, "135")
+    chord(tab, "135")
     expect coach_says(tab)[1]
       == "A word in capitals takes two capital signs. Write dot 6 {how_often}, and then “O”."
-    chord_dots(tab, "6")
+    chord(tab, "6")
   }
 
-  for dots in ["135", "6"] { chord_dots(tab, dots) }
+  for dots in ["135", "6"] { chord(tab, dots) }
   expect coach_says(tab)[1] == "The two capital signs still hold. For “k”, press dots 1-3."
 }
 
@@ -244,7 +242,7 @@ test "a hint draws the pair, and asks for its signs one at a time" {
     expect coach_says(tab)[0] == hint and tab.texts(css(".ringed b")).sorted().join("") == dots
     expect children(tab, ".current .cells").map(cell => drawn(tab, cell)) == ["6", "6", "135"]
     expect tab.count(css(".current .embossed")) == written
-    chord_dots(tab, dots)
+    chord(tab, dots)
   }
 
   tab.click("Show me")

@@ -86,7 +86,7 @@ test "a sign that was written before a hint was still right at the first try" {
   tab = open_tab("/")
   choose_lesson(tab, "Capitals")
   write(tab, "Dad")
-  chord(tab, "l")
+  chord(tab, "6")
   tab.click("Show me")
   write(tab, printed(tab)[..1].lower_ascii())
   expect capital_sign_tally(tab) == ["1 of 1"]

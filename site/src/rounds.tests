@@ -29,8 +29,8 @@ test "the results count each character that went wrong once, and a poor round do
     total += word.size
     match line {
       0 => tab.click("Show me")
-      1 => chord(tab, "l")
-      else => for keys in ["fdsjkl", "sl"] { chord(tab, keys) }
+      1 => chord(tab, "6")
+      else => for dots in ["123456", "36"] { chord(tab, dots) }
     }
 
     write(tab, word)
@@ -87,7 +87,7 @@ test "a mirrored letter brings a word with both letters, and the page says why" 
   choose_lesson(tab, "Letters f to j")
   write(tab, "fghij")
   expect tab.texts(css(".reason")) == []
-  slip_at(tab, 'e', "dj")
+  slip_at(tab, 'e', "24")
   expect tab.texts(css(".reason")) == ["Chosen for telling “e” from “i”"]
   expect printed(tab).has('e') and printed(tab).has('i')
 }

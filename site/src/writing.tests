@@ -112,7 +112,7 @@ test "a chord that's interrupted writes nothing, and doesn't spoil the next" {
   tab.key_repeat("f")
   tab.key_up("f")
   expect done_count(tab) == 0
-  chord(tab, "f")
+  chord(tab, "1")
   expect done_count(tab) == 1
 }
 
@@ -120,7 +120,7 @@ test "shortcuts, and keys on another screen, write nothing" {
   tab = open_tab("/")
   tab.press("ctrl+f")
   tab.click("Cells and progress")
-  chord(tab, "f")
+  chord(tab, "1")
   tab.click("Practice")
   expect done_count(tab) == 0
 }
