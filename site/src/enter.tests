@@ -1,8 +1,9 @@
 // Enter asks for a hint, but people also press it out of habit at the end of a line.
 import json
-import test_tabs { BrowserTab, css, open_blank_tab, open_tab }
+import test_tabs { BrowserTab, css, open_tab }
 import ./helpers {
-  choose_lesson, chord, coach_says, done_count, printed, read_line, type_keys, write,
+  choose_lesson, chord, coach_says, done_count, open_with_progress, printed, read_line, type_keys,
+  write,
 }
 import ./rules/attempt { Outcome }
 import ./rules/helpers as rules
@@ -44,9 +45,7 @@ test "a perfect round scores 100% with an Enter after each line" {
 // Starts a lesson or a review for someone who has an open mix-up, and returns their progress too.
 fn open_round(direction: Direction, is_review: Bool) -> (BrowserTab, Progress) {
   progress = Progress { mix_ups: [MixUp { slip: rules.slip("d", "f"), times: 1, owed: 3 }] }
-  tab = open_blank_tab()
-  tab.store(:local, "six-keys.progress", json.encode(progress))
-  tab.visit("/")
+  tab = open_with_progress(progress)
   tab.click(direction.title)
   if is_review {
     for target in ["Cells and progress", "Practice my mix-ups"] { tab.click(target) }

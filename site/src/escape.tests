@@ -1,16 +1,11 @@
 // What the keys do after Escape has abandoned a chord.
 import test_tabs { BrowserTab, css, open_tab }
 import ./helpers {
-  done_count, drawn, leave_window_and_return, open_copy, sheet_cells, sheet_text, write_cells,
+  begin_copy, done_count, drawn, leave_window_and_return, open_note, open_sheet, sheet_cells,
+  sheet_text, write_cells,
 }
 
 with test_tabs
-
-fn open_sheet() -> BrowserTab {
-  tab = open_tab("/")
-  tab.click("Read it back")
-  tab
-}
 
 fn escape_with_l_down(tab: BrowserTab) {
   tab.key_down("l")
@@ -18,10 +13,7 @@ fn escape_with_l_down(tab: BrowserTab) {
 }
 
 test "in a note, nothing is written or counted after Escape until every key is up" {
-  tab = open_tab("/")
-  tab.click("Your note")
-  tab.type("What would you like to say?", "ab")
-  tab.click("Braille it")
+  tab = open_note("ab")
   escape_with_l_down(tab)
   tab.press("f")
   tab.key_up("l")
@@ -42,7 +34,7 @@ test "on a sheet, nothing is written after Escape until every key is up" {
 
 test "on a copy, Backspace still works while the page waits for a key" {
   tab = open_tab("/")
-  open_copy(tab, "ab")
+  begin_copy(tab, "ab")
   write_cells(tab, "1 14")
   escape_with_l_down(tab)
   for key in ["enter", "space", "f", "backspace"] { tab.press(key) }

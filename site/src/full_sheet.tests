@@ -1,8 +1,8 @@
 // A sheet under fingers and the mouse, and in small windows.
 import test_tabs { BoundingBox, BrowserTab, css }
 import ./helpers {
-  chord, coach_says, expect_sheet_in_view, is_inside, open_copy, open_sized, sheet_cells,
-  sheet_text, store_sheet, tap_cell, write, write_cells,
+  begin_copy, chord, coach_says, expect_sheet_in_view, is_inside, open_sized, open_unlatched,
+  sheet_cells, sheet_text, store_sheet, tap_cell, write, write_cells,
 }
 
 with test_tabs
@@ -76,9 +76,8 @@ test "a click on a cell's print or its warning mark puts the cursor after that c
 test "a click or a tap anywhere above a cell or a gap does what one on it does" {
   set_time_limit(480s)
   (is_touch, is_copy) = (each(false, true), each(false, true))
-  tab = open_sized(if is_touch { 390 } else { 1366 }, 1600)
-  if is_copy { open_copy(tab, "Ma OK 5") } else { tab.click("Read it back") }
-  if is_touch { tab.click("One key at a time") }
+  tab = open_unlatched(if is_touch { 390 } else { 1366 }, 1600)
+  if is_copy { begin_copy(tab, "Ma OK 5") } else { tab.click("Read it back") }
 
   // The copy has one gap inside a character, and one between two.
   write_cells(tab, "6 1 _ 6 6 135 / 3456 15 2346 6")
@@ -145,9 +144,8 @@ fn expect_line_in_sight(tab: BrowserTab, width: Int, line: Int) {
 test "the plain text shows the row that's being written, and follows the cursor back up" {
   set_time_limit(480s)
   (width, height) = each((390, 664), (1366, 650))
-  tab = open_sized(width, height)
+  tab = open_unlatched(width, height)
   tab.click("Read it back")
-  if width == 390 { tab.click("One key at a time") }
   for row in ["Dear Dad,", "I love you", "see you at home"] {
     write(tab, row)
     tab.press("enter")
@@ -163,9 +161,8 @@ test "the plain text shows the row that's being written, and follows the cursor 
 test "after every edit and move, on a sheet or a copy, the plain text shows the cursor's line" {
   set_time_limit(480s)
   (width, height) = each((390, 664), (1366, 650))
-  tab = open_sized(width, height)
-  if each(false, true) { open_copy(tab, "Hi") } else { tab.click("Read it back") }
-  if width == 390 { tab.click("One key at a time") }
+  tab = open_unlatched(width, height)
+  if each(false, true) { begin_copy(tab, "Hi") } else { tab.click("Read it back") }
 
   // The rows begin and end with every kind of entry, and some are empty or blank.
   script = "2346 / / 6 1 _ / _ / / 1 / 6 1 /".words().list()

@@ -1,7 +1,8 @@
 // Steps and questions that the page tests share.
 import json
-import test_tabs { BoundingBox, BrowserTab, css, open_blank_tab, wait }
+import test_tabs { BoundingBox, BrowserTab, css, open_blank_tab, open_tab, wait }
 import ./rules/helpers as rules { entries }
+import ./rules/progress { Progress }
 import ./rules/sheet { Sheet }
 
 // The dots that a drawing shows as raised, as in "145", going by where its circles are.
@@ -136,6 +137,28 @@ pub fn open_sized(width: Int, height: Int) -> BrowserTab {
   tab
 }
 
+// The same with One key at a time turned off, since on a phone it starts out on.
+pub fn open_unlatched(width: Int, height: Int) -> BrowserTab {
+  tab = open_sized(width, height)
+  tab.store(:local, "six-keys.latching", "false")
+  tab
+}
+
+// Saves this text as the progress, as another tab would.
+pub fn store_progress(tab: BrowserTab, text: Str) { tab.store(:local, "six-keys.progress", text) }
+
+// Loads the page with this text already saved as its progress.
+pub fn open_with_saved(text: Str) -> BrowserTab {
+  tab = open_blank_tab()
+  store_progress(tab, text)
+  tab.visit("/")
+  tab
+}
+
+pub fn open_with_progress(progress: Progress) -> BrowserTab {
+  open_with_saved(json.encode(progress))
+}
+
 // Layout works in fractions of a pixel, and scrolling in whole ones.
 pub fn is_inside(inner: BoundingBox, outer: BoundingBox) -> Bool {
   inner.x > outer.x - 1.0
@@ -178,10 +201,38 @@ pub fn sheet_cells(tab: BrowserTab) -> Text {
 
 pub fn sheet_text(tab: BrowserTab) -> Text { tab.texts(css(".plain-text")).join("") }
 
-pub fn open_copy(tab: BrowserTab, note: Str) {
+// Opens the free sheet in a new tab, and writes these cells on it.
+pub fn open_sheet(script: Str = "") -> BrowserTab {
+  tab = open_tab("/")
+  tab.click("Read it back")
+  write_cells(tab, script)
+  tab
+}
+
+// This is as long as a note can be.
+pub const school_note =
+  "Good luck at school today, Mia! I will pick you up at 3:15. I love you lots. Dad"
+
+pub fn draft_note(tab: BrowserTab, note: Str) {
   tab.click("Your note")
   tab.type("What would you like to say?", note)
-  for target in ["Braille it", "Skip to the pattern", "Check my copy"] { tab.click(target) }
+}
+
+pub fn begin_note(tab: BrowserTab, note: Str) {
+  draft_note(tab, note)
+  tab.click("Braille it")
+}
+
+// Begins a note in a new tab.
+pub fn open_note(note: Str) -> BrowserTab {
+  tab = open_tab("/")
+  begin_note(tab, note)
+  tab
+}
+
+pub fn begin_copy(tab: BrowserTab, note: Str) {
+  begin_note(tab, note)
+  for target in ["Skip to the pattern", "Check my copy"] { tab.click(target) }
 }
 
 // Saves a free sheet, as another tab would, with its cursor at the end.

@@ -1,8 +1,8 @@
 import json
 import test_tabs { BrowserTab, css, open_blank_tab, open_tab }
 import ./helpers {
-  cells_of, choose_lesson, chord, coach_says, is_inside, open_sized, printed, read_line, tap_cell,
-  type_keys, write,
+  cells_of, choose_lesson, chord, coach_says, done_count, is_inside, open_sized, open_unlatched,
+  printed, read_line, store_progress, tap_cell, type_keys, write,
 }
 import ./rules/braille { Glyph, single_signs }
 import ./rules/lesson { Lesson }
@@ -38,6 +38,14 @@ test "every screen fits a phone, where the keys start out latching" {
   }
 }
 
+test "on a phone, the latching can be turned off" {
+  set_time_limit(120s)
+  tab = open_sized(390, 664)
+  tab.click("One key at a time")
+  chord(tab, "1")
+  expect done_count(tab) == 1
+}
+
 test "clicking and typing at random breaks nothing" {
   set_time_limit(120s)
   tab = open_tab("/")
@@ -65,9 +73,8 @@ test "on a phone, a lesson's keys stay put through a round" {
 
 test "on a phone, no explanation moves a lesson's keys" {
   set_time_limit(240s)
-  tab = open_sized(each(360, 390), 664)
+  tab = open_unlatched(each(360, 390), 664)
   choose_lesson(tab, "Letters p to t")
-  tab.click("One key at a time")
   write(tab, "p")
   keys = tab.bounding_box(css(".keys"))
 
@@ -129,7 +136,7 @@ test "in any window, a lesson or a review fits with its whole reason, and its ke
   direction = each("Write", "Read")
   tab = open_sized(1366, 664)
   tab.set_reduced_motion(true)
-  tab.store(:local, "six-keys.progress", json.encode(wordiest_progress()))
+  store_progress(tab, json.encode(wordiest_progress()))
   if title == "Review" {
     for target in ["Cells and progress", "Practice my mix-ups"] { tab.click(target) }
   } else {

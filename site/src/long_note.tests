@@ -1,23 +1,16 @@
 // A note of any length is chorded without scrolling.
 import test_tabs { BoundingBox, BrowserTab, css, wait }
-import ./helpers { cells_of, chord, coach_says, is_inside, open_sized, tap_cell, write }
+import ./helpers {
+  begin_note, cells_of, chord, coach_says, is_inside, open_sized, open_unlatched, school_note,
+  store_progress, tap_cell, write,
+}
 
 with test_tabs
 
-const school_note =
-  "Good luck at school today, Mia! I will pick you up at 3:15. I love you lots. Dad"
-
-fn begin(text: Str, width: Int, height: Int) -> BrowserTab {
-  tab = open_sized(width, height)
-  tab.click("Your note")
-  tab.type("What would you like to say?", text)
-  tab.click("Braille it")
-  tab
-}
-
 test "the keys are on the screen at the start of a long note" {
   (width, height) = each((390, 664), (1366, 650))
-  tab = begin(school_note, width, height)
+  tab = open_sized(width, height)
+  begin_note(tab, school_note)
   expect tab.bounding_boxes(css(".current, .key"))
     .all(box => box.y >= 0.0 and box.y + box.height <= F64(height))
 }
@@ -39,7 +32,8 @@ fn expect_in_view(tab: BrowserTab, width: Int, height: Int, keys: BoundingBox) {
 test "a long note is written to its end with no scrolling, and the keys stay where they are" {
   set_time_limit(960s)
   (width, height) = each((390, 664), (1366, 650))
-  tab = begin(school_note, width, height)
+  tab = open_sized(width, height)
+  begin_note(tab, school_note)
   keys = place_of_keys(tab)
   cells = cells_of(school_note)
   for at, dots in cells {
@@ -63,8 +57,8 @@ test "in any window that's large enough, neither a hint nor a mistake hides or m
   set_time_limit(240s)
   (width, height) = each((390, 664), (560, 664), (820, 664), (1366, 650), (1920, 1080))
   note = each(odd_notes)
-  tab = begin(note, width, height)
-  if tab.is_checked("One key at a time") { tab.click("One key at a time") }
+  tab = open_unlatched(width, height)
+  begin_note(tab, note)
   keys = place_of_keys(tab)
   for dots in cells_of(note.cut('q').0) {
     tab.press("enter")
@@ -85,8 +79,8 @@ test "neither the hints for a word in capitals nor its mistakes hide or move any
   set_time_limit(240s)
   (width, height) = each((390, 664), (1366, 650))
   note = each("OK", "ABCDEFGHIJKLMNOPQRSTUVWXYZ OK")
-  tab = begin(note, width, height)
-  if tab.is_checked("One key at a time") { tab.click("One key at a time") }
+  tab = open_unlatched(width, height)
+  begin_note(tab, note)
   keys = place_of_keys(tab)
   letter = cells_of(note)[2]
   tab.press("enter")
@@ -101,7 +95,9 @@ test "neither the hints for a word in capitals nor its mistakes hide or move any
 
 test "a note's rows start at one left edge" {
   (width, height) = each((390, 664), (1366, 650))
-  characters = begin(school_note, width, height).bounding_boxes(css(".character"))
+  tab = open_sized(width, height)
+  begin_note(tab, school_note)
+  characters = tab.bounding_boxes(css(".character"))
   var rows = 0
   for at, box in characters {
     if at > 0 and box.y == characters[at - 1].y { continue }
@@ -114,7 +110,8 @@ test "a note's rows start at one left edge" {
 
 test "a note shows as many rows as fit" {
   (width, height, rows) = each((390, 664, 2), (1366, 650, 2), (1366, 780, 4), (1920, 1080, 5))
-  tab = begin(school_note, width, height)
+  tab = open_sized(width, height)
+  begin_note(tab, school_note)
   line = tab.bounding_box(css(".line"))
   shown = tab.bounding_boxes(css(".character")).filter(box => is_inside(box, line))
   expect shown.count(box => box.x == shown[0].x) == rows
@@ -122,7 +119,8 @@ test "a note shows as many rows as fit" {
 
 test "a note says how far it's got, and keeps its place in a new window or after another screen" {
   set_time_limit(480s)
-  tab = begin(school_note, 1920, 1080)
+  tab = open_sized(1920, 1080)
+  begin_note(tab, school_note)
   expect tab.texts(css(".how-far")) == ["0 of 80"]
   write(tab, "Good luck at school today, Mia! I")
   expect tab.texts(css(".how-far")) == ["33 of 80"]
@@ -137,7 +135,8 @@ test "a note says how far it's got, and keeps its place in a new window or after
 
 test "on a phone that's on its side, the keys stay where they were scrolled to" {
   set_time_limit(480s)
-  tab = begin(school_note, 844, 390)
+  tab = open_sized(844, 390)
+  begin_note(tab, school_note)
   tab.click("One key at a time")
   keys = place_of_keys(tab)
   for dots in cells_of("Good luck at school today") {
@@ -149,10 +148,10 @@ test "on a phone that's on its side, the keys stay where they were scrolled to" 
 test "the notice of unread progress leaves room for a note, and its going moves no key" {
   set_time_limit(480s)
   (width, height) = each((390, 664), (560, 664), (1366, 650))
-  tab = begin(school_note, width, height)
-  if tab.is_checked("One key at a time") { tab.click("One key at a time") }
+  tab = open_unlatched(width, height)
+  begin_note(tab, school_note)
   keys = place_of_keys(tab)
-  tab.store(:local, "six-keys.progress", "\{oops")
+  store_progress(tab, "\{oops")
   write(tab, "Good luck at s")
   for piece in ["1", "4"] { chord(tab, piece, pause: 100ms) }
   expect coach_says(tab)[0] == "Late finger"

@@ -1,15 +1,15 @@
 // Checking the copy of a note that was embossed.
 import test_tabs { BrowserTab, css, open_tab }
 import ./helpers {
-  coach_says, drawn, expect_sheet_in_view, open_copy, open_sized, printed, sheet_cells, sheet_text,
-  write, write_cells,
+  begin_copy, coach_says, drawn, expect_sheet_in_view, open_unlatched, printed, school_note,
+  sheet_cells, sheet_text, store_progress, write, write_cells,
 }
 
 with test_tabs
 
 fn checked(note: Str, script: Str) -> BrowserTab {
   tab = open_tab("/")
-  open_copy(tab, note)
+  begin_copy(tab, note)
   write_cells(tab, script)
   tab.click("Check")
   tab
@@ -31,7 +31,7 @@ test "a copy's differences are listed and mended, which leaves the free sheet an
   saved = keys.map(key => tab.stored(:local, key))
   expect not saved.has(none)
 
-  open_copy(tab, "Be home at 5.")
+  begin_copy(tab, "Be home at 5.")
   expect tab.texts(css(".meant")) == ["Your note: Be home at 5."]
     and tab.count(css(".paper .cell")) == 0
   write_cells(tab, careless)
@@ -169,9 +169,8 @@ test "a copy outlasts a look at another screen, and is empty each time that it's
 test "the longest note, its copy and its verdict leave the cursor and the keys on the screen" {
   set_time_limit(480s)
   (width, height) = each((390, 664), (1366, 650))
-  tab = open_sized(width, height)
-  open_copy(tab, "Good luck at school today, Mia! I will pick you up at 3:15. I love you lots. Dad")
-  if tab.is_checked("One key at a time") { tab.click("One key at a time") }
+  tab = open_unlatched(width, height)
+  begin_copy(tab, school_note)
   keys = tab.bounding_box(css(".keys"))
   write_cells(tab, "1 / 12 / 14 / 2346")
   expect_sheet_in_view(tab, width, height)
@@ -179,7 +178,7 @@ test "the longest note, its copy and its verdict leave the cursor and the keys o
   expect_sheet_in_view(tab, width, height)
 
   // The notice of unread progress takes more of the room.
-  tab.store(:local, "six-keys.progress", "\{oops")
+  store_progress(tab, "\{oops")
   expect tab.is_visible("Dismiss")
   expect_sheet_in_view(tab, width, height)
   write_cells(tab, "2346")

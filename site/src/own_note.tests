@@ -1,23 +1,18 @@
 import test_tabs { BrowserTab, css, open_tab, role }
-import ./helpers { cells_of, children, chord, coach_says, done_count, drawn, write, write_cells }
+import ./helpers {
+  begin_note, cells_of, children, chord, coach_says, done_count, draft_note, drawn, open_note,
+  write, write_cells,
+}
 import ./state/screens { Screen }
 
 with test_tabs
-
-fn begin(text: Str) -> BrowserTab {
-  tab = open_tab("/")
-  tab.click("Your note")
-  tab.type("What would you like to say?", text)
-  tab.press("enter")
-  tab
-}
 
 fn first_row(tab: BrowserTab) -> List<Text> {
   children(tab, ".pattern > :first-child").map(cell => drawn(tab, cell))
 }
 
 test "a note is chorded, and then drawn for a brailler and for a slate" {
-  tab = begin("Hi 5")
+  tab = open_note("Hi 5")
   write(tab, "Hi 5")
   expect first_row(tab)[..7] == ["6", "125", "24", "", "3456", "15", ""]
   tab.click("For a slate")
@@ -27,8 +22,20 @@ test "a note is chorded, and then drawn for a brailler and for a slate" {
   expect tab.copied() == "⠠⠓⠊\u{2800}⠼⠑"
 }
 
+test "Enter in the draft refuses a note or begins it, and then the desk has the keys" {
+  tab = open_tab("/")
+  draft_note(tab, "a & b")
+  tab.press("enter")
+  expect tab.has_text(role(:alert), "The lessons don't cover “&”.")
+  draft_note(tab, "a b")
+  tab.press("enter")
+  expect tab.is_focused(css("#desk")) and tab.is_visible("Show me")
+  write(tab, "a b")
+  expect tab.is_visible("Print the pattern")
+}
+
 test "the coach helps with a note, which leaves the lesson and the progress alone" {
-  tab = begin("7am")
+  tab = open_note("7am")
   write(tab, "7")
   chord(tab, "1")
   expect coach_says(tab)[1]
@@ -43,7 +50,7 @@ test "the coach helps with a note, which leaves the lesson and the progress alon
 }
 
 test "a note that can't be brailled says why, and the draft outlasts a reload" {
-  tab = begin("dad & kids")
+  tab = open_note("dad & kids")
   expect tab.has_text(role(:alert), "The lessons don't cover “&”.")
   tab.reload()
   tab.click("Your note")
@@ -51,7 +58,7 @@ test "a note that can't be brailled says why, and the draft outlasts a reload" {
 }
 
 test "a key that's still down when the note is left doesn't finish it" {
-  tab = begin("a")
+  tab = open_note("a")
   tab.key_down("f")
   tab.click("Change the words")
   tab.key_up("f")
@@ -59,7 +66,7 @@ test "a key that's still down when the note is left doesn't finish it" {
 }
 
 test "a dot that was left latched doesn't carry over into the next note" {
-  tab = begin("a")
+  tab = open_note("a")
   tab.click("Dot 6")
   expect drawn(tab, ".preview") == "6"
   for target in ["Change the words", "Braille it"] { tab.click(target) }
@@ -70,14 +77,13 @@ test "a dot that was left latched doesn't carry over into the next note" {
 test "a note can be written when the browser has no room to save it" {
   tab = open_tab("/")
   tab.set_storage_full(true)
-  tab.click("Your note")
-  tab.type("What would you like to say?", "hi")
-  for target in ["Braille it", "Skip to the pattern"] { tab.click(target) }
+  begin_note(tab, "hi")
+  tab.click("Skip to the pattern")
   expect first_row(tab)[..2] == ["125", "24"]
 }
 
 test "a space before a note's first character is ignored" {
-  tab = begin("hi")
+  tab = open_note("hi")
   tab.press("space")
   expect not tab.is_visible("Spacing")
   write(tab, "h ")
@@ -85,7 +91,7 @@ test "a space before a note's first character is ignored" {
 }
 
 test "a space is a mistake once a note's first sign is written" {
-  tab = begin("7am")
+  tab = open_note("7am")
   tab.press("space")
   expect tab.count(css(".coach h3")) == 0
   chord(tab, "3456")
@@ -106,8 +112,7 @@ test "a suggestion doesn't take the place of words that were typed" {
 test "no button at any stage of a note loses the words that were typed" {
   (words, steps) = each(("Zoë", 0), ("Hi Ava", 0), ("Hi Ava", 1), ("Hi Ava", 2))
   tab = open_tab("/")
-  tab.click("Your note")
-  tab.type("What would you like to say?", words)
+  draft_note(tab, words)
   var at = 0
   loop {
     for target in ["Braille it", "Skip to the pattern"][..steps] { tab.click(target) }
@@ -123,7 +128,7 @@ test "no button at any stage of a note loses the words that were typed" {
 }
 
 test "the space bar writes a space after a look at the chart" {
-  tab = begin("a b")
+  tab = open_note("a b")
   write(tab, "a")
   for target in ["Cells and progress", "Your note"] { tab.click(target) }
   expect coach_says(tab) == ["Press the space bar."]
@@ -136,7 +141,7 @@ test "the coach blames a second number sign on a period only if it follows one" 
     ("1.5", "A period doesn't end a number, so the first number sign still holds."),
     ("15", "There's no call for the number sign here."),
   )
-  tab = begin(text)
+  tab = open_note(text)
   write(tab, text[..text.size - 1])
   chord(tab, "3456")
   expect coach_says(tab) == ["A sign too many", "{reason} For “5”, press dots 1-5."]
@@ -145,7 +150,7 @@ test "the coach blames a second number sign on a period only if it follows one" 
 }
 
 test "a word in capitals has its pair on both patterns, and in the braille that's copied" {
-  tab = begin("OK")
+  tab = open_note("OK")
   write(tab, "OK")
   expect first_row(tab)[..5] == ["6", "6", "135", "13", ""]
   expect tab.texts(css("figcaption"))[..4] == ["", "", "O", "K"]
@@ -160,13 +165,13 @@ test "each word in capitals takes its own pair, and a single capital keeps its o
     ("I LOVE YOU, Mia!", "6 24 _ 6 6 123 135 1236 15 _ 6 6 13456 135 136 2 _ 6 134 24 1 235"),
     ("Hi Dad", "6 125 24 _ 6 145 1 145"),
   )
-  tab = begin(text)
+  tab = open_note(text)
   write_cells(tab, script)
   expect first_row(tab).join(" ").trim() == script.replace("_", "")
 }
 
 test "the pair is two chords, and each is coached" {
-  tab = begin("OK")
+  tab = open_note("OK")
   for (dots, title, done) in [
     ("135", "Forgotten capital sign", 0),
     ("6", "", 0),
@@ -185,7 +190,7 @@ test "the pair is two chords, and each is coached" {
 }
 
 test "the line draws each sign of the pair as it's written, and gives away none that's due" {
-  tab = begin("OK")
+  tab = open_note("OK")
   for written in 0..=2 {
     expect children(tab, ".current .cells").map(cell => drawn(tab, cell))
       == List.filled(written, Text("6")) + [""]
@@ -195,7 +200,7 @@ test "the line draws each sign of the pair as it's written, and gives away none 
 
 test "a slate's pattern is headed by the note, and its second row starts at the right too" {
   note = "Good luck at school today, Mia!"
-  tab = begin(note)
+  tab = open_note(note)
   for target in ["Skip to the pattern", "For a slate"] { tab.click(target) }
   expect tab.texts(css(".note h3")) == [note]
   rows = children(tab, ".pattern").map(row => children(tab, row).map(cell => drawn(tab, cell)))
@@ -206,20 +211,21 @@ test "a slate's pattern is headed by the note, and its second row starts at the 
 
 test "26 capitals fill one row, and one more is too long for it" {
   alphabet = "ABCDEFGHIJKLMNOPQRSTUVWXYZ"
-  tab = begin(alphabet)
+  tab = open_note(alphabet)
   tab.click("Skip to the pattern")
   expect tab.count(css(".pattern > *")) == 1 and first_row(tab).size == 28
   expect first_row(tab) == cells_of(alphabet)
-  expect begin("{alphabet}A").texts(role(:alert)) == ["One word is too long for a row of 28 cells."]
+  expect open_note("{alphabet}A").texts(role(:alert))
+    == ["One word is too long for a row of 28 cells."]
 }
 
 test "capitals in a row are refused where they touch a small letter" {
-  tab = begin(each("Two TVs", "McDONALD"))
+  tab = open_note(each("Two TVs", "McDONALD"))
   expect tab.has_text(role(:alert), "no rule for capitals in a row that touch a small letter")
 }
 
 test "the coach says that a word in capitals takes two signs, and how many are still due" {
-  tab = begin("OK")
+  tab = open_note("OK")
   for how_often in ["twice", "once more"] {
     chord(tab, "135")
     expect coach_says(tab)[1]
@@ -232,7 +238,7 @@ test "the coach says that a word in capitals takes two signs, and how many are s
 }
 
 test "a hint draws the pair, and asks for its signs one at a time" {
-  tab = begin("OK")
+  tab = open_note("OK")
   tab.click("Show me")
   for written, (hint, dots) in [
     ("For the first of two capital signs, press dot 6 L", "6"),
@@ -257,7 +263,7 @@ test "a cell whose sign was forgotten is read after the cells before it" {
     ("MP3", "6 6 134 1234 14", "number", "C", "3"),
     ("B4", "6 12 145", "number", "d", "4"),
   )
-  tab = begin(text)
+  tab = open_note(text)
   write_cells(tab, script)
   dots = if sign == "capital" { "dot 6" } else { "dots 3-4-5-6" }
   expect coach_says(tab) == [
@@ -275,7 +281,7 @@ fn expect_pattern_for(tab: BrowserTab, tool: Str) {
 }
 
 test "the choice of a pattern outlasts a copy, another screen, a reload and another note" {
-  tab = begin("I love you")
+  tab = open_note("I love you")
   tab.click("Skip to the pattern")
   expect_pattern_for(tab, "For a brailler")
   for tool in ["For a slate", "For a brailler"] {
@@ -284,9 +290,8 @@ test "the choice of a pattern outlasts a copy, another screen, a reload and anot
     for target in ["Practice", "Your note"] { tab.click(target) }
     expect_pattern_for(tab, tool)
     tab.reload()
-    tab.click("Your note")
-    tab.type("What would you like to say?", "Hi")
-    for target in ["Braille it", "Skip to the pattern"] { tab.click(target) }
+    begin_note(tab, "Hi")
+    tab.click("Skip to the pattern")
     expect_pattern_for(tab, tool)
   }
 }
@@ -296,7 +301,7 @@ type Visits = List<(Bool?, Detour)> where 1 <= it.size <= 4
 
 test "wherever you go, the pattern is for the tool that you last chose" (visits: Visits) {
   set_time_limit(120s)
-  var tab = begin("A"), tool = "For a brailler"
+  var tab = open_note("A"), tool = "For a brailler"
   tab.click("Skip to the pattern")
   for (choice, detour) in visits {
     if choice is some(is_slate) {

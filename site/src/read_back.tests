@@ -1,15 +1,11 @@
 // The free sheet, on Read it back.
 import test_tabs { BrowserTab, css, open_tab }
-import ./helpers { coach_says, done_count, printed, sheet_cells, sheet_text, write, write_cells }
+import ./helpers {
+  coach_says, done_count, open_note, open_sheet, printed, sheet_cells, sheet_text, write,
+  write_cells,
+}
 
 with test_tabs
-
-fn open_sheet(script: Str = "") -> BrowserTab {
-  tab = open_tab("/")
-  tab.click("Read it back")
-  write_cells(tab, script)
-  tab
-}
 
 test "two rows are read back, outlast a reload, and leave the progress alone" {
   tab = open_tab("/")
@@ -99,10 +95,8 @@ test "two tabs write on one sheet, and neither loses the other's cells" {
 }
 
 test "erasing progress and reloading leave the sheet, its cursor, the latching and the draft" {
-  tab = open_tab("/")
-  tab.click("Your note")
-  tab.type("What would you like to say?", "Hi")
-  for target in ["Braille it", "Skip to the pattern", "Read it back"] { tab.click(target) }
+  tab = open_note("Hi")
+  for target in ["Skip to the pattern", "Read it back"] { tab.click(target) }
   write_cells(tab, "1 12")
   tab.press("left")
   for target in ["One key at a time", "Cells and progress", "Erase my progress", "Erase"] {

@@ -1,6 +1,8 @@
-import json
-import test_tabs { BrowserTab, css, open_blank_tab, open_tab }
-import ./helpers { children, choose_lesson, chord, drawn, printed, read_line, type_keys, write }
+import test_tabs { BrowserTab, css, open_tab }
+import ./helpers {
+  children, choose_lesson, chord, drawn, open_with_progress, open_with_saved, printed, read_line,
+  type_keys, write,
+}
 import ./rules/helpers as rules
 import ./rules/progress { MixUp, Progress }
 
@@ -32,9 +34,7 @@ fn open_with_mix_ups() -> BrowserTab {
     MixUp { slip: rules.slip("r", "w"), times: 4, owed: 3 },
   ]
 
-  tab = open_blank_tab()
-  tab.store(:local, "six-keys.progress", json.encode(Progress { mix_ups, furthest: :u_to_z }))
-  tab.visit("/")
+  tab = open_with_progress(Progress { mix_ups, furthest: :u_to_z })
   tab.click("Cells and progress")
   tab
 }
@@ -99,21 +99,13 @@ test "a saved mirror image whose dots don't reflect is never shown" {
     "GIVEN",
     "{given}",
   )
-  tab = open_blank_tab()
-  tab.store(
-    :local,
-    "six-keys.progress",
-    `{"mix_ups": [{"times": 1, "owed": 3, "slip": ` + slip + "}]}",
-  )
-  tab.visit("/")
+  tab = open_with_saved(`{"mix_ups": [{"times": 1, "owed": 3, "slip": ` + slip + "}]}")
   tab.click("Cells and progress")
   expect tab.count(css("tbody tr")) == rows
 }
 
 test "saved progress that can't be read leaves a page that works" {
-  tab = open_blank_tab()
-  tab.store(:local, "six-keys.progress", `{"mix_ups": 7}`)
-  tab.visit("/")
+  tab = open_with_saved(`{"mix_ups": 7}`)
   expect printed(tab) == "abcde"
   tab.click("Cells and progress")
   expect tab.has_text(css("main"), "None so far.")
@@ -122,9 +114,7 @@ test "saved progress that can't be read leaves a page that works" {
 test "a saved mix-up steers a passed lesson's first line, however that's opened" {
   var progress = Progress { mix_ups: [MixUp { slip: rules.slip("r", "w"), times: 1, owed: 3 }] }
   progress.add_score(:u_to_z, :writing, 100)
-  tab = open_blank_tab()
-  tab.store(:local, "six-keys.progress", json.encode(progress))
-  tab.visit("/")
+  tab = open_with_progress(progress)
   choose_lesson(tab, "Letters u to z")
   if each(true, false) { tab.reload() }
   expect tab.texts(css(".margin p")) == ["Line 1 of 7", "Chosen for telling “r” from “w”"]

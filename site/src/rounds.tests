@@ -1,6 +1,7 @@
-import json
-import test_tabs { css, open_blank_tab, open_tab }
-import ./helpers { choose_lesson, chord, printed, read_line, slip_at, type_keys, write }
+import test_tabs { css, open_tab }
+import ./helpers {
+  choose_lesson, chord, open_with_progress, printed, read_line, slip_at, type_keys, write,
+}
 import ./rules/helpers as rules
 import ./rules/progress { MixUp, Progress }
 
@@ -64,9 +65,7 @@ test "1,000 and 1.5 come up in the punctuation lesson, and are right with one nu
 
   // Only the lines that have numbers can help with this mix-up, so they're dealt first.
   mix_ups: List<MixUp> = [MixUp { slip: rules.slip("3", "c"), times: 1, owed: 9 }]
-  tab = open_blank_tab()
-  tab.store(:local, "six-keys.progress", json.encode(Progress { mix_ups }))
-  tab.visit("/")
+  tab = open_with_progress(Progress { mix_ups })
   is_reading = each(false, true)
   if is_reading { tab.click("Read") }
   choose_lesson(tab, "Punctuation")

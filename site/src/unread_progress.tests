@@ -1,16 +1,9 @@
 import json
-import test_tabs { BrowserTab, css, open_blank_tab, open_tab, role, wait }
-import ./helpers { printed, write }
+import test_tabs { BrowserTab, css, open_tab, role, wait }
+import ./helpers { open_with_saved, printed, store_progress, write }
 import ./rules/progress { Progress }
 
 with test_tabs
-
-fn open_with(saved: Str) -> BrowserTab {
-  tab = open_blank_tab()
-  tab.store(:local, "six-keys.progress", saved)
-  tab.visit("/")
-  tab
-}
 
 fn has_notice(tab: BrowserTab) -> Bool {
   tab.is_visible("Your saved progress couldn't be read, so the page is starting afresh.")
@@ -18,7 +11,7 @@ fn has_notice(tab: BrowserTab) -> Bool {
 
 test "the notice outlasts new progress but not the next load, and the old text is kept" {
   saved = each("\{oops", `{"mix_ups": 7}`)
-  tab = open_with(saved)
+  tab = open_with_saved(saved)
   expect has_notice(tab) and tab.count(role(:alert)) == 1
   write(tab, "abcde")
   word = printed(tab)
@@ -39,7 +32,7 @@ test "the notice outlasts new progress but not the next load, and the old text i
 }
 
 test "dismissing the notice gives the keys back to the desk, and it stays away until the next load" {
-  tab = open_with("\{oops")
+  tab = open_with_saved("\{oops")
   tab.press_in("Dismiss", "enter")
   expect not has_notice(tab) and tab.is_focused(css("#desk"))
   write(tab, "abcde")
@@ -50,7 +43,7 @@ test "dismissing the notice gives the keys back to the desk, and it stays away u
 
 test "there's no notice on a first visit, or after erasing" {
   is_unreadable = each(true, false)
-  tab = if is_unreadable { open_with("\{oops") } else { open_tab("/") }
+  tab = if is_unreadable { open_with_saved("\{oops") } else { open_tab("/") }
   expect has_notice(tab) == is_unreadable
   for target in ["Cells and progress", "Erase my progress", "Erase"] { tab.click(target) }
   expect not has_notice(tab)
@@ -64,6 +57,6 @@ test "there's no notice on a first visit, or after erasing" {
 
 test "the notice comes if another tab saves progress that this one can't read" {
   tab = open_tab("/")
-  tab.store(:local, "six-keys.progress", "\{oops")
+  store_progress(tab, "\{oops")
   expect has_notice(tab)
 }
