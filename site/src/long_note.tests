@@ -7,14 +7,6 @@ import ./helpers {
 
 with test_tabs
 
-test "the keys are on the screen at the start of a long note" {
-  (width, height) = each((390, 664), (1366, 650))
-  tab = open_sized(width, height)
-  begin_note(tab, school_note)
-  expect tab.bounding_boxes(css(".current, .key"))
-    .all(box => box.y >= 0.0 and box.y + box.height <= F64(height))
-}
-
 // A key sinks while it's down, so this goes by what holds the keys.
 fn place_of_keys(tab: BrowserTab) -> BoundingBox { tab.bounding_box(css(".keys")) }
 

@@ -104,13 +104,6 @@ test "a saved mirror image whose dots don't reflect is never shown" {
   expect tab.count(css("tbody tr")) == rows
 }
 
-test "saved progress that can't be read leaves a page that works" {
-  tab = open_with_saved(`{"mix_ups": 7}`)
-  expect printed(tab) == "abcde"
-  tab.click("Cells and progress")
-  expect tab.has_text(css("main"), "None so far.")
-}
-
 test "a saved mix-up steers a passed lesson's first line, however that's opened" {
   var progress = Progress { mix_ups: [MixUp { slip: rules.slip("r", "w"), times: 1, owed: 3 }] }
   progress.add_score(:u_to_z, :writing, 100)

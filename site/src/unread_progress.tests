@@ -9,6 +9,13 @@ fn has_notice(tab: BrowserTab) -> Bool {
   tab.is_visible("Your saved progress couldn't be read, so the page is starting afresh.")
 }
 
+test "saved progress that can't be read leaves a page that works" {
+  tab = open_with_saved(`{"mix_ups": 7}`)
+  expect printed(tab) == "abcde"
+  tab.click("Cells and progress")
+  expect tab.has_text(css("main"), "None so far.")
+}
+
 test "the notice outlasts new progress but not the next load, and the old text is kept" {
   saved = each("\{oops", `{"mix_ups": 7}`)
   tab = open_with_saved(saved)

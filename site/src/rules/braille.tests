@@ -8,7 +8,7 @@ fn brailled(text: Str) -> Text {
     .replace("\u{2800}", " ")
 }
 
-test "each capital has its sign" { expect brailled("Hi, Dad") == "⠠⠓⠊⠂ ⠠⠙⠁⠙" }
+test "a capital that begins a word has one sign" { expect brailled("Hi, Dad") == "⠠⠓⠊⠂ ⠠⠙⠁⠙" }
 
 expect print_of(glyphs("OK, 7am")) == "OK, 7am"
 

@@ -89,7 +89,7 @@ fn brailled(text: Str) -> Text {
   prepare(text).glyphs.flat_map(glyph => glyph.cells()).map(cell => "{cell.unicode()}").join("")
 }
 
-// The cells of a short text by the rules from before words in capitals: a sign for each capital.
+// The cells of a short text, if each capital had a sign of its own.
 fn with_single_signs(text: Str) -> Text {
   var cells = "", in_number = false
   for char in text.chars {
@@ -111,7 +111,7 @@ fn with_single_signs(text: Str) -> Text {
 
 fn has_loose_mark(text: Str) -> Bool { " {text}".contains(" .") or text.contains("-.") }
 
-test "every short note with no capitals in a row is accepted as before, with the same cells" {
+test "every short note with no capitals in a row is accepted, with one sign for each capital" {
   for text in short_texts().filter(text => not text.contains("AA") and not has_loose_mark(text)) {
     expect (text, brailled(text)) == (text, with_single_signs(text))
   }
