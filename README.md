@@ -123,6 +123,15 @@ The rest is only tested: that lessons use only what's been taught, what follows 
 - The free sheet and its cursor are shared by the browser's tabs, and erasing your progress leaves them. If the saved sheet can't be read, it starts empty, with no notice.
 - A copy starts empty each time that it's opened, and a reload drops it. Moving the cursor isn't an edit, and nor is a key that changes nothing.
 
+## Known limits
+
+- After a click beside a round's results, Enter doesn't go on. The button does.
+- With forced colors, a sheet has no cursor, and the current character has no highlight.
+- If a dot's key is let go unseen under the browser's menu, its chord stays open, and the next chord writes nothing. Escape frees the keys.
+- When a chord comes in three quick pieces, only the last is named as late.
+- "OK" copied as 6, 135, 6, 13 lists the right "o" as a cell to change.
+- A no-break space gets a note refused, with nothing to see in the message.
+
 ## The code
 
 site/src/rules has plain types and functions, site/src/state has the vars and handlers, and site/src/views has the markup and its styles. The page tests are in site/src.
