@@ -230,6 +230,11 @@ pub fn open_note(note: Str) -> BrowserTab {
   tab
 }
 
+// The dots of each cell in a pattern's first row, from the left.
+pub fn first_row(tab: BrowserTab) -> List<Text> {
+  children(tab, ".pattern > :first-child").map(cell => drawn(tab, cell))
+}
+
 pub fn begin_copy(tab: BrowserTab, note: Str) {
   begin_note(tab, note)
   for target in ["Skip to the pattern", "Check my copy"] { tab.click(target) }

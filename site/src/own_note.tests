@@ -1,15 +1,11 @@
 import test_tabs { BrowserTab, css, open_tab, role }
 import ./helpers {
-  begin_note, cells_of, children, chord, coach_says, done_count, draft_note, drawn, open_note,
-  write, write_cells,
+  begin_note, cells_of, children, chord, coach_says, done_count, draft_note, drawn, first_row,
+  open_note, write, write_cells,
 }
 import ./state/screens { Screen }
 
 with test_tabs
-
-fn first_row(tab: BrowserTab) -> List<Text> {
-  children(tab, ".pattern > :first-child").map(cell => drawn(tab, cell))
-}
 
 test "a note is chorded, and then drawn for a brailler and for a slate" {
   tab = open_note("Hi 5")
