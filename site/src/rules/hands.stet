@@ -131,6 +131,9 @@ pub fn Hands.put_down(edit self, holder: Holder, key: Key, effect: Effect, now_m
 // Returns a stroke if this ends a chord.
 pub fn Hands.lift(edit self, holder: Holder, key: Key, now_ms: F64) -> Stroke? {
   claim if old @is_waiting { result is none }
+
+  // Unless it's a tap, no dot is lost: they're all in the stroke, or all still in the chord.
+  claim (old self).hold(holder).will_tap or (result?.cell else @dots) == old @dots
   claim every other: Holder {
     @is_watched(other) == (other != holder and (old self).is_watched(other))
   }
